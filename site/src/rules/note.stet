@@ -1,0 +1,26 @@
+import ./pitch { Accidental, Pitch, Signature, in_signature }
+import ./rhythm { Length }
+
+// A note as it's meant to sound. `bar` is the index of its bar.
+pub data Note {
+  pitch: Pitch,
+  length: Length = Length {},
+  bar: Size,
+  signature: Signature = 0,
+  starts_tie: Bool = false,
+}
+
+// What the key signature alone would make of this note.
+pub fn Note.in_key(self) -> Accidental { in_signature(@signature, @pitch.step) }
+
+// A new key signature counts as a bar line.
+pub fn Note.shares_bar(self, other: Note) -> Bool {
+  @bar == other.bar and @signature == other.signature
+}
+
+// Whether a note only continues the one before it, through a tie.
+pub fn is_held(notes: [Note], at: Size) -> Bool {
+  require at < notes.size
+
+  at > 0 and notes[at - 1].starts_tie and notes[at - 1].pitch == notes[at].pitch
+}

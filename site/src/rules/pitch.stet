@@ -1,0 +1,36 @@
+// Pitches as they're spelled, and key signatures.
+
+pub table Accidental | semitones: Int | word: Str {
+  double_flat        | -2             | "double flat"
+  flat               | -1             | "flat"
+  natural            | 0              | "natural"
+  sharp              | 1              | "sharp"
+  double_sharp       | 2              | "double sharp"
+}
+
+// A line or a space. Steps count the white keys from the C four octaves below middle C.
+pub type Step = Int where 0 <= it < 63
+
+pub const middle_c = 28
+
+pub data Pitch { step: Step, accidental: Accidental }
+
+// C is 0, D is 1, and so on.
+pub fn Pitch.letter(self) -> Int { @step % 7 }
+
+// Middle C begins octave 4.
+pub fn Pitch.octave(self) -> Int { @step / 7 }
+
+pub fn Pitch.midi_number(self) -> Int {
+  12 * (@octave() + 1) + [0, 2, 4, 5, 7, 9, 11][@letter()] + @accidental.semitones
+}
+
+// A key signature is its number of sharps, or minus its number of flats.
+pub type Signature = Int where -7 <= it <= 7
+
+// What a signature makes of a note that has no sign.
+pub fn in_signature(signature: Signature, step: Step) -> Accidental {
+  // Sharps are added in the order F C G D A E B, and flats in the opposite order.
+  rank = [1, 3, 5, 0, 2, 4, 6][step % 7]
+  if rank < signature { :sharp } else if 6 - rank < -signature { :flat } else { :natural }
+}
