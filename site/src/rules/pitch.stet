@@ -34,3 +34,11 @@ pub fn in_signature(signature: Signature, step: Step) -> Accidental {
   rank = [1, 3, 5, 0, 2, 4, 6][step % 7]
   if rank < signature { :sharp } else if 6 - rank < -signature { :flat } else { :natural }
 }
+
+// A major or a minor key.
+pub data Tonality { signature: Signature = 0, is_minor: Bool = false }
+
+pub fn Tonality.tonic(self) -> Pitch {
+  step = middle_c + (4 * @signature + (if @is_minor { 5 } else { 0 })).floor_mod(7)
+  Pitch { step, accidental: in_signature(@signature, step) }
+}
