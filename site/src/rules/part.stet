@@ -1,0 +1,33 @@
+// One player's music, bar by bar.
+import ./note { Note }
+import ./pitch { Tonality }
+import ./rhythm { Length, Meter }
+
+// `middle` is the step of the staff's middle line.
+pub table Clef | middle: Int {
+  treble       | 34
+  alto         | 28
+  tenor        | 26
+  bass         | 22
+}
+
+// `note` is an index into the part's notes, or none for a rest.
+pub data Entry { length: Length, note: Size? }
+
+pub data Bar {
+  clef: Clef = :treble,
+  key: Tonality = Tonality {},
+  meter: Meter? = none,
+  entries: List<Entry> = [],
+}
+
+pub fn Bar.ticks(self) -> Int { @entries.sum(entry => entry.length.ticks()) }
+
+pub fn Bar.is_short(self) -> Bool { @meter is some(meter) and @ticks() < meter.ticks() }
+
+pub data Part { title: Text = "Untitled part", notes: List<Note> = [], bars: List<Bar> = [] }
+
+// An upbeat isn't counted, so it's bar 0.
+pub fn Part.bar_number(self, bar: Int) -> Int {
+  if @bars.size > 1 and @bars[0].is_short() { bar } else { bar + 1 }
+}

@@ -1,0 +1,186 @@
+// Reads a typed part. It carries on past a mistake, so that the editor can show them all at once.
+import ../rules/note { Note }
+import ../rules/part { Bar, Clef, Entry, Part }
+import ../rules/pitch { Pitch }
+import ../rules/rhythm { Beats, Dots, Length, Meter, Value }
+import ./names { Naming }
+import ./words { Span, Word }
+
+// A bar has to fit on one line of the staff.
+const max_entries_in_bar = 64
+
+// A part with a warning can still be reviewed, and one with an error can't.
+pub data Problem { span: Span, message: Text, is_error: Bool = true }
+
+pub data Parsed {
+  part: Part = Part {},
+  naming: Naming = :german,
+  // Where each of the part's notes was typed.
+  spans: List<Span> = [],
+  problems: List<Problem> = [],
+}
+
+pub fn Parsed.has_errors(self) -> Bool { @problems.any(problem => problem.is_error) }
+
+type Parser {
+  parsed: Parsed = Parsed {},
+  bar: Bar = Bar {},
+  bar_starts: List<Span> = [],
+  length: Length = Length {},
+  open_tie: Span? = none,
+}
+
+pub fn parse(source: Str) -> Parsed {
+  var parser = Parser {}
+  for index, line in source.lines() { parser.read_line(line, index + 1) }
+  parser.end_bar()
+  parser.end_tie(none)
+  parser.check_bar_lengths()
+  parser.parsed.problems.sort_by(problem => problem.span.line)
+  parser.parsed
+}
+
+fn Parser.refuse(edit self, span: Span, message: Str) {
+  @parsed.problems.push(Problem { span, message })
+}
+
+fn Parser.read_line(edit self, whole_line: Str, number: Size) {
+  line = whole_line.cut('%').0
+  (label, value) = line.cut(':')
+  if value is some(text) and label.words().list() is [name] and not name.has('|') {
+    @read_setting(name, text.trim(), Span { line: number, start: 0, end: line.size })
+    return
+  }
+
+  for word in words.split(line, number) {
+    match word.text {
+      "|" => @end_bar()
+      "~" => @start_tie(word.span)
+      else => @read_entry(word)
+    }
+  }
+}
+
+fn Parser.read_setting(edit self, name: Str, value: Str, span: Span) {
+  match name.lower_ascii() {
+    "title" => if not value.is_empty() { @parsed.part.title = value }
+    "key" | "time" | "clef" if not @bar.entries.is_empty() =>
+      @refuse(span, "End the bar with | before you change the {name}.")
+    "key" => @bar.key = @parsed.naming.read_key(value)
+      else return @refuse(span, "Write a key such as {key_examples(@parsed.naming)}.")
+    "time" =>
+      @bar.meter = read_meter(value) else return @refuse(span, "Write a time such as 3/4 or 6/8.")
+    "clef" => @bar.clef = Clef.from_name(value.lower_ascii())
+      else return @refuse(span, "The clefs are treble, alto, tenor and bass.")
+    "names" if not @parsed.part.notes.is_empty() or @bar.key.signature != 0 =>
+      @refuse(span, "Choose the names before the key and the first note.")
+    "names" => @parsed.naming = Naming.from_name(value.lower_ascii())
+      else return @refuse(span, "The names can be german or english.")
+    else => @refuse(span, "The settings are title, names, clef, key and time.")
+  }
+}
+
+table key_examples(naming: Naming) -> Str {
+  :german  => "Es-Dur or fis-Moll, with at most seven signs"
+  :english => "Eb major or F# minor, with at most seven signs"
+}
+
+fn read_value(text: Str) -> Value? { Value.all.first_where(value => "{value.number}" == text) }
+
+fn read_meter(text: Str) -> Meter? {
+  (beats, unit) = text.cut('/')
+  Meter { beats: try Beats.of(try beats.trim().to_int()), unit: try read_value((try unit).trim()) }
+}
+
+fn read_length(text: Str) -> Length? {
+  plain = text.strip_suffix("t") else text
+  digits = plain.cut('.').0
+  dots = try Dots.of(plain.size - digits.size)
+  if plain != digits + ".".repeat(dots) { return none }
+  Length { value: try read_value(digits), dots, is_triplet: plain.size < text.size }
+}
+
+fn Parser.read_entry(edit self, word: Word) {
+  name_size = word.text.bytes.find_where(byte => byte.is_digit() or byte == '.') else word.text.size
+  (name, length) = (word.text[..name_size], word.text[name_size..])
+  pitch = @parsed.naming.read_pitch(name)
+  if pitch is none and name != "r" {
+    return @refuse(word.span, "“{word.text}” isn't a note. {naming_hint(@parsed.naming, name)}")
+  }
+
+  if not length.is_empty() {
+    @length = read_length(length) else return @refuse(
+      word.span,
+      "“{length}” isn't a length. Write 1, 2, 4, 8, 16 or 32, after any octave marks.",
+    )
+  }
+
+  if @bar.entries.size == max_entries_in_bar {
+    @refuse(word.span, "A bar holds {max_entries_in_bar} notes and rests at most. Is a | missing?")
+    @end_bar()
+  }
+
+  @add_entry(pitch, word.span)
+}
+
+fn naming_hint(naming: Naming, name: Str) -> Text {
+  if naming.read_pitch(name.lower_ascii()) is not none { return "Write names in small letters." }
+  other: Naming = if naming == :german { :english } else { :german }
+  if other.read_pitch(name) is some(pitch) {
+    return "Write {naming.typed(pitch)}, or begin the part with “names: {other.name}”."
+  }
+
+  example = if naming == :german { "fis'4" } else { "f#'4" }
+  "Write a name, its octave marks and then its length, as in {example}."
+}
+
+fn Parser.add_entry(edit self, sound: Pitch?, span: Span) {
+  @end_tie(sound)
+  if @bar.entries.is_empty() { @bar_starts.push(span) }
+  pitch = sound else return @bar.entries.push(Entry { length: @length, note: none })
+  edit part = @parsed.part
+  @bar.entries.push(Entry { length: @length, note: part.notes.size })
+  part.notes.push(Note {
+    pitch,
+    length: @length,
+    bar: part.bars.size,
+    signature: @bar.key.signature,
+  })
+
+  @parsed.spans.push(span)
+}
+
+fn Parser.start_tie(edit self, span: Span) {
+  if @bar.entries.last()?.note is none { return @refuse(span, "Put ~ straight after a note.") }
+  @open_tie = span
+}
+
+fn Parser.end_tie(edit self, next: Pitch?) {
+  span = @open_tie.take() else return
+  edit notes = @parsed.part.notes
+  if next != notes[notes.size - 1].pitch {
+    return @refuse(span, "A tie has to lead to the same note, in the same octave.")
+  }
+
+  notes[notes.size - 1].starts_tie = true
+}
+
+fn Parser.end_bar(edit self) {
+  if @bar.entries.is_empty() { return }
+  @parsed.part.bars.push(@bar)
+  @bar.entries = []
+}
+
+// A missing bar line changes which signs are needed, so an odd length is worth a warning.
+fn Parser.check_bar_lengths(edit self) {
+  // A note that was refused leaves its bar short, which needs no second message.
+  if @parsed.has_errors() { return }
+  for index, bar in @parsed.part.bars {
+    meter = bar.meter else continue
+    is_at_an_end = index == 0 or index == @parsed.part.bars.size - 1
+    if bar.ticks() == meter.ticks() or (is_at_an_end and bar.is_short()) { continue }
+    fault = if bar.is_short() { "short" } else { "long" }
+    message = "Bar {@parsed.part.bar_number(index)} is too {fault} for {meter.label()}."
+    @parsed.problems.push(Problem { span: @bar_starts[index], message, is_error: false })
+  }
+}

@@ -1,0 +1,32 @@
+// Splits a line of music into words, and remembers where each was typed.
+
+// Lines count from 1, and `start` and `end` count bytes within the line.
+pub data Span { line: Size, start: Size, end: Size }
+
+pub data Word { text: Text, span: Span }
+
+// Bar lines and ties are words of their own, even with no space round them.
+pub fn split(line: Str, line_number: Size) -> List<Word> {
+  var words = List<Word>(), offset = 0, is_in_word = false
+  for character in line.chars {
+    text = "{character}"
+    span = Span { line: line_number, start: offset, end: offset + text.size }
+    offset = span.end
+    is_gap = character.is_space() or character is '\u{a0}' | '\u{feff}'
+    stands_alone = character is '|' | '~'
+    if is_in_word and not is_gap and not stands_alone {
+      edit word = words[words.size - 1]
+      word.text.add(text)
+      word.span.end = span.end
+    } else if not is_gap {
+      words.push(Word { text, span })
+    }
+
+    is_in_word = not is_gap and not stands_alone
+  }
+
+  words
+}
+
+expect split(" f’4~|f  g", 1).map(word => word.text) == ["f’4", "~", "|", "f", "g"]
+expect split("c’ des", 3)[1].span == Span { line: 3, start: 5, end: 8 }
