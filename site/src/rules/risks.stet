@@ -1,0 +1,67 @@
+// Finds the notes that need no sign, but that a player might misread without one.
+import ./note { Note, is_held }
+import ./pitch { Accidental, in_signature }
+import ./signs { needs_sign }
+
+pub type RiskKind = tie | lapsed | octave | key_change
+
+// `source` is the earlier note that's to blame, if one is, and `misread` is the likely mistake.
+pub data Risk { kind: RiskKind, source: Size?, misread: Accidental }
+
+pub fn risks_at(notes: [Note], at: Size) -> List<Risk> {
+  require at < notes.size
+
+  if needs_sign(notes, at) { return [] }
+  if is_held(notes, at) { return [tie_risk(notes, at)].filter_map(risk => risk) }
+  [lapsed_risk(notes, at), octave_risk(notes, at), key_risk(notes, at)].filter_map(risk => risk)
+}
+
+// A tie carries a note that's foreign to the key over a bar line.
+fn tie_risk(notes: [Note], at: Size) -> Risk? {
+  note = notes[at]
+  if notes[at - 1].shares_bar(note) or note.pitch.accidental == note.in_key() { return none }
+  Risk { kind: :tie, source: at - 1, misread: note.in_key() }
+}
+
+// The bar before left this line or space with another accidental.
+fn lapsed_risk(notes: [Note], at: Size) -> Risk? {
+  pitch = notes[at].pitch
+  source = try find_recent(notes, at, other => other.pitch.step == pitch.step)
+  misread = notes[source].pitch.accidental
+  if misread == pitch.accidental { none } else { Risk { kind: :lapsed, source, misread } }
+}
+
+// This letter was last played in another octave, with another accidental.
+fn octave_risk(notes: [Note], at: Size) -> Risk? {
+  pitch = notes[at].pitch
+  source = try find_recent(notes, at, other => other.pitch.letter() == pitch.letter())
+  earlier = notes[source].pitch
+  if earlier.step == pitch.step or earlier.accidental == pitch.accidental { return none }
+  Risk { kind: :octave, source, misread: earlier.accidental }
+}
+
+// A new signature has changed this letter, and no note has been struck in that form since.
+fn key_risk(notes: [Note], at: Size) -> Risk? {
+  pitch = notes[at].pitch
+  if pitch.accidental != notes[at].in_key() { return none }
+  for index in reverse 0..at {
+    earlier = notes[index]
+    misread = in_signature(earlier.signature, pitch.step)
+    if misread != pitch.accidental { return Risk { kind: :key_change, source: none, misread } }
+    is_alike =
+      earlier.pitch.letter() == pitch.letter() and earlier.pitch.accidental == pitch.accidental
+    if is_alike and not is_held(notes, index) { return none }
+  }
+
+  none
+}
+
+// The last match before a note, in its own bar or the one before.
+fn find_recent(notes: [Note], at: Size, matches: fn(Note) -> Bool) -> Size? {
+  for index in reverse 0..at {
+    if notes[index].bar + 1 < notes[at].bar { return none }
+    if matches(notes[index]) { return index }
+  }
+
+  none
+}
