@@ -1,9 +1,11 @@
 // Which signs are printed. The claims on `engrave` are the first two rules of the brief.
+import json { Json }
 import ./note { Note, is_held }
 import ./pitch { Accidental, Signature, Step }
 import ./player
 
 pub type Verdict = add | bracket | omit
+Verdict is Json
 
 // All that a player sees of a note's pitch.
 pub data Printed {

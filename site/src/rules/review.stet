@@ -1,0 +1,61 @@
+// The engraver's decisions, and what an edit does to them.
+import json { Json }
+import ./note { Note }
+import ./risks { Risk, risks_at }
+import ./signs { Printed, Verdict, engrave, needs_sign }
+
+// A reopened decision remembers its old verdict, but no longer prints it.
+pub type Decision = open | reopened(Verdict) | settled(Verdict)
+Decision is Json
+
+pub fn Decision.verdict(self) -> Verdict? {
+  if self is :settled(verdict) { verdict } else { none }
+}
+
+// There's a decision for each note, since any note that needs no sign can be given a reminder.
+pub type Review { pub readonly notes: List<Note>, pub readonly decisions: List<Decision> }
+  claim @decisions.size == @notes.size
+  // There's never a verdict on a sign that's needed.
+  claim every at in 0..@notes.size {
+    if needs_sign(@notes, at) { @decisions[at] == :open }
+  }
+
+pub fn Review.new(notes: [Note]) -> Review {
+  Review { notes, decisions: List.filled(notes.size, Decision.open) }
+}
+
+// Returns false if there's no such note, or if its sign is needed.
+pub fn Review.decide(edit self, at: Size, decision: Decision) -> ignorable Bool {
+  claim result == (at < @notes.size and not needs_sign(@notes, at))
+  claim identical(@notes, old @notes)
+  claim every other in 0..@notes.size {
+    @decisions[other] == (if result and other == at { decision } else { old @decisions[other] })
+  }
+
+  if at >= @notes.size or needs_sign(@notes, at) { return false }
+  @decisions[at] = decision
+  true
+}
+
+pub fn Review.risks(self, at: Size) -> List<Risk> { risks_at(@notes, at) }
+
+// The notes that are risky, and any others that have been given a verdict.
+pub fn Review.queue(self) -> List<Size> {
+  var spots = List<Size>()
+  for at, decision in @decisions {
+    if decision != :open or not @risks(at).is_empty() { spots.push(at) }
+  }
+
+  spots
+}
+
+// The next spot that has no verdict, going round to the start if need be.
+pub fn Review.next_open(self, after: Int) -> Size? {
+  waiting = @queue().filter(at => @decisions[at] is not :settled(_))
+  waiting.first_where(at => at > after) else try waiting.first()
+}
+
+// The marked part. A note with no verdict gets no reminder.
+pub fn Review.printed(self) -> List<Printed> {
+  engrave(@notes, @decisions.map(decision => decision.verdict() else :omit))
+}
