@@ -19,6 +19,8 @@ pub data Bar {
   key: Tonality = Tonality {},
   meter: Meter? = none,
   entries: List<Entry> = [],
+  // The line of text where the bar begins.
+  line: Size = 0,
 }
 
 pub fn Bar.ticks(self) -> Int { @entries.sum(entry => entry.length.ticks()) }

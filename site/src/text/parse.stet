@@ -136,7 +136,11 @@ fn naming_hint(naming: Naming, name: Str) -> Text {
 
 fn Parser.add_entry(edit self, sound: Pitch?, span: Span) {
   @end_tie(sound)
-  if @bar.entries.is_empty() { @bar_starts.push(span) }
+  if @bar.entries.is_empty() {
+    @bar_starts.push(span)
+    @bar.line = span.line
+  }
+
   pitch = sound else return @bar.entries.push(Entry { length: @length, note: none })
   edit part = @parsed.part
   @bar.entries.push(Entry { length: @length, note: part.notes.size })
