@@ -1,4 +1,4 @@
-// The engraver's decisions, and what an edit does to them.
+// The engraver's decisions.
 import json { Json }
 import ./note { Note }
 import ./risks { Risk, risks_at }
@@ -20,8 +20,15 @@ pub type Review { pub readonly notes: List<Note>, pub readonly decisions: List<D
     if needs_sign(@notes, at) { @decisions[at] == :open }
   }
 
-pub fn Review.new(notes: [Note]) -> Review {
-  Review { notes, decisions: List.filled(notes.size, Decision.open) }
+pub fn Review.new(notes: [Note]) -> Review { Review.restore(notes, []) }
+
+// Takes decisions from outside, such as saved ones, and ignores any that can't apply.
+pub fn Review.restore(notes: [Note], given: [Decision]) -> Review {
+  decisions = List.filled_by(notes.size, at => {
+    if at < given.size and not needs_sign(notes, at) { given[at] } else { Decision.open }
+  })
+
+  Review { notes, decisions }
 }
 
 // Returns false if there's no such note, or if its sign is needed.

@@ -1,0 +1,109 @@
+// What an edit does to the decisions. This is the third rule of the brief.
+import ./note { Note }
+import ./review { Decision, Review }
+import ./risks { Risk, risks_at }
+import ./signs { needs_sign }
+
+// `origins` gives the index that each note of `after` had in `before`, or none for a new note.
+pub data Edit { before: List<Note>, after: List<Note>, origins: List<Size?> }
+
+fn Edit.origin(self, at: Size) -> Size? {
+  if at < @after.size and at < @origins.size and @origins[at] is some(was) and was < @before.size {
+    return was
+  }
+
+  none
+}
+
+// Whether a note has come through with the same pitch and length.
+pub fn Edit.spares(self, was: Size, at: Size) -> Bool {
+  @origin(at) == was
+    and @before[was].pitch == @after[at].pitch
+    and @before[was].length == @after[at].length
+}
+
+fn Edit.spares_risk(self, before: Risk, after: Risk) -> Bool {
+  if before.kind != after.kind or before.misread != after.misread { return false }
+  match (before.source, after.source) {
+    (some(was), some(at)) => @spares(was, at)
+    (none, none) => true
+    else => false
+  }
+}
+
+// A decision depends on its note, on that note's risks, and on the notes that cause them.
+pub fn Edit.spares_decision(self, was: Size, at: Size) -> Bool {
+  if not @spares(was, at) or needs_sign(@after, at) { return false }
+  old_risks = risks_at(@before, was)
+  new_risks = risks_at(@after, at)
+  old_risks.size == new_risks.size
+    and every index in 0..old_risks.size { @spares_risk(old_risks[index], new_risks[index]) }
+}
+
+// There's nothing left to ask if the sign is now needed, or the note has become another, safe one.
+fn Edit.ends_question(self, was: Size, at: Size) -> Bool {
+  needs_sign(@after, at)
+    or (@before[was].pitch != @after[at].pitch and risks_at(@after, at).is_empty())
+}
+
+fn Edit.carry(self, decisions: [Decision], at: Size) -> Decision {
+  was = @origin(at) else return :open
+  if @spares_decision(was, at) { return decisions[was] }
+  if @ends_question(was, at) { return :open }
+  match decisions[was] {
+    :open => :open
+    :reopened(verdict) | :settled(verdict) => :reopened(verdict)
+  }
+}
+
+pub fn Edit.apply(self, decisions: [Decision]) -> Review {
+  require decisions.size == @before.size
+  claim result.notes == @after
+
+  // A decision is left alone if the edit spared all that it depends on.
+  claim every at in 0..@after.size {
+    if @origin(at) is some(was) and @spares_decision(was, at) {
+      result.decisions[at] == decisions[was]
+    }
+  }
+
+  // Any other is reopened, if there's still a question to answer.
+  claim every at in 0..@after.size {
+    if @origin(at) is some(was) and decisions[was] is :settled(verdict) {
+      @spares_decision(was, at)
+        or @ends_question(was, at)
+        or result.decisions[at] == :reopened(verdict)
+    }
+  }
+
+  // An edit never makes up a verdict, or keeps one whose note, or a cause of its risk, was touched.
+  claim every at in 0..@after.size {
+    if result.decisions[at] is :settled(_) {
+      @origin(at) is some(was)
+        and decisions[was] == result.decisions[at]
+        and @spares(was, at)
+        and every risk in risks_at(@before, was) {
+          if risk.source is some(source) {
+            any now in 0..@after.size { @spares(source, now) }
+          }
+        }
+    }
+  }
+
+  Review.restore(@after, List.filled_by(@after.size, at => @carry(decisions, at)))
+}
+
+// What an edit would do to the verdicts. `reopened` has the notes' new indexes.
+pub data Impact { kept: Int, reopened: List<Size>, dropped: Int }
+
+pub fn Edit.impact(self, decisions: [Decision]) -> Impact {
+  var kept = 0, reopened = List<Size>()
+  for at, decision in @apply(decisions).decisions {
+    was = @origin(at) else continue
+    if decision is :settled(_) { kept += 1 }
+    if decision is :reopened(_) and decisions[was] is :settled(_) { reopened.push(at) }
+  }
+
+  dropped = decisions.count(decision => decision is :settled(_)) - kept - reopened.size
+  Impact { kept, reopened, dropped }
+}

@@ -1,0 +1,76 @@
+import ../text/parse { parse }
+import ./origins
+
+const kept = Decision.settled(:add)
+const reopened = Decision.reopened(:add)
+
+fn edit_between(before: Str, after: Str) -> Edit {
+  (old_part, new_part) = (parse(before).part, parse(after).part)
+  Edit { before: old_part.notes, after: new_part.notes, origins: origins.find(old_part, new_part) }
+}
+
+fn all_added(notes: [Note]) -> List<Decision> {
+  var review = Review(notes)
+  for at in review.queue() { review.decide(at, kept) }
+  review.decisions
+}
+
+// Adds every reminder, edits the part, and returns the queue.
+fn outcome(before: Str, after: Str) -> List<(Size, Decision)> {
+  change = edit_between(before, after)
+  review = change.apply(all_added(change.before))
+  review.queue().map(at => (at, review.decisions[at]))
+}
+
+test "editing a cause or the note itself reopens just that decision" {
+  after = each("fes4 gis | f g", "f4 gis | f g", "fis2 gis4 | f g", "fis4 gis | f2 g4")
+  expect outcome("fis4 gis | f g", after) == [(2, reopened), (3, kept)]
+}
+
+test "a decision is reopened when its cause is edited, even if a twin takes over" {
+  expect outcome("fis fis | f", "fis g | f") == [(2, reopened)]
+}
+
+test "a new risk or key reopens a decision, and a sign that becomes needed ends it" {
+  expect outcome("fis c | f", "fis fis' | f") == [(2, reopened)]
+  expect outcome("key: D-Dur\nd |\nkey: C-Dur\nf c", "key: G-Dur\nd |\nkey: C-Dur\nf c")
+    == [(1, kept), (2, reopened)]
+  expect outcome("fis~ | fis", "fis | fis").is_empty()
+}
+
+test "decisions follow their notes past added and removed bars" {
+  expect outcome("c | fis | f | d", "e e | a | c | fis | f") == [(5, kept)]
+}
+
+test "the impact counts what's kept, reopened and dropped" {
+  change = edit_between("fis gis ais cis dis | f g a c d", "fes gis ais cis dis | f gis e c d")
+  expect change.impact(all_added(change.before)) == Impact { kept: 2, reopened: [5], dropped: 2 }
+}
+
+// With so few names, most bars repeat and most notes affect each other.
+const names: List<Text> = ["f", "fis", "f'", "fis'", "g", "gis"]
+type Name = Int where 0 <= it < 6
+
+fn two_to_a_bar(tune: [Name]) -> Text {
+  tune.chunks(2).map(bar => bar.map(name => names[name]).join(" ")).join(" | ")
+}
+
+test "retyping one note touches no decision before it, far from it or on another letter" (
+  tune: [Name; 12],
+  name: Name,
+) {
+  for changed in 0..tune.size {
+    var retyped = tune
+    retyped[changed] = name
+    change = edit_between(two_to_a_bar(tune), two_to_a_bar(retyped))
+    before = all_added(change.before)
+    after = change.apply(before).decisions
+    letters = [names[name][0], names[tune[changed]][0]]
+    for at in 0..tune.size {
+      is_in_reach = at >= changed and at / 2 <= changed / 2 + 1 and letters.has(names[tune[at]][0])
+      expect is_in_reach or after[at] == before[at]
+    }
+
+    expect name == tune[changed] or after[changed] != kept
+  }
+}
