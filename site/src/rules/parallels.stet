@@ -1,0 +1,71 @@
+// Finds the same spot in repeated passages, and the verdicts that disagree there.
+import ./part { Entry, Part }
+import ./pitch { Pitch }
+import ./review { Decision }
+import ./risks { risks_at }
+import ./signs { needs_sign }
+
+// A bar of one or two notes would match too much, so its passage takes in the bars before it.
+const least_notes_in_passage = 3
+const most_bars_in_passage = 3
+
+// Each family is two or more notes that play the same part in passages of the same shape.
+pub fn families(part: Part) -> List<List<Size>> {
+  var by_role = Map<(Text, Int, Pitch?), List<Size>>()
+  for index, bar in part.bars {
+    passage = shape(part, passage_ending_at(part, index))
+    for place, entry in bar.entries {
+      at = entry.note else continue
+      if needs_sign(part.notes, at) { continue }
+
+      // A risk can come back at another pitch, but a safe note only matches an exact repeat.
+      pitch: Pitch? = if risks_at(part.notes, at).is_empty() { part.notes[at].pitch } else { none }
+      by_role.get_or_insert((passage, place, pitch), []).push(at)
+    }
+  }
+
+  by_role.values().filter(family => family.size > 1)
+}
+
+fn passage_ending_at(part: Part, last: Size) -> List<Entry> {
+  var entries = List<Entry>()
+  for index in reverse max(0, last + 1 - most_bars_in_passage)..=last {
+    entries = part.bars[index].entries + entries
+    if entries.count(entry => entry.note is not none) >= least_notes_in_passage { break }
+  }
+
+  entries
+}
+
+// A passage's rhythm and intervals, which stay the same when it's transposed.
+fn shape(part: Part, entries: [Entry]) -> Text {
+  var text = "", previous: Pitch? = none
+  for entry in entries {
+    text.add(" {entry.length.ticks()}")
+    pitch = part.notes[entry.note else continue].pitch
+    from = previous else pitch
+    text.add(":{pitch.step - from.step}:{pitch.midi_number() - from.midi_number()}")
+    previous = pitch
+  }
+
+  text
+}
+
+pub fn parallels_of(all: [List<Size>], at: Size) -> List<Size> {
+  family = all.first_where(members => members.has(at)) else return []
+  family.filter(other => other != at)
+}
+
+pub fn is_inconsistent(family: [Size], decisions: [Decision]) -> Bool {
+  require every at in family { at < decisions.size }
+
+  // Two verdicts have to differ. A spot that has none yet disagrees with nothing.
+  claim result == any one in family {
+    any other in family {
+      decisions[one] is :settled(first) and decisions[other] is :settled(second) and first != second
+    }
+  }
+
+  lead = family.first_where(at => decisions[at] is :settled(_)) else return false
+  family.any(at => decisions[at] is :settled(_) and decisions[at] != decisions[lead])
+}
