@@ -1,0 +1,136 @@
+// Breaks bars into lines, and spaces their notes.
+import ../rules/part { Bar, Entry, Part }
+import ../rules/rhythm { Length }
+import ../rules/signs { Printed }
+import ./glyphs
+import ./pen { disc, slab, upright }
+import ./signatures
+import ./system { Head, System, sign_room }
+
+const bar_padding = 12.0
+
+// A last line that would be stretched by more than this is left short.
+const most_stretch = 2.2
+
+// The notes in `spots` have room kept for a reminder, so that a verdict moves nothing.
+pub data Score { part: Part, printed: List<Printed>, spots: Set<Size> = Set() }
+
+// Lays out the bars from `first` up to `end`. A bar that can't fit makes its line wider.
+pub fn Score.lay_out(self, first: Size, end: Size, width: F64) -> List<System> {
+  var systems = List<System>(), start = first
+  while start < end {
+    var room = @measure(start, true), stop = start + 1
+    while stop < end {
+      more = @measure(stop, false)
+      if room.fixed + room.elastic + more.fixed + more.elastic > width { break }
+      room = Room { fixed: room.fixed + more.fixed, elastic: room.elastic + more.elastic }
+      stop += 1
+    }
+
+    stretch = max(1.0, (width - room.fixed) / room.elastic)
+    systems.push(
+      @draw_line(start, stop, if stop == end { min(stretch, most_stretch) } else { stretch })
+    )
+    start = stop
+  }
+
+  systems
+}
+
+// Only the gaps between notes are stretched to fill a line.
+type Room { fixed: F64, elastic: F64 }
+
+fn Score.measure(self, index: Size, starts_line: Bool) -> Room {
+  var opening = System {}
+  signatures.draw(edit opening, @part.bars, index, starts_line)
+  var room = Room { fixed: opening.width + bar_padding, elastic: 0.0 }
+  for entry in @part.bars[index].entries {
+    room.fixed += @room_before(entry) + room_after(entry.length)
+    room.elastic += gap_after(entry.length)
+  }
+
+  room
+}
+
+fn Score.room_before(self, entry: Entry) -> F64 {
+  radius = glyphs.head_radius(entry.length.value)
+  at = entry.note else return radius
+  if @spots.has(at) {
+    return radius + sign_room(@part.notes[at].pitch.accidental, true)
+  }
+
+  radius + (@printed[at].sign.map(sign => sign_room(sign, @printed[at].is_bracketed)) else 0.0)
+}
+
+fn room_after(length: Length) -> F64 { glyphs.head_radius(length.value) + 6.0 * F64(length.dots) }
+
+fn gap_after(length: Length) -> F64 { max(11.0, 0.62 * F64(length.ticks()).pow(0.78)) }
+
+fn Score.draw_line(self, start: Size, stop: Size, stretch: F64) -> System {
+  var line = System {}
+  for index in start..stop {
+    number = @part.bar_number(index)
+    if number > 0 { line.label(:bar_number, "{number}", line.width, -36.0) }
+    signatures.draw(edit line, @part.bars, index, index == start)
+    @draw_entries(edit line, @part.bars[index], stretch)
+    line.mark(:bar_line, bar_line(@part.bars, index), line.width)
+  }
+
+  line
+}
+
+fn Score.draw_entries(self, edit line: System, bar: Bar, stretch: F64) {
+  line.width += bar_padding
+  for entry in bar.entries {
+    (x, value) = (line.width + @room_before(entry), entry.length.value)
+    y = entry.note.map(at => F64(5 * (bar.clef.middle - @printed[at].step))) else 0.0
+    if entry.note is some(note) {
+      shown = @printed[note]
+      draw_head(edit line, Head {
+        note,
+        x,
+        y,
+        value,
+        sign: shown.sign,
+        is_bracketed: shown.is_bracketed,
+      })
+    } else {
+      line.mark(:rest, glyphs.rest(value), x)
+    }
+
+    draw_dots(edit line, entry.length, x, y)
+    line.width = x + room_after(entry.length) + stretch * gap_after(entry.length)
+  }
+}
+
+fn draw_head(edit line: System, head: Head) {
+  radius = glyphs.head_radius(head.value) + 3.2
+  for space in 3..=(head.y.abs() / 10.0).floor().to_int_clamped(0, 99) {
+    y = F64(if head.y < 0.0 { -10 * space } else { 10 * space })
+    line.mark(:ledger, slab(-radius, 0.0, radius, 0.0, 1.4), head.x, y)
+  }
+
+  line.reach(head.y, 22.0)
+  line.heads.push(head)
+}
+
+fn draw_dots(edit line: System, length: Length, x: F64, y: F64) {
+  // A dot goes in the note's space, or in the one above its line.
+  space_y = (y / 10.0).ceil() * 10.0 - 5.0
+  for dot in 1..=length.dots {
+    line.mark(
+      :dot,
+      disc(0.0, 0.0, 1.9),
+      x + glyphs.head_radius(length.value) + 5.5 * F64(dot),
+      space_y,
+    )
+  }
+}
+
+fn bar_line(bars: [Bar], index: Size) -> Text {
+  next = bars.get(index + 1)
+    else return upright(-2.2, -20.5, 20.5, 4.4) + upright(-8.0, -20.0, 20.0, 1.2)
+  single = upright(-0.6, -20.5, 20.5, 1.2)
+  if next.key.signature == bars[index].key.signature { return single }
+  single + upright(-5.0, -20.0, 20.0, 1.2)
+}
