@@ -33,3 +33,12 @@ pub data Part { title: Text = "Untitled part", notes: List<Note> = [], bars: Lis
 pub fn Part.bar_number(self, bar: Int) -> Int {
   if @bars.size > 1 and @bars[0].is_short() { bar } else { bar + 1 }
 }
+
+// How far into its bar the first entry comes, which is 0 except in an upbeat.
+pub fn Part.first_tick(self, bar: Int) -> Int {
+  if @bar_number(bar) == 0 and @bars[0].meter is some(meter) {
+    meter.ticks() - @bars[0].ticks()
+  } else {
+    0
+  }
+}

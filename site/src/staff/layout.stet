@@ -3,8 +3,9 @@ import ../rules/part { Bar, Entry, Part }
 import ../rules/rhythm { Length }
 import ../rules/signs { Printed }
 import ./glyphs
-import ./pen { disc, slab, upright }
+import ./pen { disc, slab, stroke, upright }
 import ./signatures
+import ./stems { Placed }
 import ./system { Head, System, sign_room }
 
 const bar_padding = 12.0
@@ -67,19 +68,50 @@ fn room_after(length: Length) -> F64 { glyphs.head_radius(length.value) + 6.0 * 
 fn gap_after(length: Length) -> F64 { max(11.0, 0.62 * F64(length.ticks()).pow(0.78)) }
 
 fn Score.draw_line(self, start: Size, stop: Size, stretch: F64) -> System {
-  var line = System {}
+  var line = System {}, directions = List<F64>()
   for index in start..stop {
     number = @part.bar_number(index)
     if number > 0 { line.label(:bar_number, "{number}", line.width, -36.0) }
     signatures.draw(edit line, @part.bars, index, index == start)
-    @draw_entries(edit line, @part.bars[index], stretch)
+    placed = @draw_entries(edit line, index, stretch)
+    for at, direction in stems.draw(edit line, @part.bars[index], placed) {
+      if not placed[at].is_rest { directions.push(direction) }
+    }
+
     line.mark(:bar_line, bar_line(@part.bars, index), line.width)
   }
 
+  @draw_ties(edit line, directions)
   line
 }
 
-fn Score.draw_entries(self, edit line: System, bar: Bar, stretch: F64) {
+// A tie that crosses from one line to the next is drawn in two halves.
+fn Score.draw_ties(self, edit line: System, stem_directions: [F64]) {
+  heads = copy line.heads
+  for at, head in heads {
+    side = -stem_directions[at]
+    if at == 0 and @printed[head.note].is_held {
+      line.mark(:tie, tie(head.left() - 13.0, head.left(), side), 0.0, head.y)
+    }
+
+    if @part.notes[head.note].starts_tie {
+      end = heads.get(at + 1)?.left() else line.width
+      line.mark(:tie, tie(head.x + 5.0, end - 1.0, side), 0.0, head.y)
+    }
+  }
+}
+
+fn tie(left: F64, right: F64, side: F64) -> Text {
+  height = min(7.0, (right - left) / 5.0)
+  stroke([0.0, 0.2, 0.5, 0.8, 1.0].map(share => {
+    bulge = 4.0 * share * (1.0 - share)
+    (left + share * (right - left), side * (6.0 + height * bulge), 0.5 + 1.7 * bulge)
+  }))
+}
+
+fn Score.draw_entries(self, edit line: System, index: Size, stretch: F64) -> List<Placed> {
+  bar = @part.bars[index]
+  var placed = List<Placed>(), tick = @part.first_tick(index)
   line.width += bar_padding
   for entry in bar.entries {
     (x, value) = (line.width + @room_before(entry), entry.length.value)
@@ -100,7 +132,11 @@ fn Score.draw_entries(self, edit line: System, bar: Bar, stretch: F64) {
 
     draw_dots(edit line, entry.length, x, y)
     line.width = x + room_after(entry.length) + stretch * gap_after(entry.length)
+    placed.push(Placed { x, y, length: entry.length, tick, is_rest: entry.note is none })
+    tick += entry.length.ticks()
   }
+
+  placed
 }
 
 fn draw_head(edit line: System, head: Head) {

@@ -28,3 +28,31 @@ test "lines are filled, and every note is drawn once and in order" {
   expect lines.flat_map(line => line.heads.map(head => Int(head.note)))
     == List.filled_by(90, at => Int(at))
 }
+
+fn count_of(source: Str, kind: MarkKind) -> Int { heights_of(source, kind).size }
+
+test "whole notes and rests have no stems, and lone short notes have flags" {
+  expect count_of("c'1 c'2 r4 c'4", :stem) == 2
+  expect count_of("c'8 r c'16 r c'32", :flag) == 6
+}
+
+test "beams follow the beat" {
+  expect count_of("time: 6/8\nc'8 d' e' f' g' a'", :beam) == 4
+  expect count_of("time: 3/4\nc'8 d' e' f' g' a'", :beam) == 5
+  expect count_of("c'8. d'16", :beam) == 2
+  upbeat = lines_of("time: 4/4\nc'8 d' e' | f'1")[0]
+  expect upbeat.marks.filter(mark => mark.kind == :flag).map(mark => mark.x < upbeat.heads[1].x)
+    == [true]
+}
+
+test "each triplet gets one number" {
+  labels = lines_of("c'8t d' e' f'4t r8t g'4")[0].labels
+  expect labels.count(label => label.kind == :triplet) == 2
+}
+
+test "a tie is drawn on both sides of a line break" {
+  expect count_of("c'1~ | c'", :tie) == 1
+  expect lines_of("c'1~ | c'", width: 150.0)
+      .map(line => line.marks.count(mark => mark.kind == :tie))
+    == [1, 1]
+}
