@@ -1,0 +1,108 @@
+// Says in words where a note is, and why it's risky or needs its sign.
+import ../rules/pitch { Accidental, Pitch, in_signature }
+import ../rules/review { Decision }
+import ../rules/rhythm { Value, whole_note_ticks }
+import ../rules/risks { Risk, RiskKind, risks_at }
+import ../rules/signs { Verdict, in_force, needs_sign }
+import ./parse { Parsed }
+
+table risk_name(kind: RiskKind) -> Str {
+  :tie        => "Tie across the bar"
+  :lapsed     => "Lapsed sign"
+  :octave     => "Octave clash"
+  :key_change => "Key change"
+}
+
+pub table outcome(verdict: Verdict) -> Str {
+  :add     => "added"
+  :bracket => "bracketed"
+  :omit    => "left out"
+}
+
+pub fn status(decision: Decision) -> Text {
+  match decision {
+    :open => "open"
+    :reopened(_) => "reopened"
+    :settled(verdict) => outcome(verdict)
+  }
+}
+
+pub fn note_name(parsed: Parsed, at: Size) -> Text {
+  parsed.naming.shown(parsed.part.notes[at].pitch)
+}
+
+fn misread_name(parsed: Parsed, at: Size, accidental: Accidental) -> Text {
+  parsed.naming.shown(Pitch { ..parsed.part.notes[at].pitch, accidental })
+}
+
+pub fn bar_name(parsed: Parsed, at: Size) -> Text {
+  number = parsed.part.bar_number(parsed.part.notes[at].bar)
+  if number == 0 { "The upbeat" } else { "Bar {number}" }
+}
+
+// The bar, and the beat during which the note begins.
+pub fn place(parsed: Parsed, at: Size) -> Text {
+  index = parsed.part.notes[at].bar
+  bar = parsed.part.bars[index]
+  var tick = parsed.part.first_tick(index)
+  for entry in bar.entries {
+    if entry.note == at { break }
+    tick += entry.length.ticks()
+  }
+
+  unit = bar.meter?.unit else Value.quarter
+  "{bar_name(parsed, at)}, beat {tick * unit.number / whole_note_ticks + 1}"
+}
+
+pub fn topics(parsed: Parsed, at: Size) -> List<Text> {
+  if needs_sign(parsed.part.notes, at) { return ["Needed sign"] }
+  risks = risks_at(parsed.part.notes, at)
+  if risks.is_empty() { ["No risk found"] } else { risks.map(risk => "{risk_name(risk.kind)}") }
+}
+
+// There's one sentence for each topic.
+pub fn reasons(parsed: Parsed, at: Size) -> List<Text> {
+  if needs_sign(parsed.part.notes, at) { return [why_needed(parsed, at)] }
+  risks = risks_at(parsed.part.notes, at)
+  if risks.is_empty() {
+    return ["Nothing nearby makes this note risky, but it can have a reminder."]
+  }
+
+  risks.map(risk => why_risky(parsed, at, risk))
+}
+
+fn why_needed(parsed: Parsed, at: Size) -> Text {
+  notes = parsed.part.notes
+  sign = notes[at].pitch.accidental.word
+  if in_force(notes, at, notes[at]) is some(misread) {
+    return "Without its {sign} this note would be {misread_name(parsed, at, misread)}, so the sign has to stay."
+  }
+
+  "A sign that's tied into a bar counts only for the tied note, so this {sign} has to stay."
+}
+
+fn why_risky(parsed: Parsed, at: Size, risk: Risk) -> Text {
+  (name, misread) = (note_name(parsed, at), misread_name(parsed, at, risk.misread))
+  source = risk.source else at
+  match risk.kind {
+    :tie => "The tie carries {name} over the bar line. A player who starts here sees {misread}."
+    :lapsed =>
+      "{bar_name(parsed, source)} had {misread}. That ended at the bar line, so this is {name}."
+    :octave => "After {note_name(parsed, source)} in another octave, this {name} could be taken for {misread}."
+    :key_change => {
+      change = key_change_before(parsed, at)
+      key = parsed.naming.key_name(parsed.part.bars[change].key)
+      "The change to {key} in bar {parsed.part.bar_number(change)} turned {misread} into {name}."
+    }
+  }
+}
+
+// The index of the bar whose signature last changed this note's letter.
+fn key_change_before(parsed: Parsed, at: Size) -> Int {
+  note = parsed.part.notes[at]
+  last_in_old_key = parsed.part.bars[..note.bar].find_last_where(bar => {
+    in_signature(bar.key.signature, note.pitch.step) != note.in_key()
+  })
+
+  (last_in_old_key else panic("the key never changed")) + 1
+}

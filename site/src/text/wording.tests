@@ -1,0 +1,28 @@
+import ./parse { parse }
+
+fn last_reason(source: Str) -> Text {
+  parsed = parse(source)
+  reasons(parsed, parsed.part.notes.size - 1).join(" ")
+}
+
+test "each risk names the right notes" {
+  expect last_reason("c | fis' | f'")
+    == "Bar 2 had fis′. That ended at the bar line, so this is f′."
+  expect last_reason("b~ | b")
+    == "The tie carries b over the bar line. A player who starts here sees h."
+  expect last_reason("es e'") == "After es in another octave, this e′ could be taken for es′."
+  expect last_reason("c |\nkey: G-Dur\nd |\nkey: D-Dur\nfis")
+    == "The change to G-Dur in bar 2 turned f into fis."
+}
+
+test "a needed sign says what the note would be without it" {
+  expect last_reason("fis f")
+    == "Without its natural this note would be fis, so the sign has to stay."
+  expect last_reason("fis~ | fis fis").ends_with("so this sharp has to stay.")
+}
+
+test "beats count rests, and an upbeat's are counted from the end" {
+  parsed = parse("time: 6/8\nc8 | r4 d16 e")
+  expect [0, 1, 2].map(at => place(parsed, at))
+    == ["The upbeat, beat 6", "Bar 1, beat 3", "Bar 1, beat 3"]
+}
