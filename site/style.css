@@ -24,3 +24,27 @@ html, body { background: var(--desk) }
   background: var(--paper);
   box-shadow: 0 1px 3px rgb(60 40 10 / 0.07);
 }
+
+.caption { display: flex; flex-wrap: wrap; align-items: baseline; gap: 0.25rem 1rem; margin-bottom: 0.5rem }
+.caption h2 { margin: 0 auto 0 0; font-size: 1.25rem; overflow-wrap: anywhere }
+
+.tag {
+  padding: 0.1rem 0.55rem;
+  border-radius: 1rem;
+  background: color-mix(in srgb, var(--tint) 24%, transparent);
+  font-size: 0.75rem;
+  font-weight: 400;
+  white-space: nowrap;
+}
+
+.app { max-width: 84rem; margin: 0 auto; padding: 0 clamp(0.6rem, 2vw, 1.5rem) 2rem }
+.masthead { display: flex; flex-wrap: wrap; align-items: center; gap: 0.5rem 2rem; padding: 0.9rem 0 }
+.masthead h1 { margin: 0; font-size: clamp(1.05rem, 3vw, 1.5rem) }
+
+.review { display: grid; grid-template-columns: minmax(0, 1fr); align-items: start; gap: 1rem }
+.review .queue { max-height: 22rem }
+
+@media (min-width: 60rem) {
+  .review { grid-template: auto 1fr / 20rem minmax(0, 1fr) }
+  .review .queue { position: sticky; top: 1rem; grid-area: 1 / 1 / 3; max-height: calc(100dvh - 5.5rem) }
+}

@@ -1,9 +1,8 @@
-import ./desk
-import ./ui/staff { Staff }
+import ./ui/review_screen { ReviewScreen }
 
 view Page() {
-  <main class="paper">
-    <h1>{desk.part.title}</h1>
-    <Staff score={desk.score} label="The whole part"/>
-  </main>
+  <div class="app">
+    <header class="masthead"><h1>"Courtesy Accidental Review"</h1></header>
+    <main><ReviewScreen/></main>
+  </div>
 }

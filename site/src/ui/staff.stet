@@ -1,4 +1,3 @@
-import browser
 import ../staff/glyphs
 import ../staff/layout { Score }
 import ../staff/system { Head, System }
@@ -6,33 +5,37 @@ import ../staff/system { Head, System }
 // On a narrow screen the music shrinks, so that a line still holds about this many units.
 const least_line_width = 440.0
 
+var window_width = Window.size().0
+
+task follow_window {
+  loop {
+    await Window.wait_for(["resize"])
+    @window_width = Window.size().0
+  }
+}
+
 // The color of the ring behind a note.
 pub type Tint = open | reopened | settled | cause | clash
 
-// Draws the bars in `bars`, or all of them. `zoom` is the pixels to a unit.
+// Draws the bars in `bars`, or all of them. The fewer units in `line_width`, the larger they look.
 pub view Staff(
   score: Score,
   label: Str,
   bars: (Size, Size)? = none,
-  zoom: F64 = 0.85,
+  line_width: F64 = 1080.0,
   tints: Map<Size, Tint> = Map(),
   current: Size? = none,
   on.pick: Size,
   ...div,
 ) {
-  var pixels = 900.0
   live range = bars else (0, score.part.bars.size)
-  live width = max(@pixels / zoom, least_line_width)
+  live width = min(line_width, max(F64(@window_width) * 1.2, least_line_width))
   live systems = score.lay_out(@range.0, @range.1, @width)
 
-  fn follow_width(element: HTMLElement) {
-    if not window.supports("ResizeObserver") { return }
-    ResizeObserver(_ => @pixels = F64(element.client_width)).observe(element)
-  }
-
-  <div class="staff" role="img" aria-label={label} on.mount={follow_width(element)} ...>
+  <div class="staff" role="img" aria-label={label} ...>
     for index, line in @systems key index {
-      <svg viewBox="0 {line.top} {max(line.width, @width)} {line.bottom - line.top}">
+      margin = if bars is none { 0.0 } else { max(0.0, @width - line.width) / 2.0 }
+      <svg viewBox="{-margin} {line.top} {max(line.width, @width)} {line.bottom - line.top}">
         for head in line.heads {
           if tints.get(head.note) is some(tint) {
             <circle class="ring tint-{tint.name}" cx={head.x} cy={head.y} r="12"/>
@@ -56,7 +59,7 @@ view Ink(line: System) {
   }
 }
 
-view NoteHead(head: Head, on.click) {
+pub view NoteHead(head: Head, on.click) {
   left = head.left() - head.x
 
   <g

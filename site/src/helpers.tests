@@ -1,5 +1,6 @@
-// Reads a drawn staff back, for the page tests.
-import test_tabs { BrowserTab, css }
+// Helpers for the page tests.
+import json
+import test_tabs { BrowserTab, css, open_tab }
 import ./rules/pitch { Accidental }
 import ./staff/glyphs
 
@@ -13,3 +14,16 @@ pub fn sign_at(tab: BrowserTab, staff: Str, note: Int) -> Text {
     Accidental.all.first_where(one => outline == glyphs.sign(one)) else panic("an unknown sign")
   if tab.count(css("{head} .bracket")) == 2 { "({sign.word})" } else { sign.word }
 }
+
+// Opens the page on a part that has no verdicts yet.
+pub fn open_part(source: Str) -> BrowserTab {
+  tab = open_tab("/")
+  tab.store(:local, "work", json.fill(`{"source": ?}`, source))
+  tab
+}
+
+pub fn heading(tab: BrowserTab) -> Text { tab.texts(css(".spot h2")).join("") }
+
+pub fn statuses(tab: BrowserTab) -> List<Text> { tab.texts(css(".queue .tag")) }
+
+pub fn click_note(tab: BrowserTab, note: Int) { tab.click(css(".overview [data-note='{note}']")) }

@@ -1,0 +1,63 @@
+import test_tabs { css, open_tab }
+import ./helpers { click_note, heading, open_part, sign_at, statuses }
+
+with test_tabs
+
+test "the sample is drawn with just the signs that it needs" {
+  tab = open_tab("/")
+  expect List.filled_by(9, note => sign_at(tab, ".overview", note))
+    == ["", "", "", "", "sharp", "", "", "", ""]
+  expect tab.count(css(".overview .sign")) == 12
+
+  // The first note is the D just below the staff.
+  expect tab.attribute(css(".overview [data-note='0']"), "transform")?.ends_with(" 25)") == true
+}
+
+test "the sample's queue has each risky spot" {
+  tab = open_tab("/")
+  bars = [2, 4, 6, 7, 10, 11, 13, 14, 15, 17, 18, 18, 19, 20, 21]
+  expect tab.texts(css(".queue .place")).map(place => "{place.cut(',').0}")
+    == bars.map(bar => "Bar {bar}")
+  expect tab.texts(css(".queue small"))[..4]
+    == ["Lapsed sign", "Tie across the bar", "Lapsed sign", "Octave clash"]
+  expect heading(tab) == "Bar 2, beat 1: c\u{2033}"
+  expect tab.texts(css(".excerpt .label-bar_number")) == ["1", "2"]
+}
+
+test "each verdict is drawn, moves on to the next spot, and outlasts a reload" {
+  tab = open_part("fis gis ais | f g a")
+  tab.click("Add reminder")
+  expect heading(tab) == "Bar 2, beat 2: g" and tab.texts(css(".tally")) == ["1 of 3 decided"]
+  tab.click("Bracket it")
+  tab.click("Leave it out")
+  tab.reload()
+  expect statuses(tab) == ["added", "bracketed", "left out"]
+  expect [3, 4, 5].map(note => sign_at(tab, ".overview", note)) == ["natural", "(natural)", ""]
+  click_note(tab, 4)
+  tab.click("Clear verdict")
+  expect statuses(tab) == ["added", "open", "left out"] and sign_at(tab, ".excerpt", 4) == ""
+}
+
+test "a needed sign can't be left out or bracketed" {
+  tab = open_part("fis | fis")
+  click_note(tab, 1)
+  expect tab.is_disabled("Leave it out") and tab.is_disabled("Bracket it")
+  expect tab.has_text(css(".reasons"), "Without its sharp this note would be f,")
+}
+
+test "a saved verdict can't remove a needed sign either" {
+  tab = open_tab("/")
+  tab.store(
+    :local,
+    "work",
+    `{"source": "fis | f", "decisions": [{"settled": "omit"}, {"settled": "add"}]}`,
+  )
+  expect [0, 1].map(note => sign_at(tab, ".overview", note)) == ["sharp", "natural"]
+}
+
+test "a note that isn't risky can be given a reminder" {
+  tab = open_part("key: F-Dur\nb c")
+  click_note(tab, 0)
+  tab.click("Bracket it")
+  expect sign_at(tab, ".overview", 0) == "(flat)" and statuses(tab) == ["bracketed"]
+}

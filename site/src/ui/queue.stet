@@ -1,0 +1,39 @@
+import ../desk
+import ../text/wording
+import ./spot { tint_of }
+
+pub view Queue() {
+  total = desk.queue.size
+  decided = total - desk.open_count
+
+  <aside class="paper queue" aria-label="Queue">
+    <header>
+      <h2>"Queue"</h2>
+      <p class="muted tally">"{decided} of {total} decided"</p>
+      <progress aria-label="Spots decided" max={max(total, 1)} value={decided}></progress>
+    </header>
+    <ol id="queue">
+      for at in desk.queue key at row_height 52 { <Row at={at}/> }
+    </ol>
+  </aside>
+}
+
+view Row(at: Size) {
+  decision = desk.review.decisions.get(at) else return
+
+  <li>
+    <button class="plain" aria-current={desk.current == at} on.click={show_spot(at)}>
+      <i>{wording.note_name(desk.parsed, at)}</i>
+      <span>
+        <span class="place">{wording.place(desk.parsed, at)}</span>
+        <small>{wording.topics(desk.parsed, at).join(", ")}</small>
+      </span>
+      <span class="tag tint-{tint_of(decision).name}">{wording.status(decision)}</span>
+    </button>
+  </li>
+}
+
+pub fn show_spot(at: Size) {
+  desk.pick(at)
+  Window.scroll_into_view("spot")
+}

@@ -1,0 +1,29 @@
+import ../desk
+import ./queue { Queue, show_spot }
+import ./spot { SpotCard, tint_of }
+import ./staff { Staff }
+
+pub view ReviewScreen() {
+  live tints = Map.of(desk.queue, at => (at, tint_of(desk.review.decisions[at])))
+
+  <div class="review">
+    <div class="stack">
+      if desk.current is some(at) { <SpotCard at={at}/> }
+    </div>
+    <Queue/>
+    <section class="paper overview">
+      <header class="caption">
+        <h2>{desk.part.title}</h2>
+        <p class="muted">"Click any note to look at it."</p>
+      </header>
+      <Staff
+        class="pickable"
+        score={desk.score}
+        label="The whole part"
+        tints={@tints}
+        current={desk.current}
+        on.pick={show_spot(value)}
+      />
+    </section>
+  </div>
+}

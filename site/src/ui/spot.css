@@ -1,0 +1,20 @@
+.spot { display: grid; gap: 0.9rem; scroll-margin: 1rem }
+header { display: flex; flex-wrap: wrap; align-items: center; gap: 0.25rem }
+h2 { margin: 0 auto 0 0; font-size: 1.6rem }
+h2 i { color: var(--primary-text) }
+
+/* The height is steady, so that the buttons stay under the pointer from one spot to the next. */
+.excerpt { display: grid; align-content: center; aspect-ratio: 660 / 140 }
+
+.verdicts { display: grid; grid-template-columns: repeat(3, 1fr); gap: 0.75rem }
+.verdicts button { height: auto; padding: 0.5rem; gap: 0.75rem; font-size: 1rem }
+.verdicts button[aria-pressed="true"] { background: var(--primary); color: var(--primary-foreground) }
+.specimen { width: auto; height: 2.5rem; fill: currentColor }
+
+.reasons { display: grid; align-content: start; gap: 0.25rem; margin: 0; padding: 0; list-style: none }
+
+@media (max-width: 40rem) {
+  .excerpt { aspect-ratio: 460 / 140 }
+  .verdicts { gap: 0.4rem }
+  .verdicts button { flex-direction: column; gap: 0; font-size: 0.8rem }
+}

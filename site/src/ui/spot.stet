@@ -1,0 +1,103 @@
+// The card on which one note gets its verdict.
+import icons { Icon }
+import ../desk
+import ../rules/pitch { Accidental }
+import ../rules/review { Decision }
+import ../rules/signs { Verdict }
+import ../staff/system { Head }
+import ../text/wording
+import ./staff { NoteHead, Staff, Tint }
+
+pub table verdict_label(verdict: Verdict) -> Str {
+  :add     => "Add reminder"
+  :bracket => "Bracket it"
+  :omit    => "Leave it out"
+}
+
+pub table tint_of(decision: Decision) -> Tint {
+  :open        => :open
+  :reopened(_) => :reopened
+  :settled(_)  => :settled
+}
+
+pub view SpotCard(at: Size) {
+  note = desk.part.notes.get(at) else return
+  decision = desk.review.decisions[at]
+  topics = wording.topics(desk.parsed, at)
+
+  <section class="paper spot" id="spot" aria-label="The spot under review">
+    <header>
+      <h2 aria-live="polite">
+        "{wording.place(desk.parsed, at)}: " <i>{wording.note_name(desk.parsed, at)}</i>
+      </h2>
+      if decision != :open {
+        <button class="ghost small" on.click={desk.clear_verdict()}>
+          <Icon name={icons.eraser}/>"Clear verdict"
+        </button>
+      }
+    </header>
+    <Excerpt at={at} line_width={660.0} class="excerpt"/>
+    <div class="verdicts" role="group" aria-label="Verdict">
+      for verdict in Verdict.all {
+        <button
+          aria-pressed={decision == :settled(verdict)}
+          disabled={not desk.can_decide}
+          on.click={desk.decide(verdict)}
+        >
+          <Specimen sign={note.pitch.accidental} verdict={verdict}/>
+          {verdict_label(verdict)}
+        </button>
+      }
+    </div>
+    <ul class="reasons">
+      for index, reason in wording.reasons(desk.parsed, at) key index {
+        <li><b>"{topics[index]}. "</b>{reason}</li>
+      }
+      if decision is :reopened(verdict) {
+        <li>
+          <b>"Reopened. "</b>
+          "The reminder was {wording.outcome(verdict)}, but an edit changed what that rested on."
+        </li>
+      }
+    </ul>
+  </section>
+}
+
+// A note's bar and the one before, with rings on the note and on whatever makes it risky.
+pub view Excerpt(at: Size, line_width: F64, ...div) {
+  note = desk.part.notes.get(at) else return
+  <div ...>
+    <Staff
+      score={desk.score}
+      label="The music at {wording.place(desk.parsed, at).lower_ascii()}"
+      bars={(max(note.bar, 1) - 1, note.bar + 1)}
+      line_width={line_width}
+      tints={tints_around(at)}
+      current={at}
+    />
+  </div>
+}
+
+fn tints_around(at: Size) -> Map<Size, Tint> {
+  causes = desk.review.risks(at).filter_map(risk => risk.source)
+  var tints = Map.of(causes, cause => (cause, Tint.cause))
+  if desk.queue.has(at) { tints[at] = tint_of(desk.review.decisions[at]) }
+  tints
+}
+
+// How the note would look with this verdict.
+view Specimen(sign: Accidental, verdict: Verdict) {
+  shown: Accidental? = if verdict == :omit { none } else { sign }
+  head = Head {
+    note: 0,
+    x: 0.0,
+    y: 0.0,
+    value: :quarter,
+    sign: shown,
+    is_bracketed: verdict == :bracket,
+  }
+
+  <svg class="specimen" viewBox="{head.left() - 1.0} -18 {9.0 - head.left()} 36" aria-hidden="true">
+    <NoteHead head={head}/>
+  </svg>
+}
