@@ -11,6 +11,8 @@
 
 html, body { background: var(--desk) }
 
+h2, h3 { font-family: var(--font-heading) }
+
 .tint-open { --tint: light-dark(#e8a10c, #d9a02b) }
 .tint-reopened { --tint: light-dark(#9455d6, #b384ea) }
 .tint-settled { --tint: light-dark(#3d9c68, #4fb57e) }
@@ -36,6 +38,9 @@ html, body { background: var(--desk) }
   font-weight: 400;
   white-space: nowrap;
 }
+
+.passages { display: grid; grid-template-columns: repeat(auto-fill, minmax(15rem, 1fr)); gap: 0.6rem }
+.passage { padding: 0.6rem; border: 1px solid var(--border); border-radius: 0.5rem; background: var(--paper) }
 
 .app { max-width: 84rem; margin: 0 auto; padding: 0 clamp(0.6rem, 2vw, 1.5rem) 2rem }
 .masthead { display: flex; flex-wrap: wrap; align-items: center; gap: 0.5rem 2rem; padding: 0.9rem 0 }

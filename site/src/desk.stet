@@ -1,6 +1,7 @@
 // The part that's under review, and all that follows from it.
 import json { Json }
 import storage
+import ./rules/parallels
 import ./rules/review { Decision, Review }
 import ./rules/signs { Verdict, needs_sign }
 import ./samples
@@ -21,6 +22,8 @@ pub live queue = @review.queue()
 pub live score = Score { part: @part, printed: @review.printed(), spots: Set.of(@queue) }
 pub live open_count = @queue.count(at => @review.decisions[at] is not :settled(_))
 
+live families = parallels.families(@part)
+
 var picked: Size? = none
 
 // The note that's shown. Until one is picked, it's the first that's waiting for a verdict.
@@ -34,7 +37,38 @@ pub live current: Size? = if @picked is some(at) and at < @part.notes.size {
 
 pub live can_decide = @current is some(at) and not needs_sign(@part.notes, at)
 
-pub fn pick(at: Size) { @picked = at }
+pub live current_verdict: Verdict? = if @current is some(at) {
+  @review.decisions[at].verdict()
+} else {
+  none
+}
+
+pub live repeats: List<Size> = if @current is some(at) {
+  parallels.parallels_of(@families, at)
+} else {
+  []
+}
+
+var has_answered_offers = false
+
+// The repeats that the current verdict could be extended to.
+pub live offers = @repeats.filter(
+  at => not @has_answered_offers
+    and @current_verdict is some(verdict)
+    and @review.decisions[at] != :settled(verdict)
+)
+
+// Only open offers start out ticked, so that no verdict is overwritten by accident.
+var own_ticks = Map<Size, Bool>()
+pub live ticked = @offers.filter(at => @own_ticks.get(at) else (@review.decisions[at] == :open))
+
+pub fn tick(at: Size, is_ticked: Bool) { @own_ticks[at] = is_ticked }
+
+pub fn pick(at: Size?) {
+  @picked = at
+  @own_ticks = Map()
+  @has_answered_offers = false
+}
 
 pub fn go_to_next_open() {
   if @review.next_open(@current else 0) is some(at) { pick(at) }
@@ -44,6 +78,18 @@ pub fn decide(verdict: Verdict) {
   at = @current else return
   if not @can_decide { return }
   record([at], :settled(verdict))
+  if @offers.is_empty() { go_to_next_open() }
+}
+
+pub fn extend() {
+  verdict = @current_verdict else return
+  if @ticked.is_empty() { return }
+  record(@ticked, :settled(verdict))
+  decline_offers()
+}
+
+pub fn decline_offers() {
+  @has_answered_offers = true
   go_to_next_open()
 }
 
@@ -52,8 +98,8 @@ pub fn clear_verdict() {
 }
 
 fn record(notes: [Size], decision: Decision) {
-  @picked = @current
   var changed = copy @review
   for at in notes { changed.decide(at, decision) }
+  pick(@current)
   @saved.set(Work { source: @source, decisions: changed.decisions })
 }

@@ -106,3 +106,11 @@ fn key_change_before(parsed: Parsed, at: Size) -> Int {
 
   (last_in_old_key else panic("the key never changed")) + 1
 }
+
+// Such as "bar 6", or "bars 6, 10 and 18".
+pub fn bar_list(parsed: Parsed, notes: [Size]) -> Text {
+  numbers = notes.map(at => "{parsed.part.bar_number(parsed.part.notes[at].bar)}")
+  last = numbers.last() else return "no bars"
+  if numbers.size == 1 { return "bar {last}" }
+  "bars {numbers[..numbers.size - 1].join(", ")} and {last}"
+}

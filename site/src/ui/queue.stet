@@ -1,6 +1,6 @@
 import ../desk
 import ../text/wording
-import ./spot { tint_of }
+import ./spot { Status }
 
 pub view Queue() {
   total = desk.queue.size
@@ -19,7 +19,7 @@ pub view Queue() {
 }
 
 view Row(at: Size) {
-  decision = desk.review.decisions.get(at) else return
+  if at >= desk.part.notes.size { return }
 
   <li>
     <button class="plain" aria-current={desk.current == at} on.click={show_spot(at)}>
@@ -28,7 +28,7 @@ view Row(at: Size) {
         <span class="place">{wording.place(desk.parsed, at)}</span>
         <small>{wording.topics(desk.parsed, at).join(", ")}</small>
       </span>
-      <span class="tag tint-{tint_of(decision).name}">{wording.status(decision)}</span>
+      <Status at={at}/>
     </button>
   </li>
 }

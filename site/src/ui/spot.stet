@@ -6,6 +6,7 @@ import ../rules/review { Decision }
 import ../rules/signs { Verdict }
 import ../staff/system { Head }
 import ../text/wording
+import ./repeats { Repeats }
 import ./staff { NoteHead, Staff, Tint }
 
 pub table verdict_label(verdict: Verdict) -> Str {
@@ -60,6 +61,7 @@ pub view SpotCard(at: Size) {
         </li>
       }
     </ul>
+    <Repeats at={at}/>
   </section>
 }
 
@@ -100,4 +102,10 @@ view Specimen(sign: Accidental, verdict: Verdict) {
   <svg class="specimen" viewBox="{head.left() - 1.0} -18 {9.0 - head.left()} 36" aria-hidden="true">
     <NoteHead head={head}/>
   </svg>
+}
+
+pub view Status(at: Size) {
+  decision = desk.review.decisions.get(at) else return
+
+  <span class="tag end tint-{tint_of(decision).name}">{wording.status(decision)}</span>
 }
