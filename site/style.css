@@ -49,7 +49,31 @@ h2, h3 { font-family: var(--font-heading) }
 .review { display: grid; grid-template-columns: minmax(0, 1fr); align-items: start; gap: 1rem }
 .review .queue { max-height: 22rem }
 
+.banner {
+  display: flex;
+  flex-wrap: wrap;
+  align-items: center;
+  justify-content: space-between;
+  gap: 0.5rem;
+  padding: 0.6rem 1rem;
+  border-radius: 0.75rem;
+  background: color-mix(in srgb, var(--tint) 20%, var(--paper));
+}
+
+.notes {
+  --code-min-height: 14rem;
+  --code-max-height: 62dvh;
+  display: grid;
+  grid-template-columns: minmax(0, 1fr);
+  align-items: start;
+  gap: 1rem;
+}
+
+.preview { max-height: 60dvh; overflow-y: auto }
+.problems { margin: 0; padding: 0; list-style: none; overflow-wrap: anywhere }
+
 @media (min-width: 60rem) {
+  .notes { grid-template-columns: repeat(2, minmax(0, 1fr)) }
   .review { grid-template: auto 1fr / 20rem minmax(0, 1fr) }
   .review .queue { position: sticky; top: 1rem; grid-area: 1 / 1 / 3; max-height: calc(100dvh - 5.5rem) }
 }

@@ -1,8 +1,38 @@
+import widgets/dialog
+import widgets/tabs
+import ./draft
+import ./screens { Screen }
+import ./ui/notes_screen { NotesScreen }
 import ./ui/review_screen { ReviewScreen }
 
 view Page() {
   <div class="app">
-    <header class="masthead"><h1>"Courtesy Accidental Review"</h1></header>
-    <main><ReviewScreen/></main>
+    <header class="masthead">
+      <h1>"Courtesy Accidental Review"</h1>
+      <tabs.Tabs
+        id="screens"
+        aria-label="Steps"
+        items={Screen.all}
+        selected={screens.shown}
+        on.select={screens.show(value)}
+      >
+        view label(screen) { {screen.label} }
+      </tabs.Tabs>
+    </header>
+    <main>
+      <tabs.Panel id="screens" class="stack">
+        if draft.is_changed and screens.shown != :notes {
+          <p class="banner tint-open">
+            "You've changed the notes, but haven't applied that yet."
+            <button class="small" on.click={screens.show(:notes)}>"Back to the notes"</button>
+          </p>
+        }
+        match screens.shown {
+          :notes => <NotesScreen/>
+          :review => <ReviewScreen/>
+        }
+      </tabs.Panel>
+    </main>
+    <dialog.ConfirmDialog/>
   </div>
 }

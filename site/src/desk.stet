@@ -100,6 +100,11 @@ pub fn clear_verdict() {
 fn record(notes: [Size], decision: Decision) {
   var changed = copy @review
   for at in notes { changed.decide(at, decision) }
-  pick(@current)
-  @saved.set(Work { source: @source, decisions: changed.decisions })
+  replace_work(Work { source: @source, decisions: changed.decisions }, @current)
+}
+
+// Every change goes through here. `at` is the note to show afterward.
+pub fn replace_work(work: Work, at: Size?) {
+  pick(at)
+  @saved.set(work)
 }

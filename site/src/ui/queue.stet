@@ -1,4 +1,5 @@
 import ../desk
+import ../screens { show_spot }
 import ../text/wording
 import ./spot { Status }
 
@@ -31,9 +32,4 @@ view Row(at: Size) {
       <Status at={at}/>
     </button>
   </li>
-}
-
-pub fn show_spot(at: Size) {
-  desk.pick(at)
-  Window.scroll_into_view("spot")
 }

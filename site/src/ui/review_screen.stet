@@ -1,5 +1,6 @@
 import ../desk
-import ./queue { Queue, show_spot }
+import ../screens { show_spot }
+import ./queue { Queue }
 import ./spot { SpotCard, tint_of }
 import ./staff { Staff }
 

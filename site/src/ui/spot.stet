@@ -6,6 +6,7 @@ import ../rules/review { Decision }
 import ../rules/signs { Verdict }
 import ../staff/system { Head }
 import ../text/wording
+import ./notes_screen { edit_note }
 import ./repeats { Repeats }
 import ./staff { NoteHead, Staff, Tint }
 
@@ -36,6 +37,9 @@ pub view SpotCard(at: Size) {
           <Icon name={icons.eraser}/>"Clear verdict"
         </button>
       }
+      <button class="ghost small" on.click={edit_note(at)}>
+        <Icon name={icons.pencil}/>"Edit note"
+      </button>
     </header>
     <Excerpt at={at} line_width={660.0} class="excerpt"/>
     <div class="verdicts" role="group" aria-label="Verdict">

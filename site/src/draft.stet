@@ -1,0 +1,42 @@
+// The text in the editor. It reaches the review only when it's applied, so that a half-typed note
+// never reopens a decision.
+import json { Json }
+import storage
+import ./desk { Work }
+import ./rules/edits { Edit }
+import ./rules/origins
+import ./text/parse { parse }
+
+// The text is none while it's the same as the part under review.
+data Draft { text: Text? = none }
+Draft is Json
+
+live saved = storage.slot("draft", Draft {})
+
+pub live text = @saved.value.text else desk.source
+pub live is_changed = @text != desk.source
+pub live parsed = parse(@text)
+pub live can_apply = @is_changed and not @parsed.has_errors()
+
+live change = Edit {
+  before: desk.part.notes,
+  after: @parsed.part.notes,
+  origins: origins.find(desk.part, @parsed.part),
+}
+
+// The review as it would be with the draft applied.
+pub live review = @change.apply(desk.review.decisions)
+pub live impact = @change.impact(desk.review.decisions)
+
+pub fn set(typed: Str) {
+  @saved.set(if typed == desk.source { Draft {} } else { Draft { text: typed } })
+}
+
+pub fn discard() { @saved.set(Draft {}) }
+
+pub fn apply() {
+  if not @can_apply { return }
+  first_reopened = @impact.reopened.first()
+  desk.replace_work(Work { source: @text, decisions: @review.decisions }, first_reopened)
+  discard()
+}

@@ -1,0 +1,61 @@
+import test_tabs { BrowserTab, css }
+import ./helpers { heading, open_part, sign_at, statuses }
+
+with test_tabs
+
+const field = "The part's notes"
+
+fn with_three_verdicts() -> BrowserTab {
+  tab = open_part("fis gis ais | f g a")
+  for verdict in ["Add reminder", "Bracket it", "Leave it out"] { tab.click(verdict) }
+  tab.click("Notes")
+  tab
+}
+
+test "an edit says what it will reopen, and then reopens just that" {
+  tab = with_three_verdicts()
+  tab.type(field, "c | fis ges ais | f g a")
+  expect tab.texts(css(".impact")) == ["This edit keeps 2 verdicts and reopens 1, in bar 3."]
+  expect sign_at(tab, ".preview", 2) == "flat"
+  tab.click("Apply and review")
+  expect statuses(tab) == ["added", "reopened", "left out"] and heading(tab) == "Bar 3, beat 2: g"
+  expect tab.has_text(css(".reasons"), "The reminder was bracketed")
+  expect [4, 5].map(note => sign_at(tab, ".overview", note)) == ["natural", ""]
+}
+
+test "a sign that was left out is printed once an edit makes it needed" {
+  tab = with_three_verdicts()
+  tab.type(field, "fis gis ais | f g as a")
+  expect tab.has_text(css(".impact"), "keeps 2 verdicts and reopens none. It drops 1,")
+  tab.click("Apply and review")
+  expect sign_at(tab, ".overview", 6) == "natural" and statuses(tab) == ["added", "bracketed"]
+}
+
+test "typing something and taking it back costs no verdict" {
+  tab = with_three_verdicts()
+  tab.type(field, "")
+  tab.type(field, "fis gis ais |\nf g a % as before")
+  tab.click("Apply and review")
+  expect statuses(tab) == ["added", "bracketed", "left out"]
+}
+
+test "a draft with a mistake can't be applied, outlasts a reload, and can be discarded" {
+  tab = with_three_verdicts()
+  tab.type(field, "c |\nFis")
+  expect tab.texts(css(".problems li"))
+    == ["Line 2: “Fis” isn't a note. Write names in small letters."]
+  expect tab.is_disabled("Apply and review")
+  tab.reload()
+  tab.click("Back to the notes")
+  expect tab.value(field) == "c |\nFis"
+  tab.click("Discard changes")
+  tab.click("Discard")
+  expect tab.value(field) == "fis gis ais | f g a"
+}
+
+test "Edit note puts the caret after that note" {
+  tab = open_part("title: Ländler\nfis | f g")
+  tab.click("Edit note")
+  tab.press("2")
+  expect tab.value(field) == "title: Ländler\nfis | f2 g"
+}
