@@ -72,8 +72,25 @@ h2, h3 { font-family: var(--font-heading) }
 .preview { max-height: 60dvh; overflow-y: auto }
 .problems { margin: 0; padding: 0; list-style: none; overflow-wrap: anywhere }
 
-@media (min-width: 60rem) {
+.marked { display: grid; grid-template-columns: minmax(0, 1fr); align-items: start; gap: 1rem }
+.findings h2 { font-size: 1.25rem }
+.clash { display: grid; gap: 0.5rem }
+.clash h3 { font-size: 1.05rem; color: var(--primary-text) }
+.habits { margin: 0; padding: 0; list-style: none }
+.sheet { padding: 1rem clamp(1rem, 3vw, 2.5rem) 3rem }
+.sheet h2 { margin: 1.25rem 0 1.5rem; font-size: 2rem; text-align: center; overflow-wrap: anywhere }
+.sheet .staff svg { margin-bottom: 1.2% }
+
+@media screen and (min-width: 60rem) {
+  .marked { grid-template-columns: 24rem minmax(0, 1fr) }
   .notes { grid-template-columns: repeat(2, minmax(0, 1fr)) }
   .review { grid-template: auto 1fr / 20rem minmax(0, 1fr) }
   .review .queue { position: sticky; top: 1rem; grid-area: 1 / 1 / 3; max-height: calc(100dvh - 5.5rem) }
+}
+
+@media print {
+  html, body, .sheet { border: 0; background: none; box-shadow: none }
+  .masthead, .banner, .findings, .outputs { display: none }
+  .marked { display: block }
+  .app, .sheet { padding: 0 0.25rem }
 }

@@ -2,6 +2,7 @@ import widgets/dialog
 import widgets/tabs
 import ./draft
 import ./screens { Screen }
+import ./ui/marked_screen { MarkedScreen }
 import ./ui/notes_screen { NotesScreen }
 import ./ui/review_screen { ReviewScreen }
 
@@ -30,6 +31,7 @@ view Page() {
         match screens.shown {
           :notes => <NotesScreen/>
           :review => <ReviewScreen/>
+          :marked => <MarkedScreen/>
         }
       </tabs.Panel>
     </main>

@@ -23,6 +23,7 @@ pub live score = Score { part: @part, printed: @review.printed(), spots: Set.of(
 pub live open_count = @queue.count(at => @review.decisions[at] is not :settled(_))
 
 live families = parallels.families(@part)
+pub live clashes = parallels.clashes(@families, @review.decisions)
 
 var picked: Size? = none
 
@@ -97,7 +98,7 @@ pub fn clear_verdict() {
   if @current is some(at) { record([at], :open) }
 }
 
-fn record(notes: [Size], decision: Decision) {
+pub fn record(notes: [Size], decision: Decision) {
   var changed = copy @review
   for at in notes { changed.decide(at, decision) }
   replace_work(Work { source: @source, decisions: changed.decisions }, @current)

@@ -3,6 +3,7 @@ import ./desk
 pub table Screen | label: Str {
   notes          | "Notes"
   review         | "Review"
+  marked         | "Marked part"
 }
 
 pub var shown: Screen = if desk.part.notes.is_empty() { :notes } else { :review }

@@ -69,3 +69,9 @@ pub fn is_inconsistent(family: [Size], decisions: [Decision]) -> Bool {
   lead = family.first_where(at => decisions[at] is :settled(_)) else return false
   family.any(at => decisions[at] is :settled(_) and decisions[at] != decisions[lead])
 }
+
+// The notes that have verdicts, in each family whose verdicts differ.
+pub fn clashes(all: [List<Size>], decisions: [Decision]) -> List<List<Size>> {
+  inconsistent = all.filter(family => is_inconsistent(family, decisions))
+  inconsistent.map(family => family.filter(at => decisions[at] is :settled(_)))
+}

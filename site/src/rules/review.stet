@@ -1,7 +1,7 @@
 // The engraver's decisions.
 import json { Json }
 import ./note { Note }
-import ./risks { Risk, risks_at }
+import ./risks { Risk, RiskKind, risks_at }
 import ./signs { Printed, Verdict, engrave, needs_sign }
 
 // A reopened decision remembers its old verdict, but no longer prints it.
@@ -60,6 +60,11 @@ pub fn Review.queue(self) -> List<Size> {
 pub fn Review.next_open(self, after: Int) -> Size? {
   waiting = @queue().filter(at => @decisions[at] is not :settled(_))
   waiting.first_where(at => at > after) else try waiting.first()
+}
+
+pub fn Review.count(self, kind: RiskKind, verdict: Verdict) -> Int {
+  @queue()
+    .count(at => @decisions[at] == :settled(verdict) and @risks(at).any(risk => risk.kind == kind))
 }
 
 // The marked part. A note with no verdict gets no reminder.

@@ -6,7 +6,7 @@ import ../rules/risks { Risk, RiskKind, risks_at }
 import ../rules/signs { Verdict, in_force, needs_sign }
 import ./parse { Parsed }
 
-table risk_name(kind: RiskKind) -> Str {
+pub table risk_name(kind: RiskKind) -> Str {
   :tie        => "Tie across the bar"
   :lapsed     => "Lapsed sign"
   :octave     => "Octave clash"

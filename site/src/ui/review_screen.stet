@@ -10,6 +10,7 @@ pub view ReviewScreen() {
   <div class="review">
     <div class="stack">
       if desk.current is some(at) { <SpotCard at={at}/> }
+      if desk.open_count == 0 { <Finished/> }
     </div>
     <Queue/>
     <section class="paper overview">
@@ -27,4 +28,20 @@ pub view ReviewScreen() {
       />
     </section>
   </div>
+}
+
+view Finished() {
+  <p class="banner tint-settled" role="status">
+    <span>
+      if desk.queue.is_empty() {
+        "Nothing in this part looks risky."
+      } else {
+        "Every spot has a verdict."
+      }
+      if not desk.clashes.is_empty() {
+        " {desk.clashes.size.with_noun("passage is", "passages are")} marked inconsistently."
+      }
+    </span>
+    <button on.click={screens.show(:marked)}>"See the marked part"</button>
+  </p>
 }
