@@ -30,3 +30,51 @@ test "open spots are counted, and aren't called inconsistent" {
   tab.click("Go on reviewing")
   expect heading(tab) == "Bar 4, beat 1: f"
 }
+
+const short_piece = """
+  title: "Max" & <Moritz>
+  names: english
+  clef: bass
+  key: D minor
+  time: 2/4
+  b4~ | b4. r8 | bb8t a g f4
+  """
+
+fn downloaded(button: Str) -> Text {
+  tab = open_part(short_piece)
+  for step in ["Bracket it", "Add reminder", "Marked part", button] { tab.click(step) }
+  tab.downloads()[0].text()
+}
+
+test "the LilyPond file has the notes and the verdicts" {
+  expect downloaded("LilyPond").lines()[2..] == [
+    `\header { title = "\"Max\" & <Moritz>" }`,
+    "",
+    `{`,
+    `  \clef bass`,
+    `  \key d \minor`,
+    `  \time 2/4`,
+    `  \partial 1*96/384`,
+    `  h!4~ |`,
+    `  h?4. r8 |`,
+    `  \tuplet 3/2 { b!8 a8 g8 } f4 |`,
+    `  \bar "|."`,
+    `}`,
+  ]
+}
+
+test "the MusicXML file has the notes and the verdicts" {
+  xml = downloaded("MusicXML")
+  pieces = [
+    `<work-title>"Max" &amp; &lt;Moritz&gt;</work-title>`,
+    `<measure number="0" implicit="yes">`,
+    `<divisions>96</divisions><key><fifths>-1</fifths><mode>minor</mode></key>`,
+    `<step>B</step><alter>0</alter><octave>3</octave></pitch><duration>144</duration>`,
+    `<tie type="stop"/><type>quarter</type><dot/><accidental parentheses="yes">natural<`,
+    `<step>B</step><alter>-1</alter><octave>3</octave></pitch><duration>32</duration>`,
+    `<type>eighth</type><accidental>flat</accidental><time-modification>`,
+    `<note><rest/><duration>48</duration><type>eighth</type></note>`,
+  ]
+  for piece in pieces { expect xml.contains(piece) }
+  expect xml.lines().count(line => line.contains("<accidental")) == 3
+}

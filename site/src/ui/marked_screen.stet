@@ -1,6 +1,7 @@
 // The result: the marked part, and the choices in it that disagree.
 import icons { Icon }
 import ../desk
+import ../downloads
 import ../rules/risks { RiskKind }
 import ../rules/signs { Verdict }
 import ../screens { show_spot }
@@ -28,7 +29,13 @@ pub view MarkedScreen() {
     </div>
     <section class="paper sheet">
       <div class="row outputs">
-        <button class="ghost end" on.click={Window.print()}>
+        <button class="ghost end" on.click={downloads.as_music_xml()}>
+          <Icon name={icons.download}/>"MusicXML"
+        </button>
+        <button class="ghost" on.click={downloads.as_lilypond()}>
+          <Icon name={icons.download}/>"LilyPond"
+        </button>
+        <button class="ghost" on.click={Window.print()}>
           <Icon name={icons.printer}/>"Print"
         </button>
       </div>
