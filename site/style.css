@@ -44,6 +44,7 @@ h2, h3 { font-family: var(--font-heading) }
 
 .app { max-width: 84rem; margin: 0 auto; padding: 0 clamp(0.6rem, 2vw, 1.5rem) 2rem }
 .masthead { display: flex; flex-wrap: wrap; align-items: center; gap: 0.5rem 2rem; padding: 0.9rem 0 }
+.toolbar { display: flex; gap: 0.15rem; margin-left: auto }
 .masthead h1 { margin: 0; font-size: clamp(1.05rem, 3vw, 1.5rem) }
 
 .review { display: grid; grid-template-columns: minmax(0, 1fr); align-items: start; gap: 1rem }

@@ -1,13 +1,17 @@
 import widgets/dialog
 import widgets/tabs
+import widgets/tooltips
+import ./commands
 import ./draft
 import ./screens { Screen }
+import ./ui/help { Help }
 import ./ui/marked_screen { MarkedScreen }
 import ./ui/notes_screen { NotesScreen }
 import ./ui/review_screen { ReviewScreen }
+import ./ui/toolbar { Toolbar }
 
 view Page() {
-  <div class="app">
+  <div class="app" on.keydown={commands.press(event)}>
     <header class="masthead">
       <h1>"Courtesy Accidental Review"</h1>
       <tabs.Tabs
@@ -19,6 +23,7 @@ view Page() {
       >
         view label(screen) { {screen.label} }
       </tabs.Tabs>
+      <Toolbar/>
     </header>
     <main>
       <tabs.Panel id="screens" class="stack">
@@ -35,6 +40,8 @@ view Page() {
         }
       </tabs.Panel>
     </main>
+    if screens.is_help_open { <Help on.close={screens.set_help_open(false)}/> }
     <dialog.ConfirmDialog/>
+    <tooltips.Tooltips/>
   </div>
 }

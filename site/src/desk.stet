@@ -1,6 +1,7 @@
 // The part that's under review, and all that follows from it.
 import json { Json }
 import storage
+import extra/undo
 import ./rules/parallels
 import ./rules/review { Decision, Review }
 import ./rules/signs { Verdict, needs_sign }
@@ -12,7 +13,15 @@ import ./text/parse { parse }
 pub data Work { source: Text, decisions: List<Decision> = [] }
 Work is Json
 
-live saved = storage.slot("work", Work { source: samples.laendler })
+// Undo also goes back to the note that was shown.
+data Snapshot { work: Work, current: Size? }
+
+var history = undo.History<Snapshot>.new(max_steps: 200)
+pub live can_undo = @history.can_undo()
+pub live can_redo = @history.can_redo()
+
+live saved =
+  storage.slot("work", Work { source: samples.laendler }, on.outside_change: @history.clear())
 
 pub live source = @saved.value.source
 pub live parsed = parse(@source)
@@ -75,6 +84,22 @@ pub fn go_to_next_open() {
   if @review.next_open(@current else 0) is some(at) { pick(at) }
 }
 
+pub fn step_spot(direction: Int) {
+  here = @current else return
+  next = if direction > 0 {
+    @queue.first_where(at => at > here)
+  } else {
+    @queue.last_where(at => at < here)
+  }
+
+  if next is some(at) { pick(at) }
+}
+
+pub fn step_note(direction: Int) {
+  next = @current.map(at => at + direction) else 0
+  if 0 <= next < @part.notes.size { pick(next) }
+}
+
 pub fn decide(verdict: Verdict) {
   at = @current else return
   if not @can_decide { return }
@@ -106,6 +131,24 @@ pub fn record(notes: [Size], decision: Decision) {
 
 // Every change goes through here. `at` is the note to show afterward.
 pub fn replace_work(work: Work, at: Size?) {
-  pick(at)
-  @saved.set(work)
+  if work != @saved.value {
+    @history.record(Snapshot { work: @saved.value, current: @current })
+  }
+
+  show(Snapshot { work, current: at })
+}
+
+fn show(snapshot: Snapshot) {
+  pick(snapshot.current)
+  @saved.set(snapshot.work)
+}
+
+pub fn undo_step() {
+  var snapshot = Snapshot { work: @saved.value, current: @current }
+  if @history.undo(edit snapshot) { show(snapshot) }
+}
+
+pub fn redo_step() {
+  var snapshot = Snapshot { work: @saved.value, current: @current }
+  if @history.redo(edit snapshot) { show(snapshot) }
 }

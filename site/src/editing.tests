@@ -59,3 +59,12 @@ test "Edit note puts the caret after that note" {
   tab.press("2")
   expect tab.value(field) == "title: Ländler\nfis | f2 g"
 }
+
+test "undoing an edit brings back its notes and their verdicts" {
+  tab = with_three_verdicts()
+  tab.type(field, "c d e")
+  tab.click("Apply and review")
+  expect tab.is_visible("Nothing in this part looks risky.")
+  tab.click("Undo")
+  expect statuses(tab) == ["added", "bracketed", "left out"]
+}

@@ -88,3 +88,30 @@ test "a repeat that has another verdict keeps it unless it's ticked" {
   tab.click("Extend to 1 passage")
   expect statuses(tab) == ["left out", "left out", "left out"]
 }
+
+test "a review can be done from the keyboard, and an extension is undone in one step" {
+  tab = open_part(three_times)
+  for key in ["j", "j", "j", "k", "b", "e"] { tab.press(key) }
+  expect statuses(tab) == ["bracketed", "bracketed", "bracketed"]
+  tab.press("ctrl+z")
+  expect statuses(tab) == ["open", "bracketed", "open"] and heading(tab) == "Bar 4, beat 1: f"
+  tab.click("Redo")
+  expect statuses(tab) == ["bracketed", "bracketed", "bracketed"]
+}
+
+test "keys give no verdict to a needed sign, behind the help, or on another screen" {
+  tab = open_part("fis | f")
+  for key in ["shift+k", "l", "shift+j", "?", "a", "escape"] { tab.press(key) }
+  tab.click("Marked part")
+  tab.press("a")
+  expect tab.is_disabled("Undo")
+    and [0, 1].map(note => sign_at(tab, ".sheet", note)) == ["sharp", ""]
+}
+
+test "two tabs share their verdicts, and neither can undo the other's" {
+  first = open_part("fis gis | f g")
+  second = open_tab("/")
+  first.click("Add reminder")
+  second.click("Leave it out")
+  expect statuses(first) == ["added", "left out"] and first.is_disabled("Undo")
+}

@@ -15,3 +15,7 @@ pub fn show_spot(at: Size) {
   desk.pick(at)
   Window.scroll_into_view("spot")
 }
+
+pub var is_help_open = false
+
+pub fn set_help_open(is_open: Bool) { @is_help_open = is_open }

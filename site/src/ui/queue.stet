@@ -4,6 +4,12 @@ import ../text/wording
 import ./spot { Status }
 
 pub view Queue() {
+  task follow_current {
+    restart on desk.current
+
+    if desk.current is some(at) { Window.reveal_row("queue", "{at}") }
+  }
+
   total = desk.queue.size
   decided = total - desk.open_count
 

@@ -1,5 +1,6 @@
 // The card on which one note gets its verdict.
 import icons { Icon }
+import ../commands { verdict_key }
 import ../desk
 import ../rules/pitch { Accidental }
 import ../rules/review { Decision }
@@ -51,6 +52,7 @@ pub view SpotCard(at: Size) {
         >
           <Specimen sign={note.pitch.accidental} verdict={verdict}/>
           {verdict_label(verdict)}
+          <kbd class="wide-only" aria-hidden="true">{verdict_key(verdict).upper_ascii()}</kbd>
         </button>
       }
     </div>
