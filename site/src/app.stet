@@ -1,5 +1,6 @@
 import widgets/dialog
 import widgets/tabs
+import widgets/toasts
 import widgets/tooltips
 import ./commands
 import ./draft
@@ -42,6 +43,7 @@ view Page() {
     </main>
     if screens.is_help_open { <Help on.close={screens.set_help_open(false)}/> }
     <dialog.ConfirmDialog/>
+    <toasts.ToastList/>
     <tooltips.Tooltips/>
   </div>
 }

@@ -38,3 +38,5 @@ pub const barcarolle = """
   clef: tenor
   f#'4 e'8 d' c#' b | bb4 a8 g4 a8 | b4 c#'8 d'4.~ | d'2. |
   """
+
+pub const blank = "title: Untitled part\nnames: german\nclef: treble\ntime: 4/4\nkey: C-Dur\n\n"

@@ -7,6 +7,14 @@ import ./staff { Staff }
 pub view ReviewScreen() {
   live tints = Map.of(desk.queue, at => (at, tint_of(desk.review.decisions[at])))
 
+  if desk.part.notes.is_empty() {
+    <div class="paper empty">
+      <p>"There are no notes to review yet."</p>
+      <button class="primary" on.click={screens.show(:notes)}>"Type the part"</button>
+    </div>
+    return
+  }
+
   <div class="review">
     <div class="stack">
       if desk.current is some(at) { <SpotCard at={at}/> }

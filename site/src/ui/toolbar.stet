@@ -1,6 +1,7 @@
 import icons { Icon }
 import ../desk
 import ../screens
+import ./part_menu { PartMenu }
 
 pub view Toolbar() {
   <div class="toolbar">
@@ -22,6 +23,7 @@ pub view Toolbar() {
     >
       <Icon name={icons.redo_2}/>
     </button>
+    <PartMenu/>
     <button class="ghost" on.click={screens.set_help_open(true)}>"Help"</button>
   </div>
 }

@@ -1,0 +1,54 @@
+import test_tabs { css, open_tab }
+import ./helpers { open_part, statuses }
+import ./samples
+import ./text/parse { parse }
+
+with test_tabs
+
+test "the samples have no mistakes" {
+  expect parse(each(samples.blank, samples.laendler, samples.barcarolle)).problems.is_empty()
+}
+
+test "a new part starts in the editor, and its review says that it's empty" {
+  tab = open_tab("/")
+  for step in ["Part", "New part"] { tab.click(step) }
+  expect tab.is_visible("The staff appears here as you type.")
+  for step in ["Marked part", "Review"] { tab.click(step) }
+  expect tab.is_visible("There are no notes to review yet.")
+}
+
+test "work isn't replaced without asking, and comes back from its file" {
+  tab = open_part("fis | f")
+  for step in ["Bracket it", "Part", "New part", "Cancel"] { tab.click(step) }
+  expect statuses(tab) == ["bracketed"]
+  for step in ["Part", "Save this review to a file", "Part", "New part", "Replace"] {
+    tab.click(step)
+  }
+
+  tab.add_file("kept.json", "application/json", tab.downloads()[0].body)
+  for step in ["Part", "Open a saved review"] { tab.click(step) }
+  tab.type("Review file", "kept.json")
+  expect statuses(tab) == ["bracketed"]
+}
+
+test "a file that isn't a review is refused" {
+  tab = open_part("fis | f")
+  tab.add_file("other.json", "application/json", each("[1]", `{"source": "x"}`).bytes)
+  for step in ["Part", "Open a saved review"] { tab.click(step) }
+  tab.type("Review file", "other.json")
+  expect tab.is_visible("That file isn't a saved review.") and statuses(tab) == ["open"]
+}
+
+test "every screen fits a phone" {
+  tab = open_tab("/")
+  tab.resize(360, 740)
+  for step in ["Bracket it", "Notes", "Marked part"] {
+    tab.click(step)
+    expect not tab.overflows_horizontally(css("html"))
+  }
+}
+
+test "random use never breaks the page" {
+  set_time_limit(120s)
+  open_tab("/").run_random_steps(100)
+}

@@ -1,0 +1,83 @@
+// Starting another part, and keeping one in a file.
+import icons { Icon }
+import json
+import widgets/dialog
+import widgets/menus
+import widgets/toasts
+import ../desk { Work }
+import ../downloads
+import ../draft
+import ../samples
+import ../screens { Screen }
+import ../text/parse { parse }
+
+pub view PartMenu() {
+  var is_choosing_file = false
+
+  <menus.Menu class="ghost">
+    view label() { "Part" <Icon name={icons.chevron_down}/> }
+    <menus.MenuItem on.click={begin(Work { source: samples.blank }, :notes)}>
+      "New part"
+    </menus.MenuItem>
+    <menus.MenuItem on.click={downloads.as_review()}>"Save this review to a file"</menus.MenuItem>
+    <menus.MenuItem on.click={@is_choosing_file = true}>"Open a saved review"</menus.MenuItem>
+    <hr/>
+    <menus.MenuItem on.click={begin(Work { source: samples.laendler }, :review)}>
+      "Sample: Ländler"
+    </menus.MenuItem>
+    <menus.MenuItem on.click={begin(Work { source: samples.barcarolle }, :review)}>
+      "Sample: Barcarolle, in English"
+    </menus.MenuItem>
+  </menus.Menu>
+  if @is_choosing_file {
+    <dialog.Dialog aria-label="Open a saved review" on.close={@is_choosing_file = false}>
+      <div class="stack">
+        <h2>"Open a saved review"</h2>
+        <input
+          type="file"
+          aria-label="Review file"
+          accept=".json"
+          on.change={
+            @is_choosing_file = false
+            for file in event.files { open_file(file) }
+          }
+        />
+        <button on.click={@is_choosing_file = false}>"Cancel"</button>
+      </div>
+    </dialog.Dialog>
+  }
+}
+
+action open_file(file: File) {
+  skip if running
+
+  text = (await Files.read_text(file)) else ""
+  if json.try_decode<Work>(text) is some(work) and not parse(work.source).has_errors() {
+    begin(work, :review)
+  } else {
+    toasts.show("That file isn't a saved review.", kind: :error)
+  }
+}
+
+action begin(work: Work, screen: Screen) {
+  skip if running
+
+  detail = "The page holds one part at a time. To keep this one, save it to a file first."
+  if has_own_work()
+      and not await dialog.confirm(
+        "Replace “{desk.part.title}”?",
+        detail: detail,
+        accept: "Replace",
+      ) {
+    return
+  }
+
+  draft.discard()
+  desk.replace_work(work, none)
+  screens.show(screen)
+}
+
+fn has_own_work() -> Bool {
+  is_sample = [samples.blank, samples.laendler, samples.barcarolle].has(desk.source)
+  draft.is_changed or not is_sample or desk.open_count < desk.queue.size
+}
