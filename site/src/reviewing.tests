@@ -115,3 +115,10 @@ test "two tabs share their verdicts, and neither can undo the other's" {
   second.click("Leave it out")
   expect statuses(first) == ["added", "left out"] and first.is_disabled("Undo")
 }
+
+test "listening decides nothing, and a double click decides just one spot" {
+  tab = open_part("fis gis | f g")
+  for step in ["Listen", "Hear it misread"] { tab.click(step) }
+  tab.double_click("Add reminder")
+  expect statuses(tab) == ["added", "open"]
+}

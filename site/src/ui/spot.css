@@ -11,9 +11,13 @@ h2 i { color: var(--primary-text) }
 .verdicts button[aria-pressed="true"] { background: var(--primary); color: var(--primary-foreground) }
 .specimen { width: auto; height: 2.5rem; fill: currentColor }
 
-.reasons { display: grid; align-content: start; gap: 0.25rem; margin: 0; padding: 0; list-style: none }
+.reasons { min-height: 2lh; margin: -0.5rem 0 -1rem; padding: 0; font-size: 0.95rem; list-style: none }
+.reasons li { margin: 0 }
 
 @media (max-width: 40rem) {
+  h2 { width: 100% }
+  header button { padding-inline: 0.3rem }
+  .reasons { min-height: 3lh; margin-bottom: 0 }
   .excerpt { aspect-ratio: 460 / 140 }
   .verdicts { gap: 0.4rem }
   .verdicts button { flex-direction: column; gap: 0; font-size: 0.8rem }

@@ -2,9 +2,11 @@
 import icons { Icon }
 import ../commands { verdict_key }
 import ../desk
+import ../rules/melody
 import ../rules/pitch { Accidental }
 import ../rules/review { Decision }
 import ../rules/signs { Verdict }
+import ../sound
 import ../staff/system { Head }
 import ../text/wording
 import ./notes_screen { edit_note }
@@ -24,51 +26,71 @@ pub table tint_of(decision: Decision) -> Tint {
 }
 
 pub view SpotCard(at: Size) {
-  note = desk.part.notes.get(at) else return
-  decision = desk.review.decisions[at]
-  topics = wording.topics(desk.parsed, at)
-
+  if at >= desk.part.notes.size { return }
   <section class="paper spot" id="spot" aria-label="The spot under review">
-    <header>
-      <h2 aria-live="polite">
-        "{wording.place(desk.parsed, at)}: " <i>{wording.note_name(desk.parsed, at)}</i>
-      </h2>
-      if decision != :open {
-        <button class="ghost small" on.click={desk.clear_verdict()}>
-          <Icon name={icons.eraser}/>"Clear verdict"
-        </button>
-      }
-      <button class="ghost small" on.click={edit_note(at)}>
-        <Icon name={icons.pencil}/>"Edit note"
-      </button>
-    </header>
+    <Heading at={at}/>
+    <Reasons at={at}/>
     <Excerpt at={at} line_width={660.0} class="excerpt"/>
-    <div class="verdicts" role="group" aria-label="Verdict">
-      for verdict in Verdict.all {
-        <button
-          aria-pressed={decision == :settled(verdict)}
-          disabled={not desk.can_decide}
-          on.click={desk.decide(verdict)}
-        >
-          <Specimen sign={note.pitch.accidental} verdict={verdict}/>
-          {verdict_label(verdict)}
-          <kbd class="wide-only" aria-hidden="true">{verdict_key(verdict).upper_ascii()}</kbd>
-        </button>
-      }
-    </div>
-    <ul class="reasons">
-      for index, reason in wording.reasons(desk.parsed, at) key index {
-        <li><b>"{topics[index]}. "</b>{reason}</li>
-      }
-      if decision is :reopened(verdict) {
-        <li>
-          <b>"Reopened. "</b>
-          "The reminder was {wording.outcome(verdict)}, but an edit changed what that rested on."
-        </li>
-      }
-    </ul>
+    <Verdicts sign={desk.part.notes[at].pitch.accidental}/>
     <Repeats at={at}/>
   </section>
+}
+
+view Heading(at: Size) {
+  <header>
+    <h2 aria-live="polite">
+      "{wording.place(desk.parsed, at)}: " <i>{wording.note_name(desk.parsed, at)}</i>
+    </h2>
+    if desk.review.decisions[at] != :open {
+      <button class="ghost small" on.click={desk.clear_verdict()}>
+        <Icon name={icons.eraser}/>"Clear verdict"
+      </button>
+    }
+    <button class="ghost small" on.click={sound.play(melody.around(desk.part, at, none))}>
+      <Icon name={icons.play}/>"Listen"
+    </button>
+    if desk.review.risks(at).first()?.misread is some(mistake) {
+      <button class="ghost small" on.click={sound.play(melody.around(desk.part, at, mistake))}>
+        <Icon name={icons.ear}/>"Hear it misread"
+      </button>
+    }
+    <button class="ghost small" on.click={edit_note(at)}>
+      <Icon name={icons.pencil}/>"Edit note"
+    </button>
+  </header>
+}
+
+view Reasons(at: Size) {
+  topics = wording.topics(desk.parsed, at)
+
+  <ul class="reasons">
+    if desk.review.decisions[at] is :reopened(verdict) {
+      <li>
+        <b>"Reopened. "</b>
+        "The reminder was {wording.outcome(verdict)}, but an edit changed what that rested on."
+      </li>
+    }
+    for index, reason in wording.reasons(desk.parsed, at) key index {
+      <li><b>"{topics[index]}. "</b>{reason}</li>
+    }
+  </ul>
+}
+
+view Verdicts(sign: Accidental) {
+  <div class="verdicts" role="group" aria-label="Verdict">
+    for verdict in Verdict.all {
+      <button
+        aria-pressed={desk.current_verdict == verdict}
+        disabled={not desk.can_decide}
+        // The second half of a double click would land on the next spot.
+        on.click={if event.click_count < 2 { desk.decide(verdict) }}
+      >
+        <Specimen sign={sign} verdict={verdict}/>
+        {verdict_label(verdict)}
+        <kbd class="wide-only" aria-hidden="true">{verdict_key(verdict).upper_ascii()}</kbd>
+      </button>
+    }
+  </div>
 }
 
 // A note's bar and the one before, with rings on the note and on whatever makes it risky.
