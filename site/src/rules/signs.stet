@@ -115,3 +115,34 @@ proof fn is_read_as_typed(notes: [Note], verdicts: [Verdict], printed: [Printed]
   player_agrees(notes, verdicts, printed, at, at)
   if at > 0 { is_read_as_typed(notes, verdicts, printed, at - 1) }
 }
+
+// The engraver is never denied a choice without cause. A sign is called needed only if a player
+// would misread the note without it, in the part with no reminders or the part with all of them.
+pub proof fn needed_signs_matter(notes: [Note], bare: [Printed], full: [Printed], at: Size) {
+  require are_extremes(notes, bare, full) and at < notes.size and needs_sign(notes, at)
+  claim player.remembers(bare, at, bare[at]) != notes[at].pitch.accidental
+    or player.remembers(full, at, full[at]) != notes[at].pitch.accidental
+
+  doubt_is_real(notes, bare, full, at, at)
+}
+
+spec fn are_extremes(notes: [Note], bare: [Printed], full: [Printed]) -> Bool {
+  bare.size == notes.size and full.size == notes.size and every at in 0..notes.size {
+    bare[at] == print_note(notes, at, :omit) and full[at] == print_note(notes, at, :add)
+  }
+}
+
+// `in_force` has no answer just where the reminders would change what a player remembers.
+proof fn doubt_is_real(notes: [Note], bare: [Printed], full: [Printed], end: Size, at: Size) {
+  require are_extremes(notes, bare, full) and end <= at < notes.size
+
+  spec with_none = player.remembers(bare, end, bare[at])
+  spec with_all = player.remembers(full, end, full[at])
+  claim if in_force(notes, end, notes[at]) is some(accidental) {
+    with_none == accidental and with_all == accidental
+  } else {
+    with_none != with_all
+  }
+
+  if end > 0 { doubt_is_real(notes, bare, full, end - 1, at) }
+}
