@@ -77,13 +77,14 @@ pub fn Naming.key_name(self, key: Tonality) -> Text {
   }
 }
 
-// Reads a key such as "Es-Dur" or "F# minor".
+// Reads a key such as "Es-Dur" or "F# minor". The languages can't be mixed, or "B major" in a
+// German part would quietly get two flats.
 pub fn Naming.read_key(self, text: Str) -> Tonality? {
   plain = text.lower_ascii().replace("-", " ").replace("♯", "#").replace("♭", "b")
   [name, mode] = plain.words().list() else return none
-  is_minor = match mode {
-    "dur" | "major" => false
-    "moll" | "minor" => true
+  is_minor = match (self, mode) {
+    (:german, "dur") | (:english, "major") => false
+    (:german, "moll") | (:english, "minor") => true
     else => return none
   }
 

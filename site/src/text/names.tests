@@ -28,3 +28,4 @@ expect Naming.english.read_key("B major") == Tonality { signature: 5 }
 expect Naming.german.read_key("fis-Moll") == Tonality { signature: 3, is_minor: true }
 expect Naming.german.read_key("Gis-Dur") is none
 expect Naming.english.shown(Pitch { step: middle_c + 13, accidental: :flat }) == "b♭\u{2033}"
+expect Naming.german.read_key("B major") is none

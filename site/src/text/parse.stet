@@ -124,6 +124,7 @@ fn Parser.read_entry(edit self, word: Word) {
 }
 
 fn naming_hint(naming: Naming, name: Str) -> Text {
+  if name.size > 1 and name.ends_with(":") { return "A setting goes on a line of its own." }
   if naming.read_pitch(name.lower_ascii()) is not none { return "Write names in small letters." }
   other: Naming = if naming == :german { :english } else { :german }
   if other.read_pitch(name) is some(pitch) {

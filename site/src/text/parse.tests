@@ -24,6 +24,7 @@ test "settings, notes, rests and ties are read" {
 test "a wrong name gets a hint" {
   expect messages("f#'")
     == ["“f#'” isn't a note. Write fis', or begin the part with “names: english”."]
+  expect messages("c | key: G-Dur")[0].ends_with("A setting goes on a line of its own.")
   expect messages("Fis4") == ["“Fis4” isn't a note. Write names in small letters."]
   expect messages("names: english\nf#' bb").is_empty()
 }
