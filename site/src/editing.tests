@@ -68,3 +68,14 @@ test "undoing an edit brings back its notes and their verdicts" {
   tab.click("Undo")
   expect statuses(tab) == ["added", "bracketed", "left out"]
 }
+
+test "clicking a note in the preview puts the caret there, and rings the note" {
+  tab = open_part("c d e")
+  tab.click("Notes")
+  tab.click(css(".preview [data-note='1']"))
+  tab.press("8")
+  expect tab.value(field) == "c d8 e"
+
+  // That D is twelve steps below the treble staff's middle line.
+  expect tab.attribute(css(".preview .cursor"), "cy") == "60"
+}

@@ -17,7 +17,7 @@ pub fn write(part: Part, printed: [Printed]) -> Text {
   lines.join("\n")
 }
 
-fn settings(bar: Bar, previous: Bar?) -> List<Text> {
+fn settings(bar: Bar, previous: read Bar?) -> List<Text> {
   var found = List<Text>()
   if previous?.clef != bar.clef { found.push("\\clef {bar.clef.name}") }
   if previous?.key != bar.key {

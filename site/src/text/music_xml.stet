@@ -36,7 +36,7 @@ fn escaped(text: Str) -> Text {
   text.replace("&", "&amp;").replace("<", "&lt;").replace(">", "&gt;")
 }
 
-fn attributes(bar: Bar, previous: Bar?) -> Text {
+fn attributes(bar: Bar, previous: read Bar?) -> Text {
   var xml = only_if(previous is none, "<divisions>{whole_note_ticks / 4}</divisions>")
   if previous?.key != bar.key {
     mode = if bar.key.is_minor { "minor" } else { "major" }

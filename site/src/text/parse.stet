@@ -22,6 +22,13 @@ pub data Parsed {
 
 pub fn Parsed.has_errors(self) -> Bool { @problems.any(problem => problem.is_error) }
 
+// The last note that begins within `prefix`, which is the start of the text that was parsed.
+pub fn Parsed.note_ending(self, prefix: Str) -> Size? {
+  lines = prefix.split('\n').list()
+  end = (lines.size, lines[lines.size - 1].size)
+  @spans.find_last_where(span => (span.line, span.start) < end)
+}
+
 type Parser {
   parsed: Parsed = Parsed {},
   bar: Bar = Bar {},

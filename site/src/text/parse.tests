@@ -68,3 +68,6 @@ test "any text can be read, and each note has a place in it" (source: Text) {
   parsed = parse(source)
   expect parsed.spans.size == parsed.part.notes.size
 }
+
+expect ["", "c d\n", "c d\ne", "c d\nes "].map(prefix => parse("c d\nes f").note_ending(prefix))
+  == [none, 1, 2, 2]

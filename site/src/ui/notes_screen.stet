@@ -4,9 +4,8 @@ import widgets/dialog
 import ../desk
 import ../draft
 import ../screens
-import ../staff/layout { Score }
 import ../text/wording
-import ./staff { Staff, Tint }
+import ./preview { Preview, put_caret_after }
 import ./typing_guide { TypingGuide }
 
 const most_problems_shown = 6
@@ -78,11 +77,7 @@ fn discard() {
 // Opens the editor with the caret after a note, unless a draft may have moved it.
 pub fn edit_note(at: Size) {
   screens.show(:notes)
-  Window.focus("source")
-  if draft.is_changed { return }
-  (span, lines) = (desk.parsed.spans[at], desk.source.lines())
-  lines_above = lines[..span.line - 1].map(line => "{line}\n").join("")
-  Window.place_caret("source", lines_above + lines[span.line - 1][..span.end])
+  if draft.is_changed { Window.focus("source") } else { put_caret_after(at) }
 }
 
 view Problems() {
@@ -115,18 +110,4 @@ view Impact() {
       " It drops {impact.dropped}, where the note is gone or now needs its sign."
     }
   </p>
-}
-
-view Preview() {
-  live score = Score { part: draft.parsed.part, printed: draft.review.printed() }
-  live tints = Map.of(draft.impact.reopened, at => (at, Tint.reopened))
-
-  <section class="paper preview">
-    <header class="caption"><h2>{draft.parsed.part.title}</h2></header>
-    if draft.parsed.part.bars.is_empty() {
-      <p class="muted">"The staff appears here as you type."</p>
-    } else {
-      <Staff score={@score} label="The part as it's typed" line_width={760.0} tints={@tints}/>
-    }
-  </section>
 }
