@@ -83,15 +83,25 @@ h2, h3 { font-family: var(--font-heading) }
 .sheet .staff svg { margin-bottom: 1.2% }
 
 @media screen and (min-width: 60rem) {
-  .marked { grid-template-columns: 24rem minmax(0, 1fr) }
+  .marked { grid-template-columns: minmax(0, 1fr) 24rem }
   .notes { grid-template-columns: repeat(2, minmax(0, 1fr)) }
   .review { grid-template: auto 1fr / 20rem minmax(0, 1fr) }
-  .review .queue { position: sticky; top: 1rem; grid-area: 1 / 1 / 3; max-height: calc(100dvh - 5.5rem) }
+  .review .queue { position: sticky; top: 1rem; grid-area: 1 / 1 / 3; max-height: calc(100dvh - 6.5rem) }
 }
 
+@media (max-width: 48rem) {
+  .masthead { gap: 0.25rem }
+  .masthead hgroup { flex: 1 }
+  .masthead hgroup p { display: none }
+  .masthead [role="tablist"] { order: 1; width: 100% }
+}
+
+/* The part gets its own sheets, so that it can go on a stand without the findings. */
 @media print {
   html, body, .sheet { border: 0; background: none; box-shadow: none }
-  .masthead, .banner, .findings, .outputs { display: none }
+  .masthead, .outputs, button.small { display: none }
   .marked { display: block }
+  .findings { break-before: page }
+  .findings .passage { max-width: 26rem; break-inside: avoid }
   .app, .sheet { padding: 0 0.25rem }
 }

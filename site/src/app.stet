@@ -14,7 +14,10 @@ import ./ui/toolbar { Toolbar }
 view Page() {
   <div class="app" on.keydown={commands.press(event)}>
     <header class="masthead">
-      <h1>"Courtesy Accidental Review"</h1>
+      <hgroup>
+        <h1>"Courtesy Accidental Review"</h1>
+        <p>"Decide where a player needs reminding"</p>
+      </hgroup>
       <tabs.Tabs
         id="screens"
         aria-label="Steps"

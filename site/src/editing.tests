@@ -76,6 +76,5 @@ test "clicking a note in the preview puts the caret there, and rings the note" {
   tab.press("8")
   expect tab.value(field) == "c d8 e"
 
-  // That D is twelve steps below the treble staff's middle line.
-  expect tab.attribute(css(".preview .cursor"), "cy") == "60"
+  expect tab.attribute(css(".preview .cursor"), "data-around") == "1"
 }

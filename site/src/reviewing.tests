@@ -22,6 +22,8 @@ test "the sample's queue has each risky spot" {
     == ["Lapsed sign", "Tie across the bar", "Lapsed sign", "Octave clash"]
   expect heading(tab) == "Bar 2, beat 1: c\u{2033}"
   expect tab.texts(css(".excerpt .label-bar_number")) == ["1", "2"]
+  expect tab.attribute(css(".excerpt .tint-cause"), "data-around") == "4"
+  expect tab.attribute(css(".excerpt .cursor"), "data-around") == "6"
 }
 
 test "each verdict is drawn, moves on to the next spot, and outlasts a reload" {

@@ -15,30 +15,8 @@ pub view MarkedScreen() {
   live tints = Map.of(desk.clashes.flat_map(clash => clash), at => (at, Tint.clash))
 
   <div class="marked">
-    <div class="stack findings">
-      if desk.review.next_open(-1) is some(next) {
-        <p class="banner tint-open">
-          <span>
-            "{desk.open_count.with_noun("spot is", "spots are")} still open, and printed with no reminder."
-          </span>
-          <button class="small" on.click={show_spot(next)}>"Go on reviewing"</button>
-        </p>
-      }
-      <Inconsistencies/>
-      if desk.open_count < desk.queue.size { <Habits/> }
-    </div>
     <section class="paper sheet">
-      <div class="row outputs">
-        <button class="ghost end" on.click={downloads.as_music_xml()}>
-          <Icon name={icons.download}/>"MusicXML"
-        </button>
-        <button class="ghost" on.click={downloads.as_lilypond()}>
-          <Icon name={icons.download}/>"LilyPond"
-        </button>
-        <button class="ghost" on.click={Window.print()}>
-          <Icon name={icons.printer}/>"Print"
-        </button>
-      </div>
+      <Outputs/>
       <h2>{desk.part.title}</h2>
       <Staff
         class="pickable"
@@ -49,6 +27,36 @@ pub view MarkedScreen() {
         on.pick={show_spot(value)}
       />
     </section>
+    <Findings/>
+  </div>
+}
+
+view Outputs() {
+  <div class="row outputs">
+    <button class="ghost end" on.click={downloads.as_music_xml()}>
+      <Icon name={icons.download}/>"MusicXML"
+    </button>
+    <button class="ghost" on.click={downloads.as_lilypond()}>
+      <Icon name={icons.download}/>"LilyPond"
+    </button>
+    <button class="ghost" on.click={Window.print()}>
+      <Icon name={icons.printer}/>"Print"
+    </button>
+  </div>
+}
+
+view Findings() {
+  <div class="stack findings">
+    if desk.review.next_open(-1) is some(next) {
+      <p class="banner tint-open">
+        <span>
+          "{desk.open_count.with_noun("spot is", "spots are")} still open, and printed with no reminder."
+        </span>
+        <button class="small" on.click={show_spot(next)}>"Go on reviewing"</button>
+      </p>
+    }
+    <Inconsistencies/>
+    if desk.open_count < desk.queue.size { <Habits/> }
   </div>
 }
 

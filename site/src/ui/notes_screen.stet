@@ -107,7 +107,7 @@ view Impact() {
       "{impact.reopened.size}, in {wording.bar_list(draft.parsed, impact.reopened)}."
     }
     if impact.dropped > 0 {
-      " It drops {impact.dropped}, where the note is gone or now needs its sign."
+      " It drops {impact.dropped}, where the note is gone, replaced or now needs its sign."
     }
   </p>
 }

@@ -63,14 +63,8 @@ action begin(work: Work, screen: Screen) {
   skip if running
 
   detail = "The page holds one part at a time. To keep this one, save it to a file first."
-  if has_own_work()
-      and not await dialog.confirm(
-        "Replace “{desk.part.title}”?",
-        detail: detail,
-        accept: "Replace",
-      ) {
-    return
-  }
+  question = "Replace “{desk.part.title}”?"
+  if has_own_work() and not await dialog.confirm(question, detail, accept: "Replace") { return }
 
   draft.discard()
   desk.replace_work(work, none)

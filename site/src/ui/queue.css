@@ -17,7 +17,12 @@ button {
   text-align: start;
 }
 
-button:hover, button[aria-current="true"] { background: color-mix(in srgb, var(--primary) 8%, transparent) }
-button[aria-current="true"] { box-shadow: inset 3px 0 var(--primary-text) }
+button:hover { background: var(--desk) }
+
+button[aria-current="true"] {
+  background: color-mix(in srgb, var(--primary) 8%, transparent);
+  box-shadow: inset 3px 0 var(--primary-text);
+}
+
 i { font: italic 600 1.2rem var(--font-heading) }
 small { display: block; color: var(--muted-foreground) }

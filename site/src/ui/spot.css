@@ -16,7 +16,7 @@ h2 i { color: var(--primary-text) }
 
 @media (max-width: 40rem) {
   h2 { width: 100% }
-  header button { padding-inline: 0.3rem }
+  header button { flex: 1 1 auto; flex-direction: column; gap: 0; height: auto; padding: 0.25rem 0; font-size: 0.7rem }
   .reasons { min-height: 3lh; margin-bottom: 0 }
   .excerpt { aspect-ratio: 460 / 140 }
   .verdicts { gap: 0.4rem }

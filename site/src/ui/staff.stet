@@ -38,15 +38,29 @@ pub view Staff(
       <svg viewBox="{-margin} {line.top} {max(line.width, @width)} {line.bottom - line.top}">
         for head in line.heads {
           if tints.get(head.note) is some(tint) {
-            <circle class="ring tint-{tint.name}" cx={head.x} cy={head.y} r="12"/>
+            <Ring head={head} class="ring tint-{tint.name}"/>
           }
-          if current == head.note { <circle class="cursor" cx={head.x} cy={head.y} r="13"/> }
+          if current == head.note { <Ring head={head} class="cursor"/> }
         }
         <Ink line={line}/>
         for head in line.heads { <NoteHead head={head} on.click={on.pick(head.note)}/> }
       </svg>
     }
   </div>
+}
+
+// A ring takes in the note's sign as well as its head.
+view Ring(head: Head, ...rect) {
+  left = head.left() - 6.0
+  <rect
+    data-around={head.note}
+    x={left}
+    y={head.y - 14.0}
+    width={head.x + 12.0 - left}
+    height="28"
+    rx="11"
+    ...
+  />
 }
 
 view Ink(line: System) {
