@@ -27,7 +27,7 @@ test "work isn't replaced without asking, and comes back from its file" {
 
   tab.add_file("kept.json", "application/json", tab.downloads()[0].body)
   for step in ["Part", "Open a saved review"] { tab.click(step) }
-  tab.type("Review file", "kept.json")
+  tab.type("Choose a file", "kept.json")
   expect statuses(tab) == ["bracketed"]
 }
 
@@ -35,7 +35,7 @@ test "a file that isn't a review is refused" {
   tab = open_part("fis | f")
   tab.add_file("other.json", "application/json", each("[1]", `{"source": "x"}`).bytes)
   for step in ["Part", "Open a saved review"] { tab.click(step) }
-  tab.type("Review file", "other.json")
+  tab.type("Choose a file", "other.json")
   expect tab.is_visible("That file isn't a saved review.") and statuses(tab) == ["open"]
 }
 

@@ -1,6 +1,7 @@
 // Starting another part, and keeping one in a file.
 import icons { Icon }
 import json
+import uploads
 import widgets/dialog
 import widgets/menus
 import widgets/toasts
@@ -29,23 +30,25 @@ pub view PartMenu() {
       "Sample: Barcarolle, in English"
     </menus.MenuItem>
   </menus.Menu>
-  if @is_choosing_file {
-    <dialog.Dialog aria-label="Open a saved review" on.close={@is_choosing_file = false}>
-      <div class="stack">
-        <h2>"Open a saved review"</h2>
-        <input
-          type="file"
-          aria-label="Review file"
-          accept=".json"
-          on.change={
-            @is_choosing_file = false
-            for file in event.files { open_file(file) }
-          }
-        />
-        <button on.click={@is_choosing_file = false}>"Cancel"</button>
-      </div>
-    </dialog.Dialog>
+  if @is_choosing_file { <FileChooser on.close={@is_choosing_file = false}/> }
+}
+
+view FileChooser(on.close) {
+  fn choose(files: [File]) {
+    if files.first() is some(file) { open_file(file) }
+    on.close()
   }
+
+  <dialog.Dialog aria-label="Open a saved review" on.close={on.close()}>
+    <div class="stack">
+      <h2>"Open a saved review"</h2>
+      <uploads.DropZone class="empty" on.files={choose(value)}>
+        <uploads.FileButton accept=".json" multiple={false} on.files={choose(value)}>"Choose a file"</uploads.FileButton>
+        <p>"or drop it here"</p>
+      </uploads.DropZone>
+      <button class="ghost" on.click={on.close()}>"Cancel"</button>
+    </div>
+  </dialog.Dialog>
 }
 
 action open_file(file: File) {

@@ -9,6 +9,7 @@ h2 i { color: var(--primary-text) }
 .verdicts { display: grid; grid-template-columns: repeat(3, 1fr); gap: 0.75rem }
 .verdicts button { height: auto; padding: 0.5rem; gap: 0.75rem; font-size: 1rem }
 .verdicts button[aria-pressed="true"] { background: var(--primary); color: var(--primary-foreground) }
+.verdicts kbd { color: inherit; opacity: 0.75 }
 .specimen { width: auto; height: 2.5rem; fill: currentColor }
 
 .reasons { min-height: 2lh; margin: -0.5rem 0 -1rem; padding: 0; font-size: 0.95rem; list-style: none }
