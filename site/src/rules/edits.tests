@@ -74,3 +74,22 @@ test "retyping one note touches no decision before it, far from it or on another
     expect name == tune[changed] or after[changed] != kept
   }
 }
+
+test "removing or adding one note touches no decision beyond its bar and the next" (
+  tune: [Name; 12],
+) {
+  for removed in 0..tune.size {
+    bar = removed / 2
+    survivor = names[tune[removed ^ 1]]
+    shorter = "{two_to_a_bar(tune[..2 * bar])} | {survivor} | {two_to_a_bar(tune[2 * bar + 2..])}"
+    for change in [
+      edit_between(two_to_a_bar(tune), shorter),
+      edit_between(shorter, two_to_a_bar(tune)),
+    ] {
+      decisions = change.apply(all_added(change.before)).decisions
+      for at, untouched in all_added(change.after) {
+        expect bar <= change.after[at].bar <= bar + 1 or decisions[at] == untouched
+      }
+    }
+  }
+}

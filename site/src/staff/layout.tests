@@ -56,3 +56,12 @@ test "a tie is drawn on both sides of a line break" {
       .map(line => line.marks.count(mark => mark.kind == :tie))
     == [1, 1]
 }
+
+test "the key is drawn on every line and at each change, and the time only at a change" {
+  source = "key: D-Dur\ntime: 2/2\nd'1 | d' |\nkey: F-Dur\ntime: 3/4\nd'2."
+  expect heights_of(source, :signature) == [-20.0, -5.0, -20.0, -5.0, 0.0]
+  lines = lines_of(source, width: 180.0)
+  expect lines.map(line => line.marks.count(mark => mark.kind == :signature)) == [2, 2, 3]
+  meters = lines.flat_map(line => line.labels.filter(label => label.kind == :meter))
+  expect meters.map(label => label.text) == ["2", "2", "3", "4"]
+}

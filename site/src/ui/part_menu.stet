@@ -43,7 +43,9 @@ view FileChooser(on.close) {
     <div class="stack">
       <h2>"Open a saved review"</h2>
       <uploads.DropZone class="empty" on.files={choose(value)}>
-        <uploads.FileButton accept=".json" multiple={false} on.files={choose(value)}>"Choose a file"</uploads.FileButton>
+        <uploads.FileButton accept=".json" multiple={false} on.files={choose(value)}>
+          "Choose a file"
+        </uploads.FileButton>
         <p>"or drop it here"</p>
       </uploads.DropZone>
       <button class="ghost" on.click={on.close()}>"Cancel"</button>
