@@ -1,4 +1,5 @@
 // What an edit does to the decisions. This is the third rule of the brief.
+import ./dependence { is_moot, is_same_note, is_same_risk, is_undisturbed, is_untouched }
 import ./note { Note }
 import ./review { Decision, Review }
 import ./risks { Risk, risks_at }
@@ -16,13 +17,15 @@ fn Edit.origin(self, at: Size) -> Size? {
 }
 
 // Whether a note has come through with the same pitch and length.
-pub fn Edit.spares(self, was: Size, at: Size) -> Bool {
+fn Edit.spares(self, was: Size, at: Size) -> Bool {
   @origin(at) == was
     and @before[was].pitch == @after[at].pitch
     and @before[was].length == @after[at].length
 }
 
 fn Edit.spares_risk(self, before: Risk, after: Risk) -> Bool {
+  claim result == is_same_risk(self, before, after)
+
   if before.kind != after.kind or before.misread != after.misread { return false }
   match (before.source, after.source) {
     (some(was), some(at)) => @spares(was, at)
@@ -32,7 +35,9 @@ fn Edit.spares_risk(self, before: Risk, after: Risk) -> Bool {
 }
 
 // A decision depends on its note, on that note's risks, and on the notes that cause them.
-pub fn Edit.spares_decision(self, was: Size, at: Size) -> Bool {
+fn Edit.spares_decision(self, was: Size, at: Size) -> Bool {
+  claim result == (is_undisturbed(self, was, at) and not needs_sign(@after, at))
+
   if not @spares(was, at) or needs_sign(@after, at) { return false }
   old_risks = risks_at(@before, was)
   new_risks = risks_at(@after, at)
@@ -60,31 +65,36 @@ pub fn Edit.apply(self, decisions: [Decision]) -> Review {
   require decisions.size == @before.size
   claim result.notes == @after
 
-  // A decision is left alone if the edit spared all that it depends on.
+  // A decision is dropped if it's moot, left alone if all that it depends on was, and else
+  // reopened.
   claim every at in 0..@after.size {
-    if @origin(at) is some(was) and @spares_decision(was, at) {
-      result.decisions[at] == decisions[was]
+    every was in 0..@before.size {
+      if is_same_note(self, was, at) {
+        result.decisions[at] == match decisions[was] {
+          _ if is_moot(self, was, at) => Decision.open
+          _ if is_undisturbed(self, was, at) => decisions[was]
+          :settled(verdict) | :reopened(verdict) => Decision.reopened(verdict)
+          :open => Decision.open
+        }
+      }
     }
   }
 
-  // Any other is reopened, if there's still a question to answer.
+  // A new note starts with no decision.
   claim every at in 0..@after.size {
-    if @origin(at) is some(was) and decisions[was] is :settled(verdict) {
-      @spares_decision(was, at)
-        or @ends_question(was, at)
-        or result.decisions[at] == :reopened(verdict)
-    }
+    result.decisions[at] == :open or any was in 0..@before.size { is_same_note(self, was, at) }
   }
 
   // An edit never makes up a verdict, or keeps one whose note, or a cause of its risk, was touched.
   claim every at in 0..@after.size {
     if result.decisions[at] is :settled(_) {
-      @origin(at) is some(was)
+      at < @origins.size
+        and @origins[at] is some(was)
+        and is_untouched(self, was, at)
         and decisions[was] == result.decisions[at]
-        and @spares(was, at)
         and every risk in risks_at(@before, was) {
           if risk.source is some(source) {
-            any now in 0..@after.size { @spares(source, now) }
+            any now in 0..@after.size { is_untouched(self, source, now) }
           }
         }
     }

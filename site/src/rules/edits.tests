@@ -1,5 +1,6 @@
 import ../text/parse { parse }
 import ./origins
+import ./risks { RiskKind }
 
 const kept = Decision.settled(:add)
 const reopened = Decision.reopened(:add)
@@ -36,6 +37,25 @@ test "a new risk or key reopens a decision, and a sign that becomes needed ends 
   expect outcome("key: D-Dur\nd |\nkey: C-Dur\nf c", "key: G-Dur\nd |\nkey: C-Dur\nf c")
     == [(1, kept), (2, reopened)]
   expect outcome("fis~ | fis", "fis | fis").is_empty()
+}
+
+test "a decision is reopened when only the likely mistake changes" {
+  expect outcome("key: Fis-Dur\nh |\nkey: C-Dur\ne", "key: B-Dur\nh |\nkey: C-Dur\ne")
+    == [(1, reopened)]
+  expect outcome("fisis~ | fisis", "key: G-Dur\nfisis~ | fisis") == [(1, reopened)]
+}
+
+test "a decision is reopened when its risk becomes another kind, or goes" {
+  after = each("fis' | f", "g | f", "key: G-Dur\ng |\nkey: C-Dur\nf", "fis | r | f")
+  expect outcome("fis | f", after) == [(1, reopened)]
+}
+
+// With today's four kinds, no edit changes just the kind, so these risks are made by hand.
+test "risks that differ only in their kind aren't the same" {
+  change = edit_between("fis | f", "fis | f")
+  risk = Risk { kind: :lapsed, source: 0, misread: :sharp }
+  kind = each(RiskKind.all)
+  expect change.spares_risk(risk, Risk { ..risk, kind }) == (kind == :lapsed)
 }
 
 test "decisions follow their notes past added and removed bars" {

@@ -10,6 +10,10 @@ pub data Risk { kind: RiskKind, source: Size?, misread: Accidental }
 
 pub fn risks_at(notes: [Note], at: Size) -> List<Risk> {
   require at < notes.size
+  // There's at most one of each kind, in a fixed order, so two lists can be compared item by item.
+  claim every later in 0..result.size {
+    every earlier in 0..later { Int(result[earlier].kind) < Int(result[later].kind) }
+  }
 
   if needs_sign(notes, at) { return [] }
   if is_held(notes, at) { return [tie_risk(notes, at)].filter_map(risk => risk) }
