@@ -37,6 +37,7 @@ pub spec fn is_undisturbed(change: Edit, was: Size, at: Size) -> Bool {
   none_lost = every before in old_risks {
     any after in new_risks { is_same_risk(change, before, after) }
   }
+
   none_gained = every after in new_risks {
     any before in old_risks { is_same_risk(change, before, after) }
   }

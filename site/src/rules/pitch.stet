@@ -30,9 +30,17 @@ pub type Signature = Int where -7 <= it <= 7
 
 // What a signature makes of a note that has no sign.
 pub fn in_signature(signature: Signature, step: Step) -> Accidental {
+  // A key's seven notes are a chain of fifths, which begins on F in C major.
+  claim signature - 1 <= fifths_above_c(step, result) <= signature + 5
+
   // Sharps are added in the order F C G D A E B, and flats in the opposite order.
   rank = [1, 3, 5, 0, 2, 4, 6][step % 7]
   if rank < signature { :sharp } else if 6 - rank < -signature { :flat } else { :natural }
+}
+
+// G is 1 and F is -1. Seven fifths lead from any note to its sharp.
+spec fn fifths_above_c(step: Step, accidental: Accidental) -> Int {
+  (2 * step + 1) % 7 - 1 + 7 * accidental.semitones
 }
 
 // A major or a minor key.

@@ -1,6 +1,7 @@
 // The engraver's decisions.
 import json { Json }
 import ./note { Note }
+import ./player
 import ./risks { Risk, RiskKind, risks_at }
 import ./signs { Printed, Verdict, engrave, needs_sign }
 
@@ -24,6 +25,15 @@ pub fn Review.new(notes: [Note]) -> Review { Review.restore(notes, []) }
 
 // Takes decisions from outside, such as saved ones, and ignores any that can't apply.
 pub fn Review.restore(notes: [Note], given: [Decision]) -> Review {
+  claim result.notes == notes
+  claim every at in 0..notes.size {
+    if at >= given.size {
+      result.decisions[at] == :open
+    } else {
+      result.decisions[at] == given[at] or needs_sign(notes, at)
+    }
+  }
+
   decisions = List.filled_by(notes.size, at => {
     if at < given.size and not needs_sign(notes, at) { given[at] } else { Decision.open }
   })
@@ -48,6 +58,14 @@ pub fn Review.risks(self, at: Size) -> List<Risk> { risks_at(@notes, at) }
 
 // The notes that are risky, and any others that have been given a verdict.
 pub fn Review.queue(self) -> List<Size> {
+  claim every at in 0..@notes.size {
+    result.has(at) == (@decisions[at] != :open or not risks_at(@notes, at).is_empty())
+  }
+
+  // They come in playing order, and the engraver is never asked about a sign that's needed.
+  claim every index in 1..result.size { result[index - 1] < result[index] }
+  claim every at in result { at < @notes.size and not needs_sign(@notes, at) }
+
   var spots = List<Size>()
   for at, decision in @decisions {
     if decision != :open or not @risks(at).is_empty() { spots.push(at) }
@@ -69,5 +87,16 @@ pub fn Review.count(self, kind: RiskKind, verdict: Verdict) -> Int {
 
 // The marked part. A note with no verdict gets no reminder.
 pub fn Review.printed(self) -> List<Printed> {
+  claim result.size == @notes.size
+  claim every at, note in @notes {
+    result[at].step == note.pitch.step and player.reads(result, at) == note.pitch.accidental
+  }
+
+  claim every at, decision in @decisions {
+    (result[at].sign is not none)
+        == (needs_sign(@notes, at) or decision is :settled(:add | :bracket))
+      and result[at].is_bracketed == (decision == :settled(:bracket))
+  }
+
   engrave(@notes, @decisions.map(decision => decision.verdict() else :omit))
 }

@@ -10,6 +10,7 @@ pub data Risk { kind: RiskKind, source: Size?, misread: Accidental }
 
 pub fn risks_at(notes: [Note], at: Size) -> List<Risk> {
   require at < notes.size
+
   // There's at most one of each kind, in a fixed order, so two lists can be compared item by item.
   claim every later in 0..result.size {
     every earlier in 0..later { Int(result[earlier].kind) < Int(result[later].kind) }

@@ -65,6 +65,14 @@ pub fn engrave(notes: [Note], verdicts: [Verdict]) -> List<Printed> {
       and player.reads(result, at) == notes[at].pitch.accidental
   }
 
+  // The player goes by the bars, keys and ties that were typed. A tie joins two notes of one pitch.
+  claim every at, note in notes {
+    result[at].bar == note.bar
+      and result[at].signature == note.signature
+      and result[at].is_held
+        == (at > 0 and notes[at - 1].starts_tie and notes[at - 1].pitch == note.pitch)
+  }
+
   // A sign that's needed is printed, and never in brackets.
   claim every at in 0..notes.size {
     if needs_sign(notes, at) { result[at].sign is not none and not result[at].is_bracketed }
