@@ -1,6 +1,7 @@
 // Finds the notes that need no sign, but that a player might misread without one.
 import ./note { Note, is_held }
 import ./pitch { Accidental, in_signature }
+import ./risky
 import ./signs { needs_sign }
 
 pub type RiskKind = tie | lapsed | octave | key_change
@@ -10,6 +11,7 @@ pub data Risk { kind: RiskKind, source: Size?, misread: Accidental }
 
 pub fn risks_at(notes: [Note], at: Size) -> List<Risk> {
   require at < notes.size
+  claim every risk: Risk { result.has(risk) == risky.has_risk(notes, at, risk) }
 
   // There's at most one of each kind, in a fixed order, so two lists can be compared item by item.
   claim every later in 0..result.size {
@@ -21,8 +23,19 @@ pub fn risks_at(notes: [Note], at: Size) -> List<Risk> {
   [lapsed_risk(notes, at), octave_risk(notes, at), key_risk(notes, at)].filter_map(risk => risk)
 }
 
+spec fn is_only_risk(found: Risk?, kind: RiskKind, notes: [Note], at: Size) -> Bool {
+  require at < notes.size
+
+  every risk: Risk {
+    (found == risk) == (risk.kind == kind and risky.invites_mistake(notes, at, risk))
+  }
+}
+
 // A tie carries a note that's foreign to the key over a bar line.
 fn tie_risk(notes: [Note], at: Size) -> Risk? {
+  require 0 < at < notes.size
+  claim is_only_risk(result, :tie, notes, at)
+
   note = notes[at]
   if notes[at - 1].shares_bar(note) or note.pitch.accidental == note.in_key() { return none }
   Risk { kind: :tie, source: at - 1, misread: note.in_key() }
@@ -30,6 +43,9 @@ fn tie_risk(notes: [Note], at: Size) -> Risk? {
 
 // The bar before left this line or space with another accidental.
 fn lapsed_risk(notes: [Note], at: Size) -> Risk? {
+  require at < notes.size
+  claim is_only_risk(result, :lapsed, notes, at)
+
   pitch = notes[at].pitch
   source = try find_recent(notes, at, other => other.pitch.step == pitch.step)
   misread = notes[source].pitch.accidental
@@ -38,6 +54,9 @@ fn lapsed_risk(notes: [Note], at: Size) -> Risk? {
 
 // This letter was last played in another octave, with another accidental.
 fn octave_risk(notes: [Note], at: Size) -> Risk? {
+  require at < notes.size
+  claim is_only_risk(result, :octave, notes, at)
+
   pitch = notes[at].pitch
   source = try find_recent(notes, at, other => other.pitch.letter() == pitch.letter())
   earlier = notes[source].pitch
@@ -47,6 +66,9 @@ fn octave_risk(notes: [Note], at: Size) -> Risk? {
 
 // A new signature has changed this letter, and no note has been struck in that form since.
 fn key_risk(notes: [Note], at: Size) -> Risk? {
+  require at < notes.size
+  claim is_only_risk(result, :key_change, notes, at)
+
   pitch = notes[at].pitch
   if pitch.accidental != notes[at].in_key() { return none }
   for index in reverse 0..at {

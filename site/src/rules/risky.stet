@@ -1,0 +1,56 @@
+// The four risks, in the README's terms. This is the standard that risks.stet is proved against, so
+// it must stay apart from the code that it checks.
+import ./note { Note, is_held }
+import ./pitch { Accidental, in_signature }
+import ./risks { Risk }
+import ./signs { needs_sign }
+
+pub spec fn has_risk(notes: [Note], at: Size, risk: Risk) -> Bool {
+  require at < notes.size
+
+  // A printed sign leaves no doubt, and a tied note isn't struck, so only its tie can mislead.
+  if needs_sign(notes, at) or is_held(notes, at) != (risk.kind == :tie) { return false }
+  invites_mistake(notes, at, risk)
+}
+
+pub spec fn invites_mistake(notes: [Note], at: Size, risk: Risk) -> Bool {
+  require at < notes.size
+
+  note = notes[at]
+  if risk.misread == note.pitch.accidental { return false }
+  source =
+    risk.source else return risk.kind == :key_change and is_first_in_key(notes, at, risk.misread)
+  if source >= at { return false }
+  cause = notes[source]
+  is_in_mind = risk.misread == cause.pitch.accidental
+    and every since in source..at { notes[since].bar >= note.bar - 1 }
+  match risk.kind {
+    :tie => source == at - 1 and not cause.shares_bar(note) and risk.misread == note.in_key()
+    :lapsed => is_in_mind
+      and cause.pitch.step == note.pitch.step
+      and every since in source + 1..at { notes[since].pitch.step != note.pitch.step }
+    :octave => is_in_mind
+      and cause.pitch.step != note.pitch.step
+      and share_letter(cause, note)
+      and every since in source + 1..at { not share_letter(notes[since], note) }
+    :key_change => false
+  }
+}
+
+spec fn share_letter(one: Note, other: Note) -> Bool { one.pitch.step % 7 == other.pitch.step % 7 }
+
+// The key has changed this letter from `former` to what the note is, and it's the first note to be
+// struck in that form.
+spec fn is_first_in_key(notes: [Note], at: Size, former: Accidental) -> Bool {
+  require at < notes.size
+
+  pitch = notes[at].pitch
+  any last in 0..at {
+    in_signature(notes[last].signature, pitch.step) == former and every since in last + 1..=at {
+      other = notes[since]
+      is_alike = share_letter(other, notes[at]) and other.pitch.accidental == pitch.accidental
+      in_signature(other.signature, pitch.step) == pitch.accidental
+        and (since == at or not is_alike or is_held(notes, since))
+    }
+  }
+}
