@@ -1,5 +1,5 @@
 // Finds the same spot in repeated passages, and the verdicts that disagree there.
-import ./part { Entry, Part }
+import ./part { Bar, Part }
 import ./pitch { Pitch }
 import ./review { Decision }
 import ./risks { risks_at }
@@ -13,7 +13,7 @@ const most_bars_in_passage = 3
 pub fn families(part: Part) -> List<List<Size>> {
   var by_role = Map<(Text, Int, Pitch?), List<Size>>()
   for index, bar in part.bars {
-    passage = shape(part, passage_ending_at(part, index))
+    passage = shape(part, part.bars[passage_start(part, index)..=index])
     for place, entry in bar.entries {
       at = entry.note else continue
       if needs_sign(part.notes, at) { continue }
@@ -27,25 +27,30 @@ pub fn families(part: Part) -> List<List<Size>> {
   by_role.values().filter(family => family.size > 1)
 }
 
-fn passage_ending_at(part: Part, last: Size) -> List<Entry> {
-  var entries = List<Entry>()
-  for index in reverse max(0, last + 1 - most_bars_in_passage)..=last {
-    entries = part.bars[index].entries + entries
-    if entries.count(entry => entry.note is not none) >= least_notes_in_passage { break }
+// The first bar of the passage that ends with `last`.
+fn passage_start(part: Part, last: Size) -> Size {
+  earliest = max(0, last + 1 - most_bars_in_passage)
+  var notes = 0
+  for index in reverse earliest..=last {
+    notes += part.bars[index].entries.count(entry => entry.note is not none)
+    if notes >= least_notes_in_passage { return index }
   }
 
-  entries
+  earliest
 }
 
-// A passage's rhythm and intervals, which stay the same when it's transposed.
-fn shape(part: Part, entries: [Entry]) -> Text {
+// A passage's bar lines, rhythm and intervals, which stay the same when it's transposed.
+fn shape(part: Part, bars: [Bar]) -> Text {
   var text = "", previous: Pitch? = none
-  for entry in entries {
-    text.add(" {entry.length.ticks()}")
-    pitch = part.notes[entry.note else continue].pitch
-    from = previous else pitch
-    text.add(":{pitch.step - from.step}:{pitch.midi_number() - from.midi_number()}")
-    previous = pitch
+  for bar in bars {
+    text.add("|")
+    for entry in bar.entries {
+      text.add(" {entry.length.ticks()}")
+      pitch = part.notes[entry.note else continue].pitch
+      from = previous else pitch
+      text.add(":{pitch.step - from.step}:{pitch.midi_number() - from.midi_number()}")
+      previous = pitch
+    }
   }
 
   text

@@ -1,3 +1,4 @@
+import random
 import ../text/parse { parse }
 
 fn parallels_in(source: Str, at: Size) -> List<Size> {
@@ -21,8 +22,87 @@ test "a bar of one note is judged with the bar before it" {
   expect parallels_in("d e fis | f | a g fis | f | d e fis | f", 3) == [11]
 }
 
+test "a short bar takes in a second bar before it, but never a third" {
+  expect parallels_in("d | fis | f | a | fis | f | d | fis | f", 2) == [8]
+  expect parallels_in("d | r | fis | f | a | r | fis | f", 2) == [5]
+}
+
+test "a passage stops growing at three notes, and rests don't count" {
+  expect parallels_in("d | fis | f g | a | fis | f g", 2) == [6]
+  expect parallels_in("d fis | f g a | e fis | f g a", 2) == [7]
+  expect parallels_in("d fis | f g r | e fis | f g r", 2).is_empty()
+}
+
+test "the same tune with its bar lines elsewhere is another passage" {
+  expect parallels_in("g fis | f | gis | g fis f", 2).is_empty()
+}
+
 test "a safe note matches only an exact repeat" {
   expect parallels_in("c d e | f g a | c d e", 1) == [7]
+}
+
+// A plain model of the README's rule, which compares two notes' passages entry by entry.
+fn model_passage(part: Part, last: Int) -> List<List<part.Entry>> {
+  var first = last
+  while first > max(last - 2, 0) and part.notes.count(note => first <= note.bar <= last) < 3 {
+    first -= 1
+  }
+
+  part.bars[first..=last].map(bar => bar.entries)
+}
+
+fn are_parallel(part: Part, one: Size, other: Size) -> Bool {
+  notes = part.notes
+  if one == other or needs_sign(notes, one) or needs_sign(notes, other) { return false }
+  is_safe = risks_at(notes, one).is_empty()
+  if is_safe != risks_at(notes, other).is_empty() { return false }
+  if is_safe and notes[one].pitch != notes[other].pitch { return false }
+  (first, second) = (model_passage(part, notes[one].bar), model_passage(part, notes[other].bar))
+  if first.map(bar => bar.size) != second.map(bar => bar.size) { return false }
+  twins = second.flat_map(bar => bar)
+  for index, entry in first.flat_map(bar => bar) {
+    twin = twins[index]
+    if entry.length != twin.length or (entry.note is none) != (twin.note is none) { return false }
+    if (entry.note == one) != (twin.note == other) { return false }
+    if (entry.note, twin.note) is (some(from), some(to)) {
+      if interval(part, from, to) != interval(part, one, other) { return false }
+    }
+  }
+
+  true
+}
+
+fn interval(part: Part, from: Size, to: Size) -> (Int, Int) {
+  (low, high) = (part.notes[from].pitch, part.notes[to].pitch)
+  (high.step - low.step, high.midi_number() - low.midi_number())
+}
+
+// These are transpositions, respellings and pieces of each other, so near misses are common.
+const phrases: List<Text> = [
+  "fis4",
+  "f4",
+  "r4",
+  "g4 fis",
+  "g4 ges",
+  "d4 cis",
+  "c4",
+  "g4 fis f",
+  "d4 cis c",
+  "g8 fis4 f",
+  "gis4 r",
+  "g4 fis | f",
+  "gis4 | g fis f",
+]
+
+test "the parallels are those that a plain model finds" (seed: u32) {
+  var rng = random.new(seed)
+  few = rng.sample(phrases, rng.between(2, 6))
+  part = parse(List.filled_by(14, _ => few[rng.below(few.size)]).join(" | ")).part
+  all = families(part)
+  indexes = List.filled_by(part.notes.size, at => at)
+  for at in indexes {
+    expect parallels_of(all, at) == indexes.filter(other => are_parallel(part, at, other))
+  }
 }
 
 expect not is_inconsistent([0, 1, 2], [:settled(:add), :open, :reopened(:omit)])
