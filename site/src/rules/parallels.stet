@@ -77,6 +77,25 @@ pub fn is_inconsistent(family: [Size], decisions: [Decision]) -> Bool {
 
 // The notes that have verdicts, in each family whose verdicts differ.
 pub fn clashes(all: [List<Size>], decisions: [Decision]) -> List<List<Size>> {
+  require every family in all {
+    every at in family { at < decisions.size }
+  }
+
+  // Each inconsistent family is listed, with just its notes that have verdicts, and nothing else
+  // is.
+  claim result.size == all.count(family => is_inconsistent(family, decisions))
+  claim every family in all {
+    if is_inconsistent(family, decisions) {
+      any clash in result { clash == family.filter(at => decisions[at] is :settled(_)) }
+    }
+  }
+
+  claim every clash in result {
+    any one in clash {
+      any other in clash { decisions.get(one) != decisions.get(other) }
+    }
+  }
+
   inconsistent = all.filter(family => is_inconsistent(family, decisions))
   inconsistent.map(family => family.filter(at => decisions[at] is :settled(_)))
 }
