@@ -33,7 +33,15 @@ fn only_if(condition: Bool, text: Str) -> Text {
 }
 
 fn escaped(text: Str) -> Text {
-  text.replace("&", "&amp;").replace("<", "&lt;").replace(">", "&gt;")
+  // XML has no way to write most of these, and one of them would spoil the whole file.
+  var plain = ""
+  for character in text.chars {
+    plain.push_char(
+      if character < ' ' or character is '\u{fffe}' | '\u{ffff}' { ' ' } else { character }
+    )
+  }
+
+  plain.replace("&", "&amp;").replace("<", "&lt;").replace(">", "&gt;")
 }
 
 fn attributes(bar: Bar, previous: read Bar?) -> Text {
