@@ -78,3 +78,23 @@ test "the MusicXML file has the notes and the verdicts" {
   for piece in pieces { expect xml.contains(piece) }
   expect xml.lines().count(line => line.contains("<accidental")) == 3
 }
+
+test "the sheet and both downloads leave out a reopened verdict and an unapplied draft" {
+  tab = open_part("fisis geses | f g")
+  for step in ["Add reminder", "Bracket it", "Notes"] { tab.click(step) }
+  tab.type("The part's notes", "fes geses | f g")
+  for step in ["Apply and review", "Notes"] { tab.click(step) }
+  tab.type("The part's notes", "cis d | e f")
+  for step in ["Marked part", "LilyPond", "MusicXML"] { tab.click(step) }
+  expect [0, 1, 2, 3].map(note => sign_at(tab, ".sheet", note))
+    == ["flat", "double flat", "", "(natural)"]
+  expect tab.downloads()[0].text().lines().filter(line => line.ends_with("|"))
+    == ["  fes!4 geses!4 |", "  f4 g?4 |"]
+  notes = tab.downloads()[1].text().lines().filter(line => line.contains("<note>"))
+  expect notes.map(line => line.cut_text("</type>").1 else "") == [
+    "<accidental>flat</accidental></note>",
+    "<accidental>flat-flat</accidental></note>",
+    "</note>",
+    `<accidental parentheses="yes">natural</accidental></note>`,
+  ]
+}

@@ -1,3 +1,5 @@
+import ../composer { compose }
+import ../rules/pitch { Accidental }
 import ../rules/review { Review }
 import ../text/parse { parse }
 import ./system { MarkKind }
@@ -9,6 +11,27 @@ fn lines_of(source: Str, width: F64 = 2000.0) -> List<System> {
 
 fn heights_of(source: Str, kind: MarkKind) -> List<F64> {
   lines_of(source)[0].marks.filter(mark => mark.kind == kind).map(mark => mark.y)
+}
+
+test "every note of a marked part is drawn on its line or space, with its sign" (seed: u32) {
+  piece = compose(seed)
+  score = Score { part: piece.part, printed: piece.printed }
+  heads = score.lay_out(0, piece.measures.size, 500.0).flat_map(line => line.heads)
+  var at = 0
+  for measure in piece.measures {
+    for symbol in measure.symbols {
+      pitch = symbol.pitch else continue
+      expect heads[at].y == F64(5 * (measure.clef.middle - pitch.step))
+      expect heads[at].sign == symbol.sign and heads[at].is_bracketed == symbol.is_bracketed
+      at += 1
+    }
+  }
+
+  expect at == heads.size
+}
+
+test "no two signs are drawn alike" {
+  expect Set.of(Accidental.all.map(sign => "{glyphs.sign(sign)}")).size == 5
 }
 
 test "middle C is where each clef puts it" {
