@@ -27,8 +27,9 @@ pub data Measure {
 // The measures are made first and then typed, so a mistake in reading the text shows too.
 pub data Piece { measures: List<Measure>, part: Part, printed: List<Printed> }
 
-const decisions: List<Decision> =
-  [:open, :reopened(:add), :settled(:add), :settled(:bracket), :settled(:omit)]
+const decisions: List<Decision> = [
+  :open, :reopened(:add), :settled(:add), :settled(:bracket), :settled(:omit),
+]
 
 pub fn compose(seed: u32) -> Piece {
   var rng = random.new(seed)
@@ -53,8 +54,11 @@ fn pick<T: Copy>(edit rng: Rng, choices: [T]) -> T { choices[rng.below(choices.s
 
 fn random_measures(edit rng: Rng) -> List<Measure> {
   // With few pitches, a sign is often still in force, which leaves room for a verdict.
-  pitches =
-    List.filled_by(3, _ => Pitch { step: rng.below(63), accidental: pick(edit rng, Accidental.all) })
+  pitches = List.filled_by(3, _ => Pitch {
+    step: rng.below(63),
+    accidental: pick(edit rng, Accidental.all),
+  })
+
   var measures = List<Measure>(), measure = Measure {}, held: Pitch? = none
   for bars_left in reverse 0..8 {
     change_settings(edit rng, edit measure)

@@ -23,6 +23,16 @@ test "an edit says what it will reopen, and then reopens just that" {
   expect [4, 5].map(note => sign_at(tab, ".overview", note)) == ["natural", ""]
 }
 
+test "a new line and a corrected note leave each repeat with its own verdict" {
+  line = "fis | f g a |\n"
+  tab = open_part(line + line)
+  for step in ["Add reminder", "Only here", "Bracket it", "Notes"] { tab.click(step) }
+  tab.type(field, "c | d e d |\n{line}fis | f g h")
+  expect tab.texts(css(".impact")) == ["This edit keeps 2 verdicts and reopens none."]
+  tab.click("Apply and review")
+  expect [5, 9].map(note => sign_at(tab, ".overview", note)) == ["natural", "(natural)"]
+}
+
 test "a sign that was left out is printed once an edit makes it needed" {
   tab = with_three_verdicts()
   tab.type(field, "fis gis ais | f g as a")

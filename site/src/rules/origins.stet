@@ -1,76 +1,99 @@
 // Works out which note of an edited part was which before, so that decisions stay with their notes.
-// It matches whole lines first, then bars, and then the notes that are left.
-import ./pairing
-import ./part { Part }
-import ./pitch { Pitch }
-import ./rhythm { Length }
-
-type Level = lines | bars | notes
-
-// A note or a rest.
-type Item { line: Size, bar: Size, note: Size?, pitch: Pitch?, length: Length }
+// It lines up the bars first, and then the notes between the bar lines that it's sure of.
+import ./effort { Piece, Sound }
+import ./pairing { Cut }
+import ./part { Bar, Entry, Part }
+import ./pitch { Accidental }
 
 // For each note of `after`, its index in `before`, or none if it's new.
 pub fn find(before: Part, after: Part) -> List<Size?> {
   var origins: List<Size?> = List.filled(after.notes.size, none)
+  var start = Cut { before: 0, after: 0 }
+  for end in shared_bar_lines(bars(before), bars(after)) {
+    old_notes = notes(before, before.bars[start.before..end.before])
+    new_notes = notes(after, after.bars[start.after..end.after])
+    for pair in pairing.pair_up(old_notes.pieces, new_notes.pieces) {
+      at = new_notes.indexes[pair.start.after] else continue
+      origins[at] = old_notes.indexes[pair.start.before]
+    }
 
-  // Lines help to tell which of two like passages was added or removed. If no bars were, the lines
-  // may only have been broken in other places.
-  level: Level = if before.bars.size == after.bars.size { :bars } else { :lines }
-  match_up(items(before), items(after), level, edit origins)
+    start = end
+  }
+
   origins
 }
 
-fn items(part: Part) -> List<Item> {
-  var found = List<Item>()
-  for index, bar in part.bars {
-    for entry in bar.entries {
-      pitch = entry.note.map(at => part.notes[at].pitch)
-      found.push(Item { line: bar.line, bar: index, note: entry.note, pitch, length: entry.length })
+// The bar lines that no note has crossed, up to the final one.
+fn shared_bar_lines(before: [Piece], after: [Piece]) -> List<Cut> {
+  (first, last) = (Cut { before: 0, after: 0 }, Cut { before: before.size, after: after.size })
+
+  // However many bar lines and line breaks have moved, these are the same notes.
+  if sounds(before) == sounds(after) { return [last] }
+
+  edges = pairing.pair_up(before, after).flat_map(pair => [pair.start, pair.end]) + [last]
+  var found = List<Cut>(), start = first, previous: Stretch? = none
+  for end in edges {
+    if end == start { continue }
+    next = Stretch {
+      before: sounds(before[start.before..end.before]),
+      after: sounds(after[start.after..end.after]),
+    }
+
+    if previous is some(earlier) and are_apart(earlier, next) { found.push(start) }
+    (start, previous) = (end, next)
+  }
+
+  found + [last]
+}
+
+// Some bars that were matched, or the gap between two matches.
+type Stretch { before: List<Sound>, after: List<Sound> }
+
+fn Stretch.difference(self) -> Int { effort.difference(@before, @after) }
+
+fn Stretch.is_gap(self) -> Bool { @before.is_empty() or @after.is_empty() }
+
+fn Stretch.is_recognized(self) -> Bool { not @is_gap() and effort.are_alike(@before, @after) }
+
+// Two neighbors have traded notes if they differ less when they're taken together. Beside a gap it
+// has to be by more than a correction, or a new bar could take a note from a corrected one.
+fn are_apart(one: Stretch, next: Stretch) -> Bool {
+  if one.before == one.after or next.before == next.after { return true }
+  if not one.is_recognized() and not next.is_recognized() { return false }
+  together = Stretch { before: one.before + next.before, after: one.after + next.after }
+  saving = one.difference() + next.difference() - together.difference()
+  if one.is_gap() or next.is_gap() { saving <= effort.correction_cost } else { saving < 0 }
+}
+
+fn sounds(pieces: [Piece]) -> List<Sound> { pieces.flat_map(piece => piece.sounds) }
+
+// A bar belongs to the line of text where it begins.
+fn bars(part: Part) -> List<Piece> {
+  List.filled_by(part.bars.size, index => {
+    bar = part.bars[index]
+    is_first = part.bars.get(index - 1)?.line != bar.line
+    Piece { sounds: bar.entries.map(entry => sound(part, entry)), is_bar: true, is_first }
+  })
+}
+
+// Some notes and rests, with their indexes among the part's notes. A rest has none.
+type Notes { pieces: List<Piece> = [], indexes: List<Size?> = [] }
+
+fn notes(part: Part, stretch: [Bar]) -> Notes {
+  var found = Notes {}
+  for bar in stretch {
+    for place, entry in bar.entries {
+      found.pieces.push(Piece { sounds: [sound(part, entry)], is_bar: false, is_first: place == 0 })
+      found.indexes.push(entry.note)
     }
   }
 
   found
 }
 
-fn match_up(before: [Item], after: [Item], level: Level, edit origins: List<Size?>) {
-  if level == :notes { return match_notes(before, after, edit origins) }
-  finer: Level = if level == :lines { :bars } else { :notes }
-  (old_cuts, new_cuts) = (cuts(before, level), cuts(after, level))
-  (old_groups, new_groups) = (groups(before, old_cuts), groups(after, new_cuts))
-  var old_done = 0, new_done = 0
-  for (was, now) in pairing.pair_up(old_groups, new_groups) {
-    if old_groups[was] != new_groups[now] { continue }
-    (old_start, new_start) = (old_cuts[was], new_cuts[now])
-    match_up(before[old_done..old_start], after[new_done..new_start], finer, edit origins)
-    (old_done, new_done) = (old_cuts[was + 1], new_cuts[now + 1])
-    match_notes(before[old_start..old_done], after[new_start..new_done], edit origins)
-  }
-
-  match_up(before[old_done..], after[new_done..], finer, edit origins)
-}
-
-fn match_notes(before: [Item], after: [Item], edit origins: List<Size?>) {
-  pairs = pairing.pair_up(before.map(item => item.pitch), after.map(item => item.pitch))
-  for (was, now) in pairs {
-    if after[now].note is some(at) { origins[at] = before[was].note }
-  }
-}
-
-// Where each line or bar starts, and then where the last one ends.
-fn cuts(all: [Item], level: Level) -> List<Int> {
-  places = all.map(item => if level == :lines { item.line } else { item.bar })
-  var found = List<Int>()
-  for at, place in places {
-    if at == 0 or places[at - 1] != place { found.push(at) }
-  }
-
-  found + [all.size]
-}
-
-fn groups(all: [Item], edges: [Int]) -> List<List<(Pitch?, Length)>> {
-  List.filled_by(
-    edges.size - 1,
-    at => all[edges[at]..edges[at + 1]].map(item => (item.pitch, item.length)),
-  )
+fn sound(part: Part, entry: Entry) -> Sound {
+  length = entry.length.ticks()
+  at = entry.note else return Sound { pitch: -1, length }
+  pitch = part.notes[at].pitch
+  Sound { pitch: pitch.step * Accidental.all.size + Int(pitch.accidental), length }
 }

@@ -26,4 +26,73 @@ test "several edits at once are told apart" {
   expect origins_of("c d | e f | g a | h", "d | e f | c | g as | h") == [1, 2, 3, none, 4, 5, 6]
 }
 
+const line = "fis | f c |\n"
+
+test "a new line and a corrected note don't shift the lines that repeat" {
+  expect origins_of(line + line, "a | h |\n{line}fis | f d") == [none, none, 0, 1, 2, 3, 4, 5]
+}
+
+test "nor do a new line and a removed one" {
+  expect origins_of("{line}{line}e | e", "a | h |\n{line}{line}") == [none, none, 0, 1, 2, 3, 4, 5]
+}
+
+test "a new line or bar that begins as its corrected neighbor used to is still new" {
+  expect origins_of(line, "fis | a h |\nfes | f c") == [none, none, none, 0, 1, 2]
+  expect origins_of("f g a", "f c d | e g a") == [none, none, none, 0, 1, 2]
+}
+
+test "a new bar can push every later line break along" {
+  expect origins_of(line.repeat(3), "a | fis |\nf c | fis |\nf d | fis |\nf c")
+    == [none, 0, 1, 2, 3, 4, 5, 6, 7, 8]
+}
+
+test "notes are followed across a moved or missing bar line, along with a correction" {
+  before = each("c d c d | c d | e", "c d c | d | c d | e", "c | d c | d c d | e")
+  expect origins_of(before, "c d | c d | c d | f") == [0, 1, 2, 3, 4, 5, 6]
+}
+
+test "barring a whole part anew keeps every note, even where a new bar equals an old one" {
+  expect origins_of("c d | e c | d e | c d", "c | d e | c d | e c | d") == [0, 1, 2, 3, 4, 5, 6, 7]
+}
+
+test "of two like bars or lines it's the first that stays, whatever else is edited" {
+  expect origins_of("c | f g | f g", "d | f g") == [0, 1, 2]
+  expect origins_of("c |\n{line}{line}", "d |\n{line}") == [0, 1, 2, 3]
+}
+
+test "of two notes of one pitch, the one with the right length stays" {
+  expect origins_of("f8 f4 g", "f4 g") == [1, 2]
+}
+
+test "a note stays, however many are added to its bar" {
+  expect origins_of("f4", "c16 d e f4 g16 a h") == [none, none, none, 0, none, none, none]
+  expect origins_of("c d e f", "c d a | a | a | a e f") == [0, 1, none, none, none, none, 2, 3]
+}
+
+test "a note added to one bar and one removed from the next aren't taken for corrections" {
+  expect origins_of("g g g | c f e d", "a g g g | f e d") == [none, 0, 1, 2, 4, 5, 6]
+}
+
+test "a long part is traced as a short one is" {
+  many = line.repeat(1000)
+  found = origins_of(many + line, "a | h |\n{many}fis | f d")
+  expect found == List.filled_by(3005, at => Size.of(at - 2))
+}
+
+// With so few words, almost any two texts have bars in common.
+const words: List<Text> = ["f", "fis", "g8", "g4", "r", "|", "|\n"]
+type Word = Int where 0 <= it < 7
+
+test "whatever the edit, no two notes swap places or share an origin" (
+  before: [Word; 24],
+  after: List<Word>,
+) {
+  (old_text, new_text) =
+    (before.map(at => words[at]).join(" "), after.map(at => words[at]).join(" "))
+  for found in [origins_of(old_text, new_text), origins_of(new_text, old_text)] {
+    kept = found.filter_map(was => was)
+    expect every at in 1..kept.size { kept[at - 1] < kept[at] }
+  }
+}
+
 expect origins_of("", "c") == [none] and origins_of("c", "").is_empty()
