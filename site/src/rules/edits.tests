@@ -1,6 +1,7 @@
 import ../text/parse { parse }
 import ./origins
 import ./risks { RiskKind }
+import ./signs { Verdict }
 
 const kept = Decision.settled(:add)
 const reopened = Decision.reopened(:add)
@@ -67,6 +68,13 @@ test "the impact counts what's kept, reopened and dropped" {
   expect change.impact(all_added(change.before)) == Impact { kept: 2, reopened: [5], dropped: 2 }
 }
 
+test "a decision that's already reopened keeps its old verdict, and isn't counted again" {
+  change = edit_between("fis gis | f g", "c | fes gis | f g")
+  decisions: List<Decision> = [:open, :open, :reopened(:bracket), :reopened(:omit)]
+  expect change.apply(decisions).decisions[3..] == decisions[2..]
+  expect change.impact(decisions) == Impact { kept: 0, reopened: [], dropped: 0 }
+}
+
 // With so few names, most bars repeat and most notes affect each other.
 const names: List<Text> = ["f", "fis", "f'", "fis'", "g", "gis"]
 type Name = Int where 0 <= it < 6
@@ -75,15 +83,27 @@ fn two_to_a_bar(tune: [Name]) -> Text {
   tune.chunks(2).map(bar => bar.map(name => names[name]).join(" ")).join(" | ")
 }
 
+// Each spot's verdict goes by its bar and its place there, so a swap between two spots shows.
+fn with_verdicts(notes: [Note], verdicts: [Verdict]) -> List<Decision> {
+  var review = Review(notes)
+  for at in review.queue() {
+    place = notes[..at].count(note => note.bar == notes[at].bar)
+    review.decide(at, :settled(verdicts[2 * notes[at].bar + place]))
+  }
+
+  review.decisions
+}
+
 test "retyping one note touches no decision before it, far from it or on another letter" (
   tune: [Name; 12],
   name: Name,
+  verdicts: [Verdict; 12],
 ) {
   for changed in 0..tune.size {
     var retyped = tune
     retyped[changed] = name
     change = edit_between(two_to_a_bar(tune), two_to_a_bar(retyped))
-    before = all_added(change.before)
+    before = with_verdicts(change.before, verdicts)
     after = change.apply(before).decisions
     letters = [names[name][0], names[tune[changed]][0]]
     for at in 0..tune.size {
@@ -91,12 +111,13 @@ test "retyping one note touches no decision before it, far from it or on another
       expect is_in_reach or after[at] == before[at]
     }
 
-    expect name == tune[changed] or after[changed] != kept
+    expect name == tune[changed] or after[changed] is not :settled(_)
   }
 }
 
 test "removing or adding one note touches no decision beyond its bar and the next" (
   tune: [Name; 12],
+  verdicts: [Verdict; 12],
 ) {
   for removed in 0..tune.size {
     bar = removed / 2
@@ -106,8 +127,8 @@ test "removing or adding one note touches no decision beyond its bar and the nex
       edit_between(two_to_a_bar(tune), shorter),
       edit_between(shorter, two_to_a_bar(tune)),
     ] {
-      decisions = change.apply(all_added(change.before)).decisions
-      for at, untouched in all_added(change.after) {
+      decisions = change.apply(with_verdicts(change.before, verdicts)).decisions
+      for at, untouched in with_verdicts(change.after, verdicts) {
         expect bar <= change.after[at].bar <= bar + 1 or decisions[at] == untouched
       }
     }
