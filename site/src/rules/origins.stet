@@ -27,7 +27,7 @@ pub fn find(before: Part, after: Part) -> List<Size?> {
 fn shared_bar_lines(before: [Piece], after: [Piece]) -> List<Cut> {
   (first, last) = (Cut { before: 0, after: 0 }, Cut { before: before.size, after: after.size })
 
-  // However many bar lines and line breaks have moved, these are the same notes.
+  // If only bar lines and line breaks have moved, a bar that equals an old one would just mislead.
   if sounds(before) == sounds(after) { return [last] }
 
   edges = pairing.pair_up(before, after).flat_map(pair => [pair.start, pair.end]) + [last]

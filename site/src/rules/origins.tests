@@ -73,6 +73,14 @@ test "a note added to one bar and one removed from the next aren't taken for cor
   expect origins_of("g g g | c f e d", "a g g g | f e d") == [none, 0, 1, 2, 4, 5, 6]
 }
 
+test "two corrections side by side aren't taken for a note that has moved" {
+  expect origins_of("c f g c", "c g a c") == [0, 1, 2, 3]
+}
+
+test "a new note can push the others over their bar lines" {
+  expect origins_of("c d e | f g a | h", "as c d | e f g | a h") == [none, 0, 1, 2, 3, 4, 5, 6]
+}
+
 test "a long part is traced as a short one is" {
   many = line.repeat(1000)
   found = origins_of(many + line, "a | h |\n{many}fis | f d")
