@@ -107,6 +107,18 @@ pub fn Edit.apply(self, decisions: [Decision]) -> Review {
 pub data Impact { kept: Int, reopened: List<Size>, dropped: Int }
 
 pub fn Edit.impact(self, decisions: [Decision]) -> Impact {
+  require decisions.size == @before.size
+
+  // The engraver is warned of just the verdicts that applying the edit would reopen.
+  claim every at in 0..@after.size {
+    result.reopened.has(at) == any was in 0..@before.size {
+      is_same_note(self, was, at)
+        and decisions[was] is :settled(_)
+        and not is_moot(self, was, at)
+        and not is_undisturbed(self, was, at)
+    }
+  }
+
   var kept = 0, reopened = List<Size>()
   for at, decision in @apply(decisions).decisions {
     was = @origin(at) else continue
