@@ -31,26 +31,44 @@ It opens on a sample Ländler. The Part menu starts your own, or saves a review 
 
 ## Its rules, and what's proved
 
+The proofs begin with a list of notes, and end with the signs to print. Their standards are
+`player.stet`, `risky.stet` and `dependence.stet` in site/src/rules, apart from the code they judge.
+
 **No verdict changes a note's pitch.** It's proved, for any notes and any verdicts, that a player
-who goes by the signature, ties and printed signs reads each note at its pitch. That player is
-defined in `site/src/rules/player.stet`. Which notes a signature alters, and which notes count as
-tied, are only tested.
+who goes by the signature, ties and printed signs reads each note at its pitch. Which notes a
+signature alters, and which notes count as tied, are proved too.
 
 **A needed sign can't be left out.** It's proved that such a sign is printed, with no brackets, and
-that no review holds a verdict on it. It's also proved that a sign counts as needed only if that
-player could misread the note without it, and that every other note gets what its verdict says.
+that no review holds a verdict on it, even a saved one. It's also proved that a sign counts as needed
+only if that player could misread the note without it, and that every other note gets what its
+verdict says.
+
+Reading the text, drawing the staff and writing the downloads are only tested. Generated parts, with
+every accidental, key, clef and length, are typed and given verdicts. Each download is then read back,
+and has to show the same notes, signs, ties, clefs, keys and times, and the staff's layout has to
+have the same heads and signs. Those readers are the tests' own: the files haven't been opened in a
+notation program, which may add signs by its own rules.
+
+**Every risky note is queued.** It's proved that the page finds just the four risks below, each with
+its cause and its likely misreading, and that the queue has just the notes with a risk or a decision.
 
 **An edit reopens the decisions that depended on it, and no others.** A decision depends on its
-note's pitch and length, on that note's risks, and on the notes that cause them. It's proved that a
-verdict is kept only if its note and those causes are unchanged. It's also proved that it's kept
-whenever the page's comparison finds no change, and is otherwise reopened, apart from the cases
-below where it's dropped. Finding the risks, comparing them, and working out which note was which
-before the edit are only tested, with examples and with generated edits of one note.
+note's pitch and length, on the kind and likely misreading of each of its risks, and on the pitch and
+length of the notes that cause them. It's proved that a decision is kept if none of those has changed,
+and is otherwise reopened, apart from the cases below where it's dropped. It's also proved that a new
+note has no decision, and that the editor lists just the verdicts that would be reopened.
 
-The test of whether a set of parallel spots disagrees is proved too. Finding and listing those
-spots is only tested, as are reading the text, drawing the staff, saving, undo and the controls.
-The downloads' text is tested, but hasn't been opened in a notation program. The tones to play are
-tested, but the sound and the printout aren't.
+Those proofs take as given which note was which before the edit. That's a guess from the two texts,
+and is only tested: with examples, and with up to four generated changes at once, in lines that
+repeat and have different verdicts. The generated edits leave out mixes that can fairly be read in
+two ways, which `several_edits.tests` names.
+
+**Inconsistent choices are listed.** Given the sets of parallel spots, it's proved that just those
+whose verdicts differ are listed. Finding the sets is only tested, against a plain model.
+
+What the page shows, its counts, extending a verdict, saving, undo and the controls are only tested.
+The tones to play are tested, but the sound, the printout and the shapes of the symbols aren't. No
+rule relies on a check at run time.
 
 ## Where the brief was silent
 
@@ -60,12 +78,17 @@ tested, but the sound and the printout aren't.
 - **A sign holds in its own octave only.** After a note outside the key is tied into a bar, the next
   note on its line always needs a sign. Otherwise a reminder on the tie would change its pitch.
 - **Passages are parallel** if their bars have the same rhythm and intervals, transposed or not. A
-  bar of under three notes is compared along with up to two bars before it. A risky note is matched
-  only with risky ones. A repeat that already has a verdict is offered, but isn't ticked for you.
+  bar of under three notes is compared along with up to two bars before it, and the bar lines have
+  to agree. A risky note is matched only with risky ones, and a safe one only at its own pitch. A
+  repeat that already has a verdict is offered, but isn't ticked for you.
 - **Choices are inconsistent** if parallel spots have different verdicts. They're listed, and allowed.
 - **An open or reopened spot is printed with no reminder.**
 - **An edit drops a verdict** if its note is deleted, now needs its sign, or has become another note
   that isn't risky. If just the risk has gone, the spot is reopened for you to confirm.
+- **An edit is taken to be the simplest one** that turns the old text into the new. Among repeats,
+  several changes can give the same text as a simpler edit, and a verdict may then go to a twin of its
+  note. A huge edit, such as adding 500 bars before 500 others, is traced by equal bars and notes
+  alone, which makes that likelier. To be safe, apply such changes one at a time.
 - **Changing a length** also edits the notes that take their length from it. If you delete one of two
   identical neighboring bars, the first one's verdicts stay. A passage that's moved counts as new.
 - **A part is one voice,** with no chords, grace notes or repeat signs, and at most 64 notes and
