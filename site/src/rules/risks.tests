@@ -37,6 +37,11 @@ test "a key change puts the first note of each changed letter at risk, however l
   expect found("key: G-Dur\ng |\nkey: e-Moll\nfis").is_empty()
 }
 
+test "a key counts even if the player only rests in it" {
+  expect found("key: G-Dur\nr1 | r |\nkey: C-Dur\nf") == [(0, :key_change)]
+  expect found("f |\nkey: G-Dur\nr |\nkey: C-Dur\nf f") == [(1, :key_change)]
+}
+
 test "a note can have several risks, each with its source and its likely mistake" {
   notes = parse("key: G-Dur\nfes fisis' |\nkey: C-Dur\nf").part.notes
   expect risks_at(notes, 2) == [

@@ -15,6 +15,11 @@ test "each risk names the right notes" {
     == "The change to G-Dur in bar 2 turned f into fis."
 }
 
+test "a key change is told from the key just before it, even one that had only rests" {
+  expect last_reason("key: Fis-Dur\nh |\nkey: B-Dur\nr |\nkey: C-Dur\ne")
+    == "The change to C-Dur in bar 3 turned es into e."
+}
+
 test "a needed sign says what the note would be without it" {
   expect last_reason("fis f")
     == "Without its natural this note would be fis, so the sign has to stay."
