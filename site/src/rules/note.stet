@@ -8,6 +8,8 @@ pub data Note {
   bar: Size,
   signature: Signature = 0,
   starts_tie: Bool = false,
+  // The signature of each bar of rests since the note before, in playing order.
+  rest_signatures: List<Signature> = [],
 }
 
 // What the key signature alone would make of this note.

@@ -42,6 +42,37 @@ test "a key counts even if the player only rests in it" {
   expect found("f |\nkey: G-Dur\nr |\nkey: C-Dur\nf f") == [(1, :key_change)]
 }
 
+const keys: List<Text> = ["C-Dur", "G-Dur", "D-Dur", "Ces-Dur"]
+const bars: List<Text> = ["r", "r r", "g", "f", "r fis'", "fis f", "c f' r", "ces cis'"]
+type KeyIndex = Int where 0 <= it < 4
+type BarIndex = Int where 0 <= it < 8
+
+// The proof begins with the notes, so this reads the keys from the bars, as a player does.
+test "each key on the page counts, whatever is played in it" (music: [(KeyIndex, BarIndex); 8]) {
+  part = parse(music.map(((key, bar)) => "key: {keys[key]}\n{bars[bar]} |").join("\n")).part
+
+  // For each letter, what it was before its last change, until it's played in its new form.
+  var former: List<Accidental?> = List.filled(7, none)
+  for index, bar in part.bars {
+    for letter in 0..7 {
+      was = in_signature(part.bars[max(index - 1, 0)].key.signature, letter)
+      if was != in_signature(bar.key.signature, letter) { former[letter] = was }
+    }
+
+    for at in bar.entries.filter_map(entry => entry.note) {
+      note = part.notes[at]
+      due = if note.pitch.accidental == note.in_key() {
+        former[note.pitch.letter()].take()
+      } else {
+        none
+      }
+
+      risk = risks_at(part.notes, at).first_where(risk => risk.kind == :key_change)
+      expect risk?.misread == (if needs_sign(part.notes, at) { none } else { due })
+    }
+  }
+}
+
 test "a note can have several risks, each with its source and its likely mistake" {
   notes = parse("key: G-Dur\nfes fisis' |\nkey: C-Dur\nf").part.notes
   expect risks_at(notes, 2) == [

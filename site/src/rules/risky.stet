@@ -1,7 +1,7 @@
 // The four risks, in the README's terms. This is the standard that risks.stet is proved against, so
 // it must stay apart from the code that it checks.
 import ./note { Note, is_held }
-import ./pitch { Accidental, in_signature }
+import ./pitch { Accidental, Pitch, in_signature }
 import ./risks { Risk }
 import ./signs { needs_sign }
 
@@ -45,12 +45,34 @@ spec fn is_first_in_key(notes: [Note], at: Size, former: Accidental) -> Bool {
   require at < notes.size
 
   pitch = notes[at].pitch
-  any last in 0..at {
-    in_signature(notes[last].signature, pitch.step) == former and every since in last + 1..=at {
+  any first in 0..=at {
+    follows_change(notes, first, pitch, former) and every since in first..=at {
       other = notes[since]
       is_alike = share_letter(other, notes[at]) and other.pitch.accidental == pitch.accidental
       in_signature(other.signature, pitch.step) == pitch.accidental
+        and (since == first or rests_agree(other, 0, pitch))
         and (since == at or not is_alike or is_held(notes, since))
     }
+  }
+}
+
+// The last key to differ on this letter had `former`. It was that of the note before `first`, or of
+// a bar of rests since then.
+spec fn follows_change(notes: [Note], first: Size, pitch: Pitch, former: Accidental) -> Bool {
+  require first < notes.size
+
+  note = notes[first]
+  was_played = first > 0
+    and in_signature(notes[first - 1].signature, pitch.step) == former
+    and rests_agree(note, 0, pitch)
+  was_played or any bar, signature in note.rest_signatures {
+    in_signature(signature, pitch.step) == former and rests_agree(note, bar + 1, pitch)
+  }
+}
+
+// The pitch is in the key of each bar of rests before this note, from the one at `start` on.
+spec fn rests_agree(note: Note, start: Int, pitch: Pitch) -> Bool {
+  every bar, signature in note.rest_signatures {
+    bar < start or in_signature(signature, pitch.step) == pitch.accidental
   }
 }

@@ -151,12 +151,14 @@ fn Parser.add_entry(edit self, sound: Pitch?, span: Span) {
 
   pitch = sound else return @bar.entries.push(Entry { length: @length, note: none })
   edit part = @parsed.part
+  first_silent = part.notes.last().map(last => min(last.bar + 1, part.bars.size)) else 0
   @bar.entries.push(Entry { length: @length, note: part.notes.size })
   part.notes.push(Note {
     pitch,
     length: @length,
     bar: part.bars.size,
     signature: @bar.key.signature,
+    rest_signatures: part.bars[first_silent..].map(bar => bar.key.signature),
   })
 
   @parsed.spans.push(span)
