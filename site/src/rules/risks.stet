@@ -1,6 +1,6 @@
 // Finds the notes that need no sign, but that a player might misread without one.
 import ./note { Note, is_held }
-import ./pitch { Accidental, in_signature }
+import ./pitch { Accidental, Pitch, in_signature }
 import ./risky
 import ./signs { needs_sign }
 
@@ -71,16 +71,40 @@ fn key_risk(notes: [Note], at: Size) -> Risk? {
 
   pitch = notes[at].pitch
   if pitch.accidental != notes[at].in_key() { return none }
-  for index in reverse 0..at {
-    earlier = notes[index]
-    misread = in_signature(earlier.signature, pitch.step)
-    if misread != pitch.accidental { return Risk { kind: :key_change, source: none, misread } }
-    is_alike =
-      earlier.pitch.letter() == pitch.letter() and earlier.pitch.accidental == pitch.accidental
-    if is_alike and not is_held(notes, index) { return none }
+  for index in reverse 0..=at {
+    if changed_from(notes, index, pitch) is some(misread) {
+      return Risk { kind: :key_change, source: none, misread }
+    }
+
+    if index == 0 { break }
+    earlier = notes[index - 1].pitch
+    is_alike = earlier.letter() == pitch.letter() and earlier.accidental == pitch.accidental
+    if is_alike and not is_held(notes, index - 1) { return none }
   }
 
   none
+}
+
+// What the last key to differ made of this pitch, looking back only as far as the note before `at`.
+fn changed_from(notes: [Note], at: Size, pitch: Pitch) -> Accidental? {
+  require at < notes.size
+  claim every former: Accidental {
+    (result == former)
+      == (former != pitch.accidental and risky.follows_change(notes, at, pitch, former))
+  }
+
+  claim (result is none)
+    == (risky.rests_agree(notes[at], 0, pitch)
+      and (at == 0 or in_signature(notes[at - 1].signature, pitch.step) == pitch.accidental))
+
+  for signature in reverse notes[at].rest_signatures {
+    former = in_signature(signature, pitch.step)
+    if former != pitch.accidental { return former }
+  }
+
+  if at == 0 { return none }
+  former = in_signature(notes[at - 1].signature, pitch.step)
+  if former == pitch.accidental { none } else { former }
 }
 
 // The last match before a note, in its own bar or the one before.

@@ -58,7 +58,7 @@ spec fn is_first_in_key(notes: [Note], at: Size, former: Accidental) -> Bool {
 
 // The last key to differ on this letter had `former`. It was that of the note before `first`, or of
 // a bar of rests since then.
-spec fn follows_change(notes: [Note], first: Size, pitch: Pitch, former: Accidental) -> Bool {
+pub spec fn follows_change(notes: [Note], first: Size, pitch: Pitch, former: Accidental) -> Bool {
   require first < notes.size
 
   note = notes[first]
@@ -71,7 +71,7 @@ spec fn follows_change(notes: [Note], first: Size, pitch: Pitch, former: Acciden
 }
 
 // The pitch is in the key of each bar of rests before this note, from the one at `start` on.
-spec fn rests_agree(note: Note, start: Int, pitch: Pitch) -> Bool {
+pub spec fn rests_agree(note: Note, start: Int, pitch: Pitch) -> Bool {
   every bar, signature in note.rest_signatures {
     bar < start or in_signature(signature, pitch.step) == pitch.accidental
   }
