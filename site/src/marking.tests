@@ -1,5 +1,5 @@
 import test_tabs { css }
-import ./helpers { heading, open_part, sign_at }
+import ./helpers { click_note, heading, open_part, sign_at }
 
 with test_tabs
 
@@ -29,6 +29,18 @@ test "open spots are counted, and aren't called inconsistent" {
   expect tab.is_visible("No two parallel passages disagree.") and sign_at(tab, ".sheet", 5) == ""
   tab.click("Go on reviewing")
   expect heading(tab) == "Bar 4, beat 1: f"
+}
+
+test "a reminder on a safe note is inconsistent with a repeat that was never queued" {
+  tab = open_part("key: F-Dur\nb c d | b c d")
+  click_note(tab, 0)
+  for step in ["Bracket it", "Only here", "Marked part"] { tab.click(step) }
+  expect [0, 3].map(note => sign_at(tab, ".sheet", note)) == ["(flat)", ""]
+  expect tab.texts(css(".clash .tag")) == ["bracketed", "left out"]
+  choice = each(("Bar 1", "(flat)"), ("Bar 2", ""))
+  tab.click("Match this: {choice.0}, beat 1")
+  expect tab.is_visible("No two parallel passages disagree.")
+  expect [0, 3].all(note => sign_at(tab, ".sheet", note) == choice.1)
 }
 
 const short_piece = """
