@@ -32,7 +32,7 @@ pub live score = Score { part: @part, printed: @review.printed(), spots: Set.of(
 pub live open_count = @queue.count(at => @review.decisions[at] is not :settled(_))
 
 live families = parallels.families(@part)
-pub live clashes = parallels.clashes(@families, @review.decisions)
+pub live clashes = parallels.clashes(@families, @review)
 
 var picked: Size? = none
 

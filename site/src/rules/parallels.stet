@@ -1,7 +1,7 @@
 // Finds the same spot in repeated passages, and the verdicts that disagree there.
 import ./part { Bar, Part }
 import ./pitch { Pitch }
-import ./review { Decision }
+import ./review { Decision, Review }
 import ./risks { risks_at }
 import ./signs { needs_sign }
 
@@ -76,7 +76,36 @@ pub fn is_inconsistent(family: [Size], decisions: [Decision]) -> Bool {
 }
 
 // The notes that have verdicts, in each family whose verdicts differ.
-pub fn clashes(all: [List<Size>], decisions: [Decision]) -> List<List<Size>> {
+pub fn clashes(all: [List<Size>], review: Review) -> List<List<Size>> {
+  require every family in all {
+    every at in family { at < review.notes.size }
+  }
+
+  // Parallel notes that are printed differently are listed together, unless one is still waiting in
+  // the queue.
+  claim every family in all {
+    every one in family {
+      every other in family {
+        if are_left_different(review, one, other) {
+          any clash in result { clash.has(one) and clash.has(other) }
+        }
+      }
+    }
+  }
+
+  differing(all, review.decisions)
+}
+
+spec fn are_left_different(review: Review, one: Size, other: Size) -> Bool {
+  require one < review.notes.size and other < review.notes.size
+
+  (first, second) = (review.decisions[one], review.decisions[other])
+  (first is :settled(_) or not review.queue().has(one))
+    and (second is :settled(_) or not review.queue().has(other))
+    and (first.verdict() else :omit) != (second.verdict() else :omit)
+}
+
+fn differing(all: [List<Size>], decisions: [Decision]) -> List<List<Size>> {
   require every family in all {
     every at in family { at < decisions.size }
   }
