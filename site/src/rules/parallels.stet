@@ -75,7 +75,7 @@ pub fn is_inconsistent(family: [Size], decisions: [Decision]) -> Bool {
   family.any(at => decisions[at] is :settled(_) and decisions[at] != decisions[lead])
 }
 
-// The notes that have verdicts, in each family whose verdicts differ.
+// Each family whose choices differ, without any notes that are still waiting for a verdict.
 pub fn clashes(all: [List<Size>], review: Review) -> List<List<Size>> {
   require every family in all {
     every at in family { at < review.notes.size }
@@ -93,12 +93,18 @@ pub fn clashes(all: [List<Size>], review: Review) -> List<List<Size>> {
     }
   }
 
-  differing(all, review.decisions)
+  // Nothing is listed without such a pair.
+  claim every clash in result {
+    any one in clash {
+      any other in clash { are_left_different(review, one, other) }
+    }
+  }
+
+  differing(all, List.filled_by(review.notes.size, at => review.standing(at)))
 }
 
 spec fn are_left_different(review: Review, one: Size, other: Size) -> Bool {
-  require one < review.notes.size and other < review.notes.size
-
+  if one >= review.notes.size or other >= review.notes.size { return false }
   (first, second) = (review.decisions[one], review.decisions[other])
   (first is :settled(_) or not review.queue().has(one))
     and (second is :settled(_) or not review.queue().has(other))

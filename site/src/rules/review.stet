@@ -54,7 +54,11 @@ pub fn Review.decide(edit self, at: Size, decision: Decision) -> ignorable Bool 
   true
 }
 
-pub fn Review.risks(self, at: Size) -> List<Risk> { risks_at(@notes, at) }
+pub fn Review.risks(self, at: Size) -> List<Risk> {
+  require at < @notes.size
+
+  risks_at(@notes, at)
+}
 
 // The notes that are risky, and any others that have been given a verdict.
 pub fn Review.queue(self) -> List<Size> {
@@ -72,6 +76,15 @@ pub fn Review.queue(self) -> List<Size> {
   }
 
   spots
+}
+
+// A note's decision, as it counts against its repeats. One that isn't queued will never be asked
+// about, so it stands as left out.
+pub fn Review.standing(self, at: Size) -> Decision {
+  require at < @notes.size
+  claim result == (if @queue().has(at) { @decisions[at] } else { Decision.settled(:omit) })
+
+  if @decisions[at] == :open and @risks(at).is_empty() { :settled(:omit) } else { @decisions[at] }
 }
 
 // The next spot that has no verdict, going round to the start if need be.

@@ -7,7 +7,7 @@ import ../rules/signs { Verdict }
 import ../screens { show_spot }
 import ../staff/layout { Score }
 import ../text/wording
-import ./spot { Excerpt, Status }
+import ./spot { Excerpt, Tag }
 import ./staff { Staff, Tint }
 
 pub view MarkedScreen() {
@@ -74,13 +74,15 @@ view Inconsistencies() {
 }
 
 view Choice(at: Size, clash: List<Size>) {
-  verdict = desk.review.decisions.get(at)?.verdict() else return
+  if at >= desk.part.notes.size { return }
+
+  verdict = desk.review.standing(at).verdict() else return
   place = wording.place(desk.parsed, at)
 
   <div class="passage">
     <div class="row">
       <button class="link" on.click={show_spot(at)}>{place}</button>
-      <Status at={at}/>
+      <Tag decision={:settled(verdict)}/>
       <button
         class="small"
         aria-label="Match this: {place}"

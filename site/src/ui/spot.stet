@@ -135,5 +135,9 @@ view Specimen(sign: Accidental, verdict: Verdict) {
 pub view Status(at: Size) {
   decision = desk.review.decisions.get(at) else return
 
+  <Tag decision={decision}/>
+}
+
+pub view Tag(decision: Decision) {
   <span class="tag end tint-{tint_of(decision).name}">{wording.status(decision)}</span>
 }
