@@ -60,6 +60,11 @@ test "of two like bars or lines it's the first that stays, whatever else is edit
   expect origins_of("c |\n{line}{line}", "d |\n{line}") == [0, 1, 2, 3]
 }
 
+test "of two lines with the same notes, the one with the right key or ties stays" {
+  expect origins_of("key: G-Dur\n{line}key: C-Dur\n{line}", "key: C-Dur\n{line}") == [3, 4, 5]
+  expect origins_of("fis~ | fis f |\nfis | fis f", "fis | fis f") == [3, 4, 5]
+}
+
 test "of two notes of one pitch, the one with the right length stays" {
   expect origins_of("f8 f4 g", "f4 g") == [1, 2]
 }
