@@ -1,5 +1,8 @@
 // What each kind of change costs, so that the cheapest edit is the one that was most likely made.
 // The numbers only matter in proportion, and several_edits.tests shows whether they're in balance.
+import ./part { Clef }
+import ./pitch { Tonality }
+import ./rhythm { Meter }
 
 // For each note that's added or removed. A corrected note counts as both.
 const note_cost = 4
@@ -17,6 +20,9 @@ const split_cost = note_cost
 // For a piece that becomes first, or stops being. It's small, since a new bar may move every break.
 pub const break_cost = 2
 
+// For a piece whose details change. It's the least, since a new key changes those of every bar.
+pub const detail_cost = 1
+
 // For a gap that runs from within one line or bar into the next. It's just more than a correction,
 // so a new line isn't taken for its corrected neighbor because it begins as that one used to.
 const straddle_cost = correction_cost + 1
@@ -24,8 +30,11 @@ const straddle_cost = correction_cost + 1
 // A note or a rest. These numbers are only compared, so any that tell the values apart will do.
 pub data Sound { pitch: Int, length: Int }
 
+// What else can tell two pieces with the same sounds apart. `ties` has the places where one starts.
+pub data Details { setting: (Clef, Tonality, Meter?)? = none, ties: List<Size> = [] }
+
 // A bar, which may be first in its line, or a note, which may be first in its bar.
-pub data Piece { sounds: List<Sound>, is_bar: Bool, is_first: Bool }
+pub data Piece { sounds: List<Sound>, is_bar: Bool, is_first: Bool, details: Details = Details {} }
 
 // What becomes of a piece. A gap is paid for once, and so is its straddling.
 pub type Kind = matched | gap | straddle

@@ -1,6 +1,6 @@
 // Works out which note of an edited part was which before, so that decisions stay with their notes.
 // It lines up the bars first, and then the notes between the bar lines that it's sure of.
-import ./effort { Piece, Sound }
+import ./effort { Details, Piece, Sound }
 import ./pairing { Cut }
 import ./part { Bar, Entry, Part }
 import ./pitch { Accidental }
@@ -72,7 +72,8 @@ fn bars(part: Part) -> List<Piece> {
   List.filled_by(part.bars.size, index => {
     bar = part.bars[index]
     is_first = part.bars.get(index - 1)?.line != bar.line
-    Piece { sounds: bar.entries.map(entry => sound(part, entry)), is_bar: true, is_first }
+    details = Details { setting: (bar.clef, bar.key, bar.meter), ties: ties(part, bar.entries) }
+    Piece { sounds: bar.entries.map(entry => sound(part, entry)), is_bar: true, is_first, details }
   })
 }
 
@@ -83,12 +84,27 @@ fn notes(part: Part, stretch: [Bar]) -> Notes {
   var found = Notes {}
   for bar in stretch {
     for place, entry in bar.entries {
-      found.pieces.push(Piece { sounds: [sound(part, entry)], is_bar: false, is_first: place == 0 })
+      found.pieces.push(Piece {
+        sounds: [sound(part, entry)],
+        is_bar: false,
+        is_first: place == 0,
+        details: Details { ties: ties(part, [entry]) },
+      })
+
       found.indexes.push(entry.note)
     }
   }
 
   found
+}
+
+fn ties(part: Part, entries: [Entry]) -> List<Size> {
+  var places = List<Size>()
+  for place, entry in entries {
+    if entry.note is some(at) and part.notes[at].starts_tie { places.push(place) }
+  }
+
+  places
 }
 
 fn sound(part: Part, entry: Entry) -> Sound {

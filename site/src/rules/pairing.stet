@@ -2,7 +2,7 @@
 // only knows whether two bars are equal, so in music that repeats it can take a corrected bar for a
 // new one, and hand its verdicts to a twin.
 import diff
-import ./effort { Kind, Piece, Sound, break_cost, cost_to_split, edit_cost, skip }
+import ./effort { Kind, Piece, Sound, break_cost, cost_to_split, detail_cost, edit_cost, skip }
 
 const out_of_reach = 1_000_000_000
 const max_table_size = 250_000
@@ -128,6 +128,7 @@ fn Costs.best_match(self, was: Int, now: Int) -> Move {
   }
 
   best.cost += moved_break
+  if @before[was].details != @after[now].details { best.cost += detail_cost }
   best
 }
 
