@@ -92,6 +92,12 @@ test "a long part is traced as a short one is" {
   expect found == List.filled_by(3005, at => Size.of(at - 2))
 }
 
+test "a long variation that's pasted before its theme takes none of the theme's notes" {
+  theme = "fis4 | f c |\n".repeat(300)
+  found = origins_of(theme, "fis8 | f c |\n".repeat(300) + theme)
+  expect found == List.filled_by(1800, at => Size.of(at - 900))
+}
+
 // With so few words, almost any two texts have bars in common.
 const words: List<Text> = ["f", "fis", "g8", "g4", "r", "|", "|\n"]
 type Word = Int where 0 <= it < 7
