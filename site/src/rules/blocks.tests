@@ -29,6 +29,11 @@ test "adding or removing some lines leaves every other note as itself" (seed: u3
   expect_traced(edit rng, 1 + rng.below(6), 1 + rng.below(3))
 }
 
+test "so does adding or removing more than the table of costs can hold" {
+  var rng = random.new(each(0..5))
+  expect_traced(edit rng, 600, 300)
+}
+
 fn expect_traced(edit rng: Rng, kept: Int, added: Int) {
   long = List.filled_by(kept + added, _ => near_twins[rng.below(near_twins.size)])
   var start = rng.below(kept + 1)
