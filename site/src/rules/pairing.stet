@@ -38,7 +38,7 @@ fn one_to_one(before: Int, after: Int) -> Match {
 }
 
 // Trying every pair would be slow, so an ordinary diff shows how far to look. Where even that is
-// too far, the diff's own answer has to do.
+// too far, the diff's own answer has to do for all but the unchanged ending.
 fn search(before: [Piece], after: [Piece]) -> List<Match> {
   if before.is_empty() or after.is_empty() { return [] }
   rough = pair_equal_pieces(before, after)
@@ -50,8 +50,23 @@ fn search(before: [Piece], after: [Piece]) -> List<Match> {
   }
 
   width = min(max(before.size, after.size), most - least + 2 * extra_drift)
-  if min(before.size, after.size) * width > max_table_size { return rough }
+  if min(before.size, after.size) * width > max_table_size {
+    return search_before_shared_ending(before, after) else rough
+  }
+
   Costs(before, after, least - extra_drift, most + extra_drift).matches()
+}
+
+// This is none if the last pieces differ.
+fn search_before_shared_ending(before: [Piece], after: [Piece]) -> List<Match>? {
+  var was = before.size, now = after.size
+  while was > 0 and now > 0 and before[was - 1] == after[now - 1] {
+    (was, now) = (was - 1, now - 1)
+  }
+
+  if was == before.size { return none }
+  ending = List.filled_by(before.size - was, at => one_to_one(was + at, now + at))
+  search(before[..was], after[..now]) + ending
 }
 
 // What it costs to turn each ending of `before` into the endings of `after` that are near it.
