@@ -1,3 +1,4 @@
+import json
 import test_tabs { BrowserTab, css }
 import ./helpers { heading, open_part, sign_at, statuses }
 
@@ -87,4 +88,25 @@ test "clicking a note in the preview puts the caret there, and rings the note" {
   expect tab.value(field) == "c d8 e"
 
   expect tab.attribute(css(".preview .cursor"), "data-around") == "1"
+}
+
+const storage_size = 5 * 1024 * 1024
+const long_draft = "fis | f g % {"Trio ".repeat(4000)}"
+
+// The storage then has room for a small change, but not for a second copy of the draft.
+fn with_storage_nearly_full() -> BrowserTab {
+  tab = open_part("fis | f")
+  tab.store(:local, "draft", json.fill(`{"text": ?}`, long_draft))
+  tab.store(:local, "filler", "x".repeat(storage_size - long_draft.size * 3 / 2))
+  tab.click("Notes")
+  tab
+}
+
+test "a saved draft outlasts a reload, even if there was no room to save it as the part" {
+  tab = with_storage_nearly_full()
+  tab.click("Apply and review")
+  expect tab.is_visible("Your changes couldn't be saved on this device.")
+  tab.reload()
+  tab.click("Notes")
+  expect tab.value(field) == long_draft
 }
