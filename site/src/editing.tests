@@ -102,10 +102,25 @@ fn with_storage_nearly_full() -> BrowserTab {
   tab
 }
 
+type Afterward = nothing | typed_and_deleted | typed_and_discarded
+
 test "a saved draft outlasts a reload, even if there was no room to save it as the part" {
+  set_time_limit(120s)
   tab = with_storage_nearly_full()
   tab.click("Apply and review")
   expect tab.is_visible("Your changes couldn't be saved on this device.")
+
+  // These are all the ways in which a draft comes to equal the part, and is cleared.
+  tab.click("Notes")
+  match each(Afterward.all) {
+    :nothing => {}
+    :typed_and_deleted => for key in ["x", "backspace"] { tab.press_in(field, key) }
+    :typed_and_discarded => {
+      tab.press_in(field, "x")
+      for step in ["Discard changes", "Discard"] { tab.click(step) }
+    }
+  }
+
   tab.reload()
   tab.click("Notes")
   expect tab.value(field) == long_draft
