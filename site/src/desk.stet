@@ -23,6 +23,7 @@ pub live can_redo = @history.can_redo()
 live saved =
   storage.slot("work", Work { source: samples.laendler }, on.outside_change: @history.clear())
 
+pub live is_saved = not @saved.has_failed
 pub live source = @saved.value.source
 pub live parsed = parse(@source)
 pub live part = @parsed.part

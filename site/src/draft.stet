@@ -7,7 +7,7 @@ import ./rules/edits { Edit }
 import ./rules/origins
 import ./text/parse { parse }
 
-// The text is none while it's the same as the part under review.
+// The text is none while it's the same as the part that's saved.
 data Draft { text: Text? = none }
 Draft is Json
 
@@ -29,10 +29,11 @@ pub live review = @change.apply(desk.review.decisions)
 pub live impact = @change.impact(desk.review.decisions)
 
 pub fn set(typed: Str) {
-  @saved.set(if typed == desk.source { Draft {} } else { Draft { text: typed } })
+  // If the part couldn't be saved, the draft may be the only copy that will outlast a reload.
+  @saved.set(if typed == desk.source and desk.is_saved { Draft {} } else { Draft { text: typed } })
 }
 
-pub fn discard() { @saved.set(Draft {}) }
+pub fn discard() { set(desk.source) }
 
 pub fn apply() {
   if not @can_apply { return }

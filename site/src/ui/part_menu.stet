@@ -71,8 +71,8 @@ action begin(work: Work, screen: Screen) {
   question = "Replace “{desk.part.title}”?"
   if has_own_work() and not await dialog.confirm(question, detail, accept: "Replace") { return }
 
-  draft.discard()
   desk.replace_work(work, none)
+  draft.discard()
   screens.show(screen)
 }
 
