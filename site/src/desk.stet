@@ -2,6 +2,7 @@
 import json { Json }
 import storage
 import extra/undo
+import widgets/toasts
 import ./rules/parallels
 import ./rules/review { Decision, Review }
 import ./rules/signs { Verdict, needs_sign }
@@ -103,15 +104,13 @@ pub fn step_note(direction: Int) {
 
 pub fn decide(verdict: Verdict) {
   at = @current else return
-  if not @can_decide { return }
-  record([at], :settled(verdict))
+  if not @can_decide or not record([at], :settled(verdict)) { return }
   if @offers.is_empty() { go_to_next_open() }
 }
 
 pub fn extend() {
   verdict = @current_verdict else return
-  if @ticked.is_empty() { return }
-  record(@ticked, :settled(verdict))
+  if @ticked.is_empty() or not record(@ticked, :settled(verdict)) { return }
   decline_offers()
 }
 
@@ -124,19 +123,36 @@ pub fn clear_verdict() {
   if @current is some(at) { record([at], :open) }
 }
 
-pub fn record(notes: [Size], decision: Decision) {
+pub fn record(notes: [Size], decision: Decision) -> ignorable Bool {
   var changed = copy @review
   for at in notes { changed.decide(at, decision) }
   replace_work(Work { source: @source, decisions: changed.decisions }, @current)
 }
 
-// Every change goes through here. `at` is the note to show afterward.
-pub fn replace_work(work: Work, at: Size?) {
+// Every change goes through here. `at` is the note to show afterward. Returns false, and changes
+// nothing, if this tab was out of date.
+pub fn replace_work(work: Work, at: Size?) -> Bool {
+  if not is_up_to_date() { return false }
   if work != @saved.value {
     @history.record(Snapshot { work: @saved.value, current: @current })
   }
 
   show(Snapshot { work, current: at })
+  true
+}
+
+// A tab that was frozen hasn't heard what other tabs saved, and mustn't save its old copy over that.
+fn is_up_to_date() -> Bool {
+  shown = copy @saved.value
+  @saved.read_again()
+  if @saved.value == shown { return true }
+  warn_of_other_tab()
+  false
+}
+
+pub fn warn_of_other_tab() {
+  message = "Another tab had changed this part, so that wasn't done. Here it is as it stands."
+  toasts.show(message, kind: :warning)
 }
 
 fn show(snapshot: Snapshot) {
@@ -146,10 +162,10 @@ fn show(snapshot: Snapshot) {
 
 pub fn undo_step() {
   var snapshot = Snapshot { work: @saved.value, current: @current }
-  if @history.undo(edit snapshot) { show(snapshot) }
+  if is_up_to_date() and @history.undo(edit snapshot) { show(snapshot) }
 }
 
 pub fn redo_step() {
   var snapshot = Snapshot { work: @saved.value, current: @current }
-  if @history.redo(edit snapshot) { show(snapshot) }
+  if is_up_to_date() and @history.redo(edit snapshot) { show(snapshot) }
 }

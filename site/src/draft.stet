@@ -28,7 +28,18 @@ live change = Edit {
 pub live review = @change.apply(desk.review.decisions)
 pub live impact = @change.impact(desk.review.decisions)
 
+// Catches up with any draft that another tab has saved, and returns false if there was one.
+pub fn is_up_to_date() -> Bool {
+  shown = copy @text
+  @saved.read_again()
+  if @text == shown { return true }
+  desk.warn_of_other_tab()
+  false
+}
+
 pub fn set(typed: Str) {
+  if not is_up_to_date() { return }
+
   // If the part couldn't be saved, the draft may be the only copy that will outlast a reload.
   @saved.set(if typed == desk.source and desk.is_saved { Draft {} } else { Draft { text: typed } })
 }
@@ -36,8 +47,8 @@ pub fn set(typed: Str) {
 pub fn discard() { set(desk.source) }
 
 pub fn apply() {
-  if not @can_apply { return }
+  if not @can_apply or not is_up_to_date() { return }
   first_reopened = @impact.reopened.first()
-  desk.replace_work(Work { source: @text, decisions: @review.decisions }, first_reopened)
-  discard()
+  work = Work { source: @text, decisions: @review.decisions }
+  if desk.replace_work(work, first_reopened) { discard() }
 }

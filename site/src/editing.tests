@@ -125,3 +125,12 @@ test "a saved draft outlasts a reload, even if there was no room to save it as t
   tab.click("Notes")
   expect tab.value(field) == long_draft
 }
+
+test "work goes on in the tab while nothing can be saved" {
+  tab = open_part("fis | f")
+  tab.set_storage_full(true)
+  tab.click("Notes")
+  tab.type(field, "fis gis | f g")
+  for step in ["Apply and review", "Add reminder", "Bracket it", "Undo"] { tab.click(step) }
+  expect statuses(tab) == ["added", "open"]
+}

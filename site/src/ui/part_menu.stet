@@ -71,7 +71,7 @@ action begin(work: Work, screen: Screen) {
   question = "Replace “{desk.part.title}”?"
   if has_own_work() and not await dialog.confirm(question, detail, accept: "Replace") { return }
 
-  desk.replace_work(work, none)
+  if not draft.is_up_to_date() or not desk.replace_work(work, none) { return }
   draft.discard()
   screens.show(screen)
 }
