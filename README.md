@@ -9,6 +9,24 @@ It's written in Stet, whose pages are experimental. It has been tried only in Ch
     stet run --watch    # serves it on this computer, and prints the address
     stet release        # writes the site to site/dist
 
+## Open questions
+
+1. **Is it enough to guess which note was which?** Delete the first of two identical lines, and the
+   second gets the first one's verdicts in place of its own. Move a passage, and its verdicts are
+   dropped. The editor counts what's dropped, and Undo brings it back, but the brief says that other
+   decisions are left alone. To be exact, the editor would have to follow each keystroke and cut.
+2. **Should a repeat be judged by what follows it too?** In `fis1 | f | e | d | fis | f | e | d` the
+   second `f` isn't offered, and can't be listed as inconsistent, since the bars before it differ.
+   Nor is a repeat whose bar ends in another way. A looser rule would also offer more false repeats.
+3. **Should parallel spots have the same kind of risk?** Now a tie over a bar line can be parallel to
+   a lapsed sign, so a house style that treats them differently is listed as inconsistent.
+4. **Does an extended verdict depend on the passage that it came from?** Now it doesn't, so it stays
+   when that passage is edited. The other choice is to reopen it.
+5. **Should a saved file hold text that hasn't been applied?** Now it doesn't, and the page says so.
+   Text with a mistake in it can't be applied, so starting another part loses it, even after Undo.
+6. **Must work outlast a crash of the browser?** Now that can lose the last minute. Stet's `:unsent`
+   storage would keep it, but the work that people have already saved would have to be moved there.
+
 ## Using it
 
 It opens on a sample Ländler. The Part menu starts your own, or saves a review to a file.
@@ -31,8 +49,9 @@ It opens on a sample Ländler. The Part menu starts your own, or saves a review 
 
 ## Its rules, and what's proved
 
-The proofs begin with a list of notes, and end with the signs to print. Their standards are
-`player.stet`, `risky.stet` and `dependence.stet` in site/src/rules, apart from the code they judge.
+The proofs begin with a list of notes, and end with the signs to print. Each note comes with its bar,
+its key and the keys of any bars of rests before it. The proofs' standards are `player.stet`,
+`risky.stet` and `dependence.stet` in site/src/rules, apart from the code they judge.
 
 **No verdict changes a note's pitch.** It's proved, for any notes and any verdicts, that a player
 who goes by the signature, ties and printed signs reads each note at its pitch. Which notes a
@@ -59,12 +78,13 @@ and is otherwise reopened, apart from the cases below where it's dropped. It's a
 note has no decision, and that the editor lists just the verdicts that would be reopened.
 
 Those proofs take as given which note was which before the edit. That's a guess from the two texts,
-and is only tested: with examples, and with up to four generated changes at once, in lines that
-repeat and have different verdicts. The generated edits leave out mixes that can fairly be read in
-two ways, which `several_edits.tests` names.
+and is only tested: with examples, with up to four generated changes at once in lines that repeat and
+have different verdicts, and with a run of lines added or removed among near twins. The generated
+edits leave out mixes that can fairly be read in two ways, which `several_edits.tests` names.
 
-**Inconsistent choices are listed.** Given the sets of parallel spots, it's proved that just those
-whose verdicts differ are listed. Finding the sets is only tested, against a plain model.
+**Inconsistent choices are listed.** Given the sets of parallel spots, it's proved that a set is listed
+just when two of its notes have different choices, and neither is still waiting in the queue. Finding
+the sets is only tested, against a plain model.
 
 What the page shows, its counts, extending a verdict, saving, undo and the controls are only tested.
 The tones to play are tested, but the sound, the printout and the shapes of the symbols aren't. No
@@ -75,6 +95,7 @@ rule relies on a check at run time.
 - **There are four risks:** a line or space that had another accidental in the bar before; a note
   outside the key that's tied over a bar line; a letter that last had another accidental in another
   octave, in this bar or the one before; and the first note of each letter that a new key changes.
+  A key counts even if the player only rests in it.
 - **A sign holds in its own octave only.** After a note outside the key is tied into a bar, the next
   note on its line always needs a sign. Otherwise a reminder on the tie would change its pitch.
 - **Passages are parallel** if their bars have the same rhythm and intervals, transposed or not. A
@@ -82,18 +103,23 @@ rule relies on a check at run time.
   to agree. A risky note is matched only with risky ones, and a safe one only at its own pitch. A
   repeat that already has a verdict is offered, but isn't ticked for you.
 - **Choices are inconsistent** if parallel spots have different verdicts. They're listed, and allowed.
+  A note that was never queued counts as left out.
 - **An open or reopened spot is printed with no reminder.**
 - **An edit drops a verdict** if its note is deleted, now needs its sign, or has become another note
   that isn't risky. If just the risk has gone, the spot is reopened for you to confirm.
 - **An edit is taken to be the simplest one** that turns the old text into the new. Among repeats,
   several changes can give the same text as a simpler edit, and a verdict may then go to a twin of its
-  note. A huge edit, such as adding 500 bars before 500 others, is traced by equal bars and notes
-  alone, which makes that likelier. To be safe, apply such changes one at a time.
+  note. That's likelier if some 500 bars are added or removed along with another change, since
+  what lies between the two is then traced by its pitches alone. To be safe, apply one at a time.
 - **Changing a length** also edits the notes that take their length from it. If you delete one of two
-  identical neighboring bars, the first one's verdicts stay. A passage that's moved counts as new.
+  neighboring bars with the same notes, ties, key, clef and time, the first one's verdicts stay. A
+  passage that's moved counts as new.
 - **A part is one voice,** with no chords, grace notes or repeat signs, and at most 64 notes and
   rests to a bar. The key, clef and time change only at bar lines, and tied notes are spelled alike.
   A bar of the wrong length is only a warning.
+- **Tabs share one part.** A tab that has missed another's save refuses its next change, says so, and
+  shows the newer work. If there's no room to save an applied edit, it comes back as a draft after a
+  reload.
 
 ## The code
 
