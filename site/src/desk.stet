@@ -141,7 +141,8 @@ pub fn replace_work(work: Work, at: Size?) -> Bool {
   true
 }
 
-// A tab that was frozen hasn't heard what other tabs saved, and mustn't save its old copy over that.
+// A tab that was frozen hasn't heard what other tabs saved, and mustn't save its old copy over
+// that.
 fn is_up_to_date() -> Bool {
   shown = copy @saved.value
   @saved.read_again()
