@@ -1,0 +1,72 @@
+// Which repeats are offered and listed, as the engraver sees them.
+import test_tabs { BrowserTab, css }
+import ./helpers { click_note, open_part, sign_at, statuses }
+
+with test_tabs
+
+fn in_three_four(notes: Str) -> BrowserTab { open_part("time: 3/4\n{notes}") }
+
+fn queued_bars(tab: BrowserTab) -> List<Text> {
+  tab.texts(css(".queue .place")).map(place => "{place.cut(',').0}")
+}
+
+fn offered(tab: BrowserTab) -> List<Text> { tab.texts(css(".offer label")) }
+
+test "a repeat is offered although the bars before it differ" {
+  tab = open_part("fis'1 | f' | e' | d' | fis' | f' | e' | d' |")
+  expect queued_bars(tab) == ["Bar 2", "Bar 6"]
+  tab.click("Add reminder")
+  expect offered(tab) == ["Bar 6"] and tab.is_checked("Bar 6")
+  tab.click("Extend to 1 passage")
+  expect [1, 5].map(note => sign_at(tab, ".overview", note)) == ["natural", "natural"]
+}
+
+test "repeats that differ just in an upbeat are listed if they're marked differently" {
+  tab = in_three_four("d''4 cis'' d'' | c''2 r4 | d''4 cis'' d'' | c''2 g'4 |")
+  expect queued_bars(tab) == ["Bar 2", "Bar 4"]
+  for step in ["Bracket it", "Only here", "Leave it out", "Only here"] { tab.click(step) }
+  tab.click("Marked part")
+  expect tab.texts(css(".clash .tag")) == ["bracketed", "left out"]
+}
+
+test "a transposed approach is offered, whatever the note's length and whatever follows it" {
+  tab = in_three_four("d''4 cis'' d'' | c''2. | g''4 fis'' g'' | f''4 e'' d'' |")
+  tab.click("Add reminder")
+  expect offered(tab) == ["Bar 4, transposed"]
+}
+
+test "a note that's approached and followed in another way isn't offered" {
+  tab = in_three_four("d''4 cis'' d'' | c''2 r4 | a'4 cis'' e'' | c''2 g'4 |")
+  expect queued_bars(tab) == ["Bar 2", "Bar 4"]
+  tab.click("Add reminder")
+  expect offered(tab).is_empty() and statuses(tab) == ["added", "open"]
+}
+
+// Bars 2 and 4 have the same approach, and bars 4 and 6 the same surroundings.
+const chain =
+  "d''4 cis'' d'' | c''2 r4 | d''4 cis'' d'' | c''4 h' a' | a'4 cis'' e'' | c''4 h' a' |"
+
+test "spots that are parallel to a third are offered to each other, whichever is decided first" {
+  (note, others) = each((3, "Bar 4, Bar 6"), (7, "Bar 2, Bar 6"), (13, "Bar 2, Bar 4"))
+  tab = in_three_four(chain)
+  click_note(tab, note)
+  tab.click("Add reminder")
+  expect offered(tab).join(", ") == others
+  expect statuses(tab).count(status => status == "open") == 2
+}
+
+test "a saved part keeps its verdicts, and lists those that disagree anywhere in a set" {
+  tab = in_three_four(chain)
+  decisions = List.filled_by(14, note => match note {
+    3 => `{"settled": "add"}`
+    13 => `{"settled": "omit"}`
+    else => `"open"`
+  })
+
+  work = `{"source": "` + chain + `", "decisions": [` + decisions.join(", ") + "]}"
+  tab.store(:local, "work", work)
+  expect statuses(tab) == ["added", "open", "left out"]
+  tab.click("Marked part")
+  expect tab.texts(css(".clash .link")) == ["Bar 2, beat 1", "Bar 6, beat 1"]
+  expect tab.stored(:local, "work") == work
+}
