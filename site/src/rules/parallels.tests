@@ -1,5 +1,6 @@
 import random
 import ../text/parse { parse }
+import ./rhythm { Length }
 
 fn parallels_in(source: Str, at: Size) -> List<Size> {
   parallels_of(families(parse(source).part), at)
@@ -41,23 +42,65 @@ test "a safe note matches only an exact repeat" {
   expect parallels_in("c d e | f g a | c d e", 1) == [7]
 }
 
-// A plain model of the README's rule, which compares two notes' passages entry by entry.
-fn model_passage(part: Part, last: Int) -> List<List<part.Entry>> {
-  var first = last
-  while first > max(last - 2, 0) and part.notes.count(note => first <= note.bar <= last) < 3 {
-    first -= 1
-  }
-
-  part.bars[first..=last].map(bar => bar.entries)
-}
-
+// A plain model of the README's rule, which compares the music round two notes entry by entry.
 fn are_parallel(part: Part, one: Size, other: Size) -> Bool {
   notes = part.notes
   if one == other or needs_sign(notes, one) or needs_sign(notes, other) { return false }
   is_safe = risks_at(notes, one).is_empty()
   if is_safe != risks_at(notes, other).is_empty() { return false }
   if is_safe and notes[one].pitch != notes[other].pitch { return false }
-  (first, second) = (model_passage(part, notes[one].bar), model_passage(part, notes[other].bar))
+  are_alike(part, model_passage(part, one), model_passage(part, other), one, other)
+    or have_same_surroundings(part, one, other)
+    or have_same_approach(part, one, other)
+}
+
+// The entries of some bars in a row, bar by bar.
+type Stretch = List<List<part.Entry>>
+
+fn note_count(stretch: Stretch) -> Int {
+  stretch.sum(bar => bar.count(entry => entry.note is not none))
+}
+
+// A note's bar with so many bars before and after it, if the part has them.
+fn bars_round(part: Part, at: Size, before: Int, after: Int) -> Stretch? {
+  (first, last) = (part.notes[at].bar - before, part.notes[at].bar + after)
+  if first < 0 or last >= part.bars.size { return none }
+  part.bars[first..=last].map(bar => bar.entries)
+}
+
+fn model_passage(part: Part, at: Size) -> Stretch {
+  choices = [0, 1, 2].filter_map(before => bars_round(part, at, before, 0))
+  choices.first_where(stretch => note_count(stretch) >= 3) else choices[choices.size - 1]
+}
+
+fn have_same_surroundings(part: Part, one: Size, other: Size) -> Bool {
+  [(0, 0), (1, 0), (0, 1), (2, 0), (1, 1), (0, 2)].any(((before, after)) => {
+    first = bars_round(part, one, before, after) else return false
+    second = bars_round(part, other, before, after) else return false
+    note_count(first) >= 3 and are_alike(part, first, second, one, other)
+  })
+}
+
+fn have_same_approach(part: Part, one: Size, other: Size) -> Bool {
+  [1, 2].any(before => {
+    first = approach(part, one, before) else return false
+    second = approach(part, other, before) else return false
+    note_count(first) >= 3 and are_alike(part, first, second, one, other)
+  })
+}
+
+// It stops at the note, which is always given the same length.
+fn approach(part: Part, at: Size, before: Int) -> Stretch? {
+  var stretch = try bars_round(part, at, before, 0)
+  edit bar = stretch[before]
+  place = try bar.find_where(entry => entry.note == at)
+  bar.truncate(place + 1)
+  bar[place].length = Length {}
+  stretch
+}
+
+// Whether one stretch is the other transposed, with the two notes in the same place.
+fn are_alike(part: Part, first: Stretch, second: Stretch, one: Size, other: Size) -> Bool {
   if first.map(bar => bar.size) != second.map(bar => bar.size) { return false }
   twins = second.flat_map(bar => bar)
   for index, entry in first.flat_map(bar => bar) {
@@ -77,10 +120,22 @@ fn interval(part: Part, from: Size, to: Size) -> (Int, Int) {
   (high.step - low.step, high.midi_number() - low.midi_number())
 }
 
+// Each note that a chain of parallels leads to, in playing order.
+fn model_parallels(direct: [List<Size>], at: Size) -> List<Size> {
+  var reached: List<Size> = [at]
+  while reached.flat_map(one => direct[one]).first_where(one => not reached.has(one))
+      is some(next) {
+    reached.push(next)
+  }
+
+  reached[1..].sorted()
+}
+
 // These are transpositions, respellings and pieces of each other, so near misses are common.
 const phrases: List<Text> = [
   "fis4",
   "f4",
+  "f2",
   "r4",
   "g4 fis",
   "g4 ges",
@@ -92,6 +147,8 @@ const phrases: List<Text> = [
   "gis4 r",
   "g4 fis | f",
   "gis4 | g fis f",
+  "g4 fis | f2 r4",
+  "fis4 | g | f g",
 ]
 
 test "the parallels are those that a plain model finds" (seed: u32) {
@@ -99,10 +156,9 @@ test "the parallels are those that a plain model finds" (seed: u32) {
   few = rng.sample(phrases, rng.between(2, 6))
   part = parse(List.filled_by(14, _ => few[rng.below(few.size)]).join(" | ")).part
   all = families(part)
-  indexes = List.filled_by(part.notes.size, at => at)
-  for at in indexes {
-    expect parallels_of(all, at) == indexes.filter(other => are_parallel(part, at, other))
-  }
+  indexes: List<Size> = List.filled_by(part.notes.size, at => at)
+  direct = indexes.map(at => indexes.filter(other => are_parallel(part, at, other)))
+  for at in indexes { expect parallels_of(all, at) == model_parallels(direct, at) }
 }
 
 expect not is_inconsistent([0, 1, 2], [:settled(:add), :open, :reopened(:omit)])
