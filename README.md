@@ -15,16 +15,13 @@ It's written in Stet, whose pages are experimental. It has been tried only in Ch
    second gets the first one's verdicts in place of its own. Move a passage, and its verdicts are
    dropped. The editor counts what's dropped, and Undo brings it back, but the brief says that other
    decisions are left alone. To be exact, the editor would have to follow each keystroke and cut.
-2. **Should a repeat be judged by what follows it too?** In `fis1 | f | e | d | fis | f | e | d` the
-   second `f` isn't offered, and can't be listed as inconsistent, since the bars before it differ.
-   Nor is a repeat whose bar ends in another way. A looser rule would also offer more false repeats.
-3. **Should parallel spots have the same kind of risk?** Now a tie over a bar line can be parallel to
+2. **Should parallel spots have the same kind of risk?** Now a tie over a bar line can be parallel to
    a lapsed sign, so a house style that treats them differently is listed as inconsistent.
-4. **Does an extended verdict depend on the passage that it came from?** Now it doesn't, so it stays
+3. **Does an extended verdict depend on the passage that it came from?** Now it doesn't, so it stays
    when that passage is edited. The other choice is to reopen it.
-5. **Should a saved file hold text that hasn't been applied?** Now it doesn't, and the page says so.
+4. **Should a saved file hold text that hasn't been applied?** Now it doesn't, and the page says so.
    Text with a mistake in it can't be applied, so starting another part loses it, even after Undo.
-6. **Must work outlast a crash of the browser?** Now that can lose the last minute. Stet's `:unsent`
+5. **Must work outlast a crash of the browser?** Now that can lose the last minute. Stet's `:unsent`
    storage would keep it, but the work that people have already saved would have to be moved there.
 
 ## Using it
@@ -82,9 +79,12 @@ and is only tested: with examples, with up to four generated changes at once in 
 have different verdicts, and with a run of lines added or removed among near twins. The generated
 edits leave out mixes that can fairly be read in two ways, which `several_edits.tests` names.
 
+**Every spot in a set is offered all the others.** It's proved that the repeats of each note in a set
+are just the rest of that set, whichever note you begin with. Which notes are parallel is only tested,
+against a plain model, and so is showing those repeats as offers.
+
 **Inconsistent choices are listed.** Given the sets of parallel spots, it's proved that a set is listed
-just when two of its notes have different choices, and neither is still waiting in the queue. Finding
-the sets is only tested, against a plain model.
+just when two of its notes have different choices, and neither is still waiting in the queue.
 
 What the page shows, its counts, extending a verdict, saving, undo and the controls are only tested.
 The tones to play are tested, but the sound, the printout and the shapes of the symbols aren't. No
@@ -98,10 +98,20 @@ rule relies on a check at run time.
   A key counts even if the player only rests in it.
 - **A sign holds in its own octave only.** After a note outside the key is tied into a bar, the next
   note on its line always needs a sign. Otherwise a reminder on the tie would change its pitch.
-- **Passages are parallel** if their bars have the same rhythm and intervals, transposed or not. A
-  bar of under three notes is compared along with up to two bars before it, and the bar lines have
-  to agree. A risky note is matched only with risky ones, and a safe one only at its own pitch. A
-  repeat that already has a verdict is offered, but isn't ticked for you.
+- **Two notes are parallel** if the music round them has the same rhythm, intervals and bar lines,
+  transposed or not, in any of three ways:
+  - *The same passage.* Their bars are alike. A bar of under three notes is compared along with up
+    to two bars before it.
+  - *The same surroundings.* They have the same place in two like runs of up to three whole bars,
+    with at least three notes in each. The note's bar may be the first, the middle or the last.
+  - *The same approach.* The music is alike from the start of the bar before, or of the bar before
+    that, up to and including the note, and that stretch has at least three notes. The note's own
+    length, and whatever follows it, don't count.
+- **Spots that are both parallel to a third are one set** with it, for offers and for inconsistent
+  choices. A note that needs its sign is in no set. A risky note is matched only with risky ones,
+  and a safe one only at its own pitch.
+- **A verdict is offered to the rest of its set,** and goes nowhere until you extend it. A repeat
+  that already has another verdict is offered, but isn't ticked for you.
 - **Choices are inconsistent** if parallel spots have different verdicts. They're listed, and allowed.
   A note that was never queued counts as left out.
 - **An open or reopened spot is printed with no reminder.**

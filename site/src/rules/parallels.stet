@@ -1,59 +1,96 @@
 // Finds the same spot in repeated passages, and the verdicts that disagree there.
-import ./part { Bar, Part }
+import ./note { Note }
+import ./part { Part }
+import ./partition { Partition }
 import ./pitch { Pitch }
 import ./review { Decision, Review }
 import ./risks { risks_at }
 import ./signs { needs_sign }
 
-// A bar of one or two notes would match too much, so its passage takes in the bars before it.
+// Fewer notes than this would match too much.
 const least_notes_in_passage = 3
 const most_bars_in_passage = 3
 
-// Each family is two or more notes that play the same part in passages of the same shape.
+// Each family is two or more notes that a chain of parallels connects. Notes are parallel if they
+// have a role in common.
 pub fn families(part: Part) -> List<List<Size>> {
-  var by_role = Map<(Text, Int, Pitch?), List<Size>>()
-  for index, bar in part.bars {
-    passage = shape(part, part.bars[passage_start(part, index)..=index])
-    for place, entry in bar.entries {
-      at = entry.note else continue
-      if needs_sign(part.notes, at) { continue }
-
-      // A risk can come back at another pitch, but a safe note only matches an exact repeat.
-      pitch: Pitch? = if risks_at(part.notes, at).is_empty() { part.notes[at].pitch } else { none }
-      by_role.get_or_insert((passage, place, pitch), []).push(at)
+  // Each note of a family is offered just the rest of it, so it doesn't matter which comes first.
+  claim every family in result {
+    every one in family {
+      every other: Size {
+        parallels_of(result, one).has(other) == (family.has(other) and other != one)
+      }
     }
   }
 
-  by_role.values().filter(family => family.size > 1)
-}
+  var sets = Partition(part.notes.size), first_with = Map<(Role, Pitch?), Size>()
+  for at, roles in roles_of_notes(part) {
+    if needs_sign(part.notes, at) { continue }
 
-// The first bar of the passage that ends with `last`.
-fn passage_start(part: Part, last: Size) -> Size {
-  earliest = max(0, last + 1 - most_bars_in_passage)
-  var notes = 0
-  for index in reverse earliest..=last {
-    notes += part.bars[index].entries.count(entry => entry.note is not none)
-    if notes >= least_notes_in_passage { return index }
+    // A risk can come back at another pitch, but a safe note only matches an exact repeat.
+    pitch: Pitch? = if risks_at(part.notes, at).is_empty() { part.notes[at].pitch } else { none }
+    for role in roles { sets.join(first_with.get_or_insert((role, pitch), at), at) }
   }
 
-  earliest
+  sets.shared_sets()
 }
 
-// A passage's bar lines, rhythm and intervals, which stay the same when it's transposed.
-fn shape(part: Part, bars: [Bar]) -> Text {
-  var text = "", previous: Pitch? = none
-  for bar in bars {
-    text.add("|")
-    for entry in bar.entries {
-      text.add(" {entry.length.ticks()}")
-      pitch = part.notes[entry.note else continue].pitch
-      from = previous else pitch
-      text.add(":{pitch.step - from.step}:{pitch.midi_number() - from.midi_number()}")
-      previous = pitch
+// A note's place among the notes of a stretch of music, which begins at a bar line.
+data Role { shape: Shape, place: Size }
+
+fn roles_of_notes(part: Part) -> List<List<Role>> {
+  var roles = List.filled_by(part.notes.size, _ => List<Role>()), shapes = Shapes {}
+  for first in 0..part.bars.size {
+    var shape = empty_shape, notes = List<Size>()
+    for last in first..min(first + most_bars_in_passage, part.bars.size) {
+      shape = shapes.after(shape, :bar_line)
+      in_earlier_bars = notes.size
+      for entry in part.bars[last].entries {
+        if entry.note is some(at) {
+          shape = shapes.after(shape, interval(part.notes, notes.last() else at, at))
+          notes.push(at)
+
+          // The note's approach stops short of its length.
+          if last > first and notes.size >= least_notes_in_passage {
+            roles[at].push(Role { shape, place: notes.size - 1 })
+          }
+        }
+
+        shape = shapes.after(shape, :length(entry.length.ticks()))
+      }
+
+      // A run of whole bars surrounds each of its notes. With too few, it counts just for those in
+      // its last bar, and only if it can't begin any earlier.
+      is_longest = first == max(0, last + 1 - most_bars_in_passage)
+      for place, at in notes {
+        if notes.size >= least_notes_in_passage or (is_longest and place >= in_earlier_bars) {
+          roles[at].push(Role { shape, place })
+        }
+      }
     }
   }
 
-  text
+  roles
+}
+
+// What stays the same when music is transposed. A note is an interval and then a length, and a rest
+// is just a length.
+type Feature = bar_line | interval(steps: Int, semitones: Int) | length(ticks: Int)
+
+fn interval(notes: [Note], from: Size, to: Size) -> Feature {
+  (start, end) = (notes[from].pitch, notes[to].pitch)
+  :interval(end.step - start.step, end.midi_number() - start.midi_number())
+}
+
+// Each series of features gets a number, so that long stretches are as quick to compare as short.
+type Shape = Int
+type Shapes { numbers: Map<(Shape, Feature), Shape> = Map() }
+
+const empty_shape: Shape = 0
+
+fn Shapes.after(edit self, shape: Shape, next: Feature) -> Shape {
+  unused = @numbers.size + 1
+  @numbers.get_or_insert((shape, next), unused)
 }
 
 pub fn parallels_of(all: [List<Size>], at: Size) -> List<Size> {

@@ -42,6 +42,28 @@ test "a safe note matches only an exact repeat" {
   expect parallels_in("c d e | f g a | c d e", 1) == [7]
 }
 
+test "like surroundings can have the note in their first, middle or last bar" {
+  expect parallels_in("d fis | f | g a | e fis | f | g a", 2) == [7]
+  expect parallels_in("fis | f | g | fis | f | g", 1) == [4]
+  expect parallels_in("fis | r | fis | f g | d | fis | r | fis | f g", 2) == [7]
+}
+
+test "surroundings need three notes within three bars" {
+  expect parallels_in("d fis | f | g | r | a | e fis | f | g | r | a", 2).is_empty()
+}
+
+test "an approach needs three notes, from the start of one of the two bars before" {
+  expect parallels_in("fis | g f a | fis | g f2 c4", 2) == [6]
+  expect parallels_in("d | fis | f a | d | fis | f2 c4", 2) == [6]
+  expect parallels_in("d | r | fis | f a | d | r | fis | f2 c4", 2).is_empty()
+  expect parallels_in("d fis | g a f a | e fis | g a f c", 4).is_empty()
+}
+
+test "families come in the order of their first notes" {
+  expect families(parse("cis gis a | c g e | cis gis a | c g e").part)
+    == [[2, 8], [3, 9], [4, 10], [5, 11]]
+}
+
 // A plain model of the README's rule, which compares the music round two notes entry by entry.
 fn are_parallel(part: Part, one: Size, other: Size) -> Bool {
   notes = part.notes
@@ -108,14 +130,14 @@ fn are_alike(part: Part, first: Stretch, second: Stretch, one: Size, other: Size
     if entry.length != twin.length or (entry.note is none) != (twin.note is none) { return false }
     if (entry.note == one) != (twin.note == other) { return false }
     if (entry.note, twin.note) is (some(from), some(to)) {
-      if interval(part, from, to) != interval(part, one, other) { return false }
+      if model_interval(part, from, to) != model_interval(part, one, other) { return false }
     }
   }
 
   true
 }
 
-fn interval(part: Part, from: Size, to: Size) -> (Int, Int) {
+fn model_interval(part: Part, from: Size, to: Size) -> (Int, Int) {
   (low, high) = (part.notes[from].pitch, part.notes[to].pitch)
   (high.step - low.step, high.midi_number() - low.midi_number())
 }
