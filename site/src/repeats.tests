@@ -70,3 +70,16 @@ test "a saved part keeps its verdicts, and lists those that disagree anywhere in
   expect tab.texts(css(".clash .link")) == ["Bar 2, beat 1", "Bar 6, beat 1"]
   expect tab.stored(:local, "work") == work
 }
+
+test "a note that's held by a tie isn't offered to a struck one, or listed with it" {
+  tab = in_three_four("e'4 g' fis'~ | fis' a' h' | d'4 e' gis' | g' b' c'' |")
+  expect queued_bars(tab) == ["Bar 2", "Bar 4"]
+  for verdict in ["Leave it out", "Add reminder"] {
+    tab.click(verdict)
+    expect offered(tab).is_empty()
+  }
+
+  expect statuses(tab) == ["left out", "added"]
+  tab.click("Marked part")
+  expect tab.is_visible("No two parallel passages disagree.")
+}
