@@ -1,5 +1,5 @@
 // Finds the same spot in repeated passages, and the verdicts that disagree there.
-import ./note { Note }
+import ./note { Note, is_held }
 import ./part { Part }
 import ./partition { Partition }
 import ./pitch { Pitch }
@@ -23,6 +23,13 @@ pub fn families(part: Part) -> List<List<Size>> {
     }
   }
 
+  // However long the chain, a family never mixes notes that call for different treatment.
+  claim every family in result {
+    every one in family {
+      every other in family { may_share_verdict(part.notes, one, other) }
+    }
+  }
+
   var sets = Partition(part.notes.size), first_with = Map<(Role, Pitch?), Size>()
   for at, roles in roles_of_notes(part) {
     if needs_sign(part.notes, at) { continue }
@@ -33,6 +40,15 @@ pub fn families(part: Part) -> List<List<Size>> {
   }
 
   sets.shared_sets()
+}
+
+spec fn may_share_verdict(notes: [Note], one: Size, other: Size) -> Bool {
+  if one >= notes.size or other >= notes.size { return false }
+  is_safe = risks_at(notes, one).is_empty()
+  not needs_sign(notes, one)
+    and is_held(notes, one) == is_held(notes, other)
+    and is_safe == risks_at(notes, other).is_empty()
+    and (not is_safe or notes[one].pitch == notes[other].pitch)
 }
 
 // A note's place among the notes of a stretch of music, which begins at a bar line.

@@ -71,6 +71,7 @@ fn are_parallel(part: Part, one: Size, other: Size) -> Bool {
   is_safe = risks_at(notes, one).is_empty()
   if is_safe != risks_at(notes, other).is_empty() { return false }
   if is_safe and notes[one].pitch != notes[other].pitch { return false }
+  if is_held(notes, one) != is_held(notes, other) { return false }
   are_alike(part, model_passage(part, one), model_passage(part, other), one, other)
     or have_same_surroundings(part, one, other)
     or have_same_approach(part, one, other)
@@ -171,6 +172,10 @@ const phrases: List<Text> = [
   "gis4 | g fis f",
   "g4 fis | f2 r4",
   "fis4 | g | f g",
+  "fis4~ | fis a h",
+  "gis4 | g b c'",
+  "g4~ g fis",
+  "g4 g fis",
 ]
 
 test "the parallels are those that a plain model finds" (seed: u32) {
