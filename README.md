@@ -15,13 +15,11 @@ It's written in Stet, whose pages are experimental. It has been tried only in Ch
    second gets the first one's verdicts in place of its own. Move a passage, and its verdicts are
    dropped. The editor counts what's dropped, and Undo brings it back, but the brief says that other
    decisions are left alone. To be exact, the editor would have to follow each keystroke and cut.
-2. **Should parallel spots have the same kind of risk?** Now a tie over a bar line can be parallel to
-   a lapsed sign, so a house style that treats them differently is listed as inconsistent.
-3. **Does an extended verdict depend on the passage that it came from?** Now it doesn't, so it stays
+2. **Does an extended verdict depend on the passage that it came from?** Now it doesn't, so it stays
    when that passage is edited. The other choice is to reopen it.
-4. **Should a saved file hold text that hasn't been applied?** Now it doesn't, and the page says so.
+3. **Should a saved file hold text that hasn't been applied?** Now it doesn't, and the page says so.
    Text with a mistake in it can't be applied, so starting another part loses it, even after Undo.
-5. **Must work outlast a crash of the browser?** Now that can lose the last minute. Stet's `:unsent`
+4. **Must work outlast a crash of the browser?** Now that can lose the last minute. Stet's `:unsent`
    storage would keep it, but the work that people have already saved would have to be moved there.
 
 ## Using it
@@ -80,8 +78,10 @@ have different verdicts, and with a run of lines added or removed among near twi
 edits leave out mixes that can fairly be read in two ways, which `several_edits.tests` names.
 
 **Every spot in a set is offered all the others.** It's proved that the repeats of each note in a set
-are just the rest of that set, whichever note you begin with. Which notes are parallel is only tested,
-against a plain model, and so is showing those repeats as offers.
+are just the rest of that set, whichever note you begin with. It's also proved that no set has a note
+that needs its sign, or mixes held notes with struck ones, risky notes with safe ones, or safe notes
+of two pitches. That the sets have just the notes that are parallel is only tested, against a plain
+model, and so is showing the repeats as offers.
 
 **Inconsistent choices are listed.** Given the sets of parallel spots, it's proved that a set is listed
 just when two of its notes have different choices, and neither is still waiting in the queue.
@@ -109,7 +109,8 @@ rule relies on a check at run time.
     length, and whatever follows it, don't count.
 - **Spots that are both parallel to a third are one set** with it, for offers and for inconsistent
   choices. A note that needs its sign is in no set. A risky note is matched only with risky ones,
-  and a safe one only at its own pitch.
+  and a safe one only at its own pitch. A note that's held by a tie is matched only with other held
+  notes. Apart from that, the kinds of risk may differ within a set.
 - **A verdict is offered to the rest of its set,** and goes nowhere until you extend it. A repeat
   that already has another verdict is offered, but isn't ticked for you.
 - **Choices are inconsistent** if parallel spots have different verdicts. They're listed, and allowed.

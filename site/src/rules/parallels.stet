@@ -12,7 +12,7 @@ const least_notes_in_passage = 3
 const most_bars_in_passage = 3
 
 // Each family is two or more notes that a chain of parallels connects. Notes are parallel if they
-// have a role in common.
+// are of one kind, and have a role in common.
 pub fn families(part: Part) -> List<List<Size>> {
   // Each note of a family is offered just the rest of it, so it doesn't matter which comes first.
   claim every family in result {
@@ -30,16 +30,26 @@ pub fn families(part: Part) -> List<List<Size>> {
     }
   }
 
-  var sets = Partition(part.notes.size), first_with = Map<(Role, Pitch?), Size>()
+  var sets = Partition(part.notes.size), first_with = Map<(Kind, Role), Size>()
   for at, roles in roles_of_notes(part) {
-    if needs_sign(part.notes, at) { continue }
+    invariant keeps_kinds_apart(part.notes, sets, first_with)
 
-    // A risk can come back at another pitch, but a safe note only matches an exact repeat.
-    pitch: Pitch? = if risks_at(part.notes, at).is_empty() { part.notes[at].pitch } else { none }
-    for role in roles { sets.join(first_with.get_or_insert((role, pitch), at), at) }
+    kind = kind_of(part.notes, at) else continue
+    for role in roles {
+      invariant keeps_kinds_apart(part.notes, sets, first_with)
+
+      sets.join(first_with.get_or_insert((kind, role), at), at)
+    }
   }
 
-  sets.shared_sets()
+  found = sets.shared_sets()
+
+  // The invariant is about two different notes, which every family has.
+  prove every family in found {
+    family[0] != family[1] and every one in family { kind_of(part.notes, one) is not none }
+  }
+
+  found
 }
 
 spec fn may_share_verdict(notes: [Note], one: Size, other: Size) -> Bool {
@@ -49,6 +59,32 @@ spec fn may_share_verdict(notes: [Note], one: Size, other: Size) -> Bool {
     and is_held(notes, one) == is_held(notes, other)
     and is_safe == risks_at(notes, other).is_empty()
     and (not is_safe or notes[one].pitch == notes[other].pitch)
+}
+
+spec fn keeps_kinds_apart(
+  notes: [Note],
+  sets: Partition,
+  first_with: Map<(Kind, Role), Size>,
+) -> Bool {
+  sets.size() == notes.size
+    and every key, first in first_with { first < notes.size and kind_of(notes, first) == key.0 }
+    and every one in 0..notes.size {
+      every other in 0..notes.size {
+        if one != other and sets.are_together(one, other) {
+          kind_of(notes, one) is not none and kind_of(notes, one) == kind_of(notes, other)
+        }
+      }
+    }
+}
+
+// A risk can come back at another pitch, but a safe note only matches an exact repeat.
+data Kind { is_held: Bool, safe_pitch: Pitch? }
+
+// It's none for a note that needs its sign.
+fn kind_of(notes: [Note], at: Size) -> Kind? {
+  if needs_sign(notes, at) { return none }
+  safe_pitch: Pitch? = if risks_at(notes, at).is_empty() { notes[at].pitch } else { none }
+  Kind { is_held: is_held(notes, at), safe_pitch }
 }
 
 // A note's place among the notes of a stretch of music, which begins at a bar line.

@@ -59,6 +59,15 @@ test "an approach needs three notes, from the start of one of the two bars befor
   expect parallels_in("d fis | g a f a | e fis | g a f c", 4).is_empty()
 }
 
+test "a held note is parallel only to held notes, whether it's risky or safe" {
+  expect parallels_in("fis~ | fis a h | gis | g b c' | cis~ | cis e fis", 1) == [9]
+  expect parallels_in("g~ g a | g g a | g~ g a", 1) == [7]
+}
+
+test "apart from ties, the kinds of risk may differ within a family" {
+  expect parallels_in("fis | f g a | r | fis' | f g a", 1) == [5]
+}
+
 test "families come in the order of their first notes" {
   expect families(parse("cis gis a | c g e | cis gis a | c g e").part)
     == [[2, 8], [3, 9], [4, 10], [5, 11]]

@@ -60,6 +60,10 @@ pub fn Partition.shared_sets(self) -> List<List<Size>> {
     }
   }
 
+  claim every set in result {
+    set.size > 1 and every index in 1..set.size { set[index - 1] < set[index] }
+  }
+
   claim every one in 0..@size() {
     every other in 0..one {
       if @are_together(one, other) {
@@ -73,6 +77,7 @@ pub fn Partition.shared_sets(self) -> List<List<Size>> {
     invariant every earlier in 0..at { by_name.has(@names[earlier]) }
     invariant every key, set in by_name {
       every one: Size { set.has(one) == (one < at and @names[one] == key) }
+        and every index in 1..set.size { set[index - 1] < set[index] }
     }
 
     by_name.get_or_insert(name, []).push(at)
