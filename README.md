@@ -17,9 +17,7 @@ It's written in Stet, whose pages are experimental. It has been tried only in Ch
    decisions are left alone. To be exact, the editor would have to follow each keystroke and cut.
 2. **Does an extended verdict depend on the passage that it came from?** Now it doesn't, so it stays
    when that passage is edited. The other choice is to reopen it.
-3. **Should a saved file hold text that hasn't been applied?** Now it doesn't, and the page says so.
-   Text with a mistake in it can't be applied, so starting another part loses it, even after Undo.
-4. **Must work outlast a crash of the browser?** Now that can lose the last minute. Stet's `:unsent`
+3. **Must work outlast a crash of the browser?** Now that can lose the last minute. Stet's `:unsent`
    storage would keep it, but the work that people have already saved would have to be moved there.
 
 ## Using it
@@ -86,8 +84,12 @@ model, and so is showing the repeats as offers.
 **Inconsistent choices are listed.** Given the sets of parallel spots, it's proved that a set is listed
 just when two of its notes have different choices, and neither is still waiting in the queue.
 
-What the page shows, its counts, extending a verdict, saving, undo and the controls are only tested.
-The tones to play are tested, but the sound, the printout and the shapes of the symbols aren't. No
+**A saved file loses neither a verdict nor typed text.** It's proved that the part, its decisions and
+any unapplied text read back from a file as they were written. Handing those to the file, and putting
+them back on the page, are only tested.
+
+What the page shows, its counts, extending a verdict, saving in the browser, undo and the controls are
+only tested. The tones to play are tested, but the sound, the printout and the shapes of the symbols aren't. No
 rule relies on a check at run time.
 
 ## Where the brief was silent
@@ -128,6 +130,9 @@ rule relies on a check at run time.
 - **A part is one voice,** with no chords, grace notes or repeat signs, and at most 64 notes and
   rests to a bar. The key, clef and time change only at bar lines, and tied notes are spelled alike.
   A bar of the wrong length is only a warning.
+- **A saved file also holds any text that hasn't been applied,** mistakes and all. Opening it restores
+  the review, and shows the Notes screen with that text, still unapplied. Undo then brings back the
+  part that was replaced, but leaves the editor's text as it is.
 - **Tabs share one part.** A tab that has missed another's save refuses its next change, says so, and
   shows the newer work. If there's no room to save an applied edit, it comes back as a draft after a
   reload.

@@ -1,10 +1,9 @@
 import browser
-import json
-import widgets/toasts
 import ./desk
 import ./draft
 import ./text/lilypond
 import ./text/music_xml
+import ./text/review_file { ReviewFile }
 
 pub fn as_lilypond() { offer(lilypond.write(desk.part, desk.score.printed), "ly") }
 
@@ -13,10 +12,9 @@ pub fn as_music_xml() {
 }
 
 pub fn as_review() {
-  offer(json.encode(desk.Work { source: desk.source, decisions: desk.review.decisions }), "json")
-  if draft.is_changed {
-    toasts.show("The file leaves out the changes that you haven't applied.", kind: :warning)
-  }
+  unapplied: Text? = if draft.is_changed { draft.text } else { none }
+  file = ReviewFile { source: desk.source, decisions: desk.review.decisions, unapplied }
+  offer(review_file.write(file), "json")
 }
 
 fn offer(content: Str, extension: Str) {

@@ -95,3 +95,10 @@ test "a file from before unapplied text was saved opens on its review, with no c
   tab.click("Notes")
   expect tab.value(field) == reviewed and not tab.is_visible("Discard changes")
 }
+
+test "saving unapplied text brings no warning" {
+  tab = with_other_typing()
+  shown = tab.screen()
+  for step in ["Part", "Save this review to a file"] { tab.click(step) }
+  expect tab.downloads().size == 1 and tab.screen() == shown
+}

@@ -1,6 +1,5 @@
 // Starting another part, and keeping one in a file.
 import icons { Icon }
-import json
 import uploads
 import widgets/dialog
 import widgets/menus
@@ -11,6 +10,7 @@ import ../draft
 import ../samples
 import ../screens { Screen }
 import ../text/parse { parse }
+import ../text/review_file
 
 pub view PartMenu() {
   var is_choosing_file = false
@@ -57,14 +57,18 @@ action open_file(file: File) {
   skip if running
 
   text = (await Files.read_text(file)) else ""
-  if json.try_decode<Work>(text) is some(work) and not parse(work.source).has_errors() {
-    begin(work, :review)
+  if review_file.read_back(text) is some(kept) and not parse(kept.source).has_errors() {
+    begin(
+      Work { source: kept.source, decisions: kept.decisions },
+      :review,
+      unapplied: kept.unapplied,
+    )
   } else {
     toasts.show("That file isn't a saved review.", kind: :error)
   }
 }
 
-action begin(work: Work, screen: Screen) {
+action begin(work: Work, screen: Screen, unapplied: Text? = none) {
   skip if running
 
   detail = "The page holds one part at a time. To keep this one, save it to a file first."
@@ -72,8 +76,8 @@ action begin(work: Work, screen: Screen) {
   if has_own_work() and not await dialog.confirm(question, detail, accept: "Replace") { return }
 
   if not draft.is_up_to_date() or not desk.replace_work(work, none) { return }
-  draft.discard()
-  screens.show(screen)
+  draft.set(unapplied else work.source)
+  screens.show(if draft.is_changed { :notes } else { screen })
 }
 
 fn has_own_work() -> Bool {
