@@ -25,7 +25,9 @@ test "repeats that differ just in an upbeat are listed if they're marked differe
   tab = in_three_four("d''4 cis'' d'' | c''2 r4 | d''4 cis'' d'' | c''2 g'4 |")
   expect queued_bars(tab) == ["Bar 2", "Bar 4"]
   for step in ["Bracket it", "Only here", "Leave it out", "Only here"] { tab.click(step) }
+  expect tab.is_visible("Every spot has a verdict. 1 spot is marked differently in its repeats.")
   tab.click("Marked part")
+  expect tab.texts(css(".clash h3")) == ["One spot, in bars 2 and 4"]
   expect tab.texts(css(".clash .tag")) == ["bracketed", "left out"]
 }
 
@@ -82,4 +84,20 @@ test "a note that's held by a tie isn't offered to a struck one, or listed with 
   expect statuses(tab) == ["left out", "added"]
   tab.click("Marked part")
   expect tab.is_visible("No two parallel passages disagree.")
+}
+
+test "two notes of one repeated bar are counted as two spots" {
+  tab = in_three_four("cis''4 gis' a' | c''4 g' e' | cis''4 gis' a' | c''4 g' e' |")
+  for verdict in ["Add reminder", "Add reminder", "Leave it out", "Leave it out"] {
+    tab.click(verdict)
+    tab.click("Only here")
+  }
+
+  expect tab.is_visible(
+    "Every spot has a verdict. 2 spots are marked differently in their repeats."
+  )
+  tab.click("Marked part")
+  expect tab.texts(css(".clash h3")) == ["One spot, in bars 2 and 4", "One spot, in bars 2 and 4"]
+  expect tab.texts(css(".clash .link"))
+    == ["Bar 2, beat 1", "Bar 4, beat 1", "Bar 2, beat 2", "Bar 4, beat 2"]
 }
