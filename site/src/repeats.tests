@@ -1,6 +1,10 @@
 // Which repeats are offered and listed, as the engraver sees them.
-import test_tabs { BrowserTab, css }
+import json
+import test_tabs { BrowserTab, css, open_tab }
+import ./desk { Work }
 import ./helpers { click_note, open_part, sign_at, statuses }
+import ./rules/review { Decision }
+import ./rules/signs { Verdict }
 
 with test_tabs
 
@@ -58,14 +62,10 @@ test "spots that are parallel to a third are offered to each other, whichever is
 }
 
 test "a saved part keeps its verdicts, and lists those that disagree anywhere in a set" {
-  tab = in_three_four(chain)
-  decisions = List.filled_by(14, note => match note {
-    3 => `{"settled": "add"}`
-    13 => `{"settled": "omit"}`
-    else => `"open"`
-  })
-
-  work = `{"source": "` + chain + `", "decisions": [` + decisions.join(", ") + "]}"
+  var decisions = List.filled(14, Decision.open)
+  (decisions[3], decisions[13]) = (:settled(:add), :settled(:omit))
+  work = json.encode(Work { source: chain, decisions })
+  tab = open_tab("/")
   tab.store(:local, "work", work)
   expect statuses(tab) == ["added", "open", "left out"]
   tab.click("Marked part")
@@ -100,4 +100,32 @@ test "two notes of one repeated bar are counted as two spots" {
   expect tab.texts(css(".clash h3")) == ["One spot, in bars 2 and 4", "One spot, in bars 2 and 4"]
   expect tab.texts(css(".clash .link"))
     == ["Bar 2, beat 1", "Bar 4, beat 1", "Bar 2, beat 2", "Bar 4, beat 2"]
+}
+
+const counts: List<Text> = [
+  "",
+  " 1 spot is marked differently in its repeats.",
+  " 2 spots are marked differently in their repeats.",
+  " 3 spots are marked differently in their repeats.",
+]
+
+test "each set that differs is counted and listed once, however many bars and verdicts it has" {
+  set_time_limit(120s)
+  differing = each(0..=3)
+
+  // A bar with three spots comes three times. The first few spots get another verdict each time.
+  var decisions = List<Decision>()
+  for verdict in Verdict.all {
+    decisions.grow_by(3, :open)
+    for spot in 0..3 {
+      decisions.push(:settled(if spot < differing { verdict } else { :add }))
+    }
+  }
+
+  tab = open_tab("/")
+  work = Work { source: "fis gis ais | f g a | ".repeat(3), decisions }
+  tab.store(:local, "work", json.encode(work))
+  expect tab.is_visible("Every spot has a verdict.{counts[differing]}")
+  tab.click("Marked part")
+  expect tab.texts(css(".clash h3")) == List.filled(differing, "One spot, in bars 2, 4 and 6")
 }
