@@ -116,7 +116,7 @@ rule relies on a check at run time.
 - **A verdict is offered to the rest of its set,** and goes nowhere until you extend it. A repeat
   that already has another verdict is offered, but isn't ticked for you.
 - **Choices are inconsistent** if parallel spots have different verdicts. They're listed, and allowed.
-  A note that was never queued counts as left out.
+  A note that was never queued counts as left out. Each such set is counted once, as one spot.
 - **An open or reopened spot is printed with no reminder.**
 - **An edit drops a verdict** if its note is deleted, now needs its sign, or has become another note
   that isn't risky. If just the risk has gone, the spot is reopened for you to confirm.

@@ -66,7 +66,7 @@ view Inconsistencies() {
     if desk.clashes.is_empty() { <p class="muted">"No two parallel passages disagree."</p> }
     for clash in desk.clashes key clash[0] {
       <div class="clash">
-        <h3>"One passage, in {wording.bar_list(desk.parsed, clash)}"</h3>
+        <h3>"One spot, in {wording.bar_list(desk.parsed, clash)}"</h3>
         for at in clash key at { <Choice at={at} clash={clash}/> }
       </div>
     }

@@ -47,7 +47,8 @@ view Finished() {
         "Every spot has a verdict."
       }
       if not desk.clashes.is_empty() {
-        " {desk.clashes.size.with_noun("passage is", "passages are")} marked inconsistently."
+        whose = if desk.clashes.size == 1 { "its" } else { "their" }
+        " {desk.clashes.size.with_noun("spot is", "spots are")} marked differently in {whose} repeats."
       }
     </span>
     <button on.click={screens.show(:marked)}>"See the marked part"</button>
