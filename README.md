@@ -9,17 +9,6 @@ It's written in Stet, whose pages are experimental. It has been tried only in Ch
     stet run --watch    # serves it on this computer, and prints the address
     stet release        # writes the site to site/dist
 
-## Open questions
-
-1. **Is it enough to guess which note was which?** Delete the first of two identical lines, and the
-   second gets the first one's verdicts in place of its own. Move a passage, and its verdicts are
-   dropped. The editor counts what's dropped, and Undo brings it back, but the brief says that other
-   decisions are left alone. To be exact, the editor would have to follow each keystroke and cut.
-2. **Does an extended verdict depend on the passage that it came from?** Now it doesn't, so it stays
-   when that passage is edited. The other choice is to reopen it.
-3. **Must work outlast a crash of the browser?** Now that can lose the last minute. Stet's `:unsent`
-   storage would keep it, but the work that people have already saved would have to be moved there.
-
 ## Using it
 
 It opens on a sample Ländler. The Part menu starts your own, or saves a review to a file.
@@ -89,8 +78,8 @@ any unapplied text read back from a file as they were written. Handing those to 
 them back on the page, are only tested.
 
 What the page shows, its counts, extending a verdict, saving in the browser, undo and the controls are
-only tested. The tones to play are tested, but the sound, the printout and the shapes of the symbols aren't. No
-rule relies on a check at run time.
+only tested. The tones to play are tested, but the sound, the printout and the shapes of the symbols
+aren't. No rule relies on a check at run time.
 
 ## Where the brief was silent
 
@@ -136,6 +125,15 @@ rule relies on a check at run time.
 - **Tabs share one part.** A tab that has missed another's save refuses its next change, says so, and
   shows the newer work. If there's no room to save an applied edit, it comes back as a draft after a
   reload.
+
+## Limits
+
+- **Which note was which is a guess from the two texts.** Delete the first of two identical lines,
+  and the second gets the first one's verdicts in place of its own. Move a passage, and its verdicts
+  are dropped. The editor counts what's dropped, and Undo brings it back.
+- **An extended verdict doesn't depend on the passage that it came from,** so it stays when that
+  passage is edited.
+- **A crash of the browser may lose the last minute** of your work.
 
 ## The code
 
