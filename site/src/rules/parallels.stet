@@ -35,11 +35,7 @@ pub fn families(part: Part) -> List<List<Size>> {
     invariant keeps_kinds_apart(part.notes, sets, first_with)
 
     kind = kind_of(part.notes, at) else continue
-    for role in roles {
-      invariant keeps_kinds_apart(part.notes, sets, first_with)
-
-      sets.join(first_with.get_or_insert((kind, role), at), at)
-    }
+    for role in roles { sets.join(first_with.get_or_insert((kind, role), at), at) }
   }
 
   found = sets.shared_sets()
