@@ -29,6 +29,54 @@ It opens on a sample Ländler. The Part menu starts your own, or saves a review 
 3. **Marked part.** See the result with its inconsistent choices. Print both, or download the part
    as MusicXML or LilyPond.
 
+## Repeat signs
+
+    |: g'4 | c''4 h' a' | [1 g'2 :| [2 g'2 |: c''4 | h'2. | g'2 :|
+
+- **Typing.** `|:` begins a section that's played twice, `:|` ends it, and `:|:` does both. Each is
+  also a bar line. A first section with no `|:` begins with the part. `[1` at the start of a bar
+  begins a first ending, which runs to the `:|` and is skipped the second time. `[2` must then mark
+  the next bar.
+- **These are errors:** a section that's empty, unclosed or inside another, or a later one with no
+  `|:`; an ending that's in mid-bar, lacks its partner, or is on a section's first bar; a first
+  ending with any bar whose key, clef or time differs from the bar before; and a tie across a repeat
+  sign.
+- **A tie into a first ending** also holds the second ending's first note, if that opens its bar at
+  the same pitch. A half tie is drawn there.
+- **A split bar** is two short bars that are played in a row across a repeat sign, and together fill
+  one bar. They get no warning. If they're also neighbors on paper, they share a number, and the
+  beats count on. Other bars are numbered in printed order.
+- **Needed signs go by the paper.** Players differ on whether an accidental outlasts a repeat sign in
+  mid-bar. So where the halves are neighbors on paper, the second half's first note on a line or space
+  also needs its sign if the first half's last note there had another accidental, unless a new key
+  begins between them.
+- **Risks and parallels go by the playing order,** as if the part were written out, with each split
+  bar as one bar. Every bar keeps its printed key, so going back can be a key change. A second ending
+  follows the bar before the first ending.
+- **A note has the risks of both passes,** each listed once. It has one verdict, and one place in the
+  queue, in printed order. A risk that comes only through a jump says so. The spot's staff shows the
+  bar that's jumped from, with the cause in blue, and listening follows that jump.
+- **Two notes are parallel** if any playing of one is parallel to any playing of the other, so two
+  endings can be. A note is never offered to itself.
+- **Changing the repeats is an edit like any other,** and reopens just the decisions whose risks have
+  changed.
+- **Every staff, the printout and both downloads** show the repeat signs and numbered brackets, and
+  don't write the repeats out. The second bracket covers one bar. Where a line begins with a new key,
+  clef or time, that's announced at the end of the line before, with or without repeats.
+
+Where the ticket was silent:
+
+- Both halves of a split bar have the same time. Skipping a first ending never makes a split bar,
+  since an ending can't be in mid-bar. A short first bar that its neighbor fills is bar 1, and not an
+  upbeat.
+- Between two halves, only a new signature counts as a new key. A change from G major to E minor
+  doesn't show on the paper, so the sign is still needed.
+- A jump ends every accidental, even in a split bar. So an upbeat that clashes with the end of its
+  section doesn't need a sign, but is queued as a lapsed one.
+- A note that's risky on either pass counts as risky when it's matched with others.
+- A risk comes only through a jump if a player who read straight on wouldn't meet it. If each pass has
+  a risk that the other lacks, the spot shows a staff for each.
+
 ## Its rules, and what's proved
 
 The proofs begin with a list of notes, and end with the signs to print. Each note comes with its bar,
@@ -116,8 +164,8 @@ aren't. No rule relies on a check at run time.
 - **Changing a length** also edits the notes that take their length from it. If you delete one of two
   neighboring bars with the same notes, ties, key, clef and time, the first one's verdicts stay. A
   passage that's moved counts as new.
-- **A part is one voice,** with no chords, grace notes or repeat signs, and at most 64 notes and
-  rests to a bar. The key, clef and time change only at bar lines, and tied notes are spelled alike.
+- **A part is one voice,** with no chords or grace notes, and at most 64 notes and rests to a
+  bar. The key, clef and time change only at bar lines, and tied notes are spelled alike.
   A bar of the wrong length is only a warning.
 - **A saved file also holds any text that hasn't been applied,** mistakes and all. Opening it restores
   the review, and shows the Notes screen with that text, still unapplied. Undo then brings back the
@@ -133,6 +181,9 @@ aren't. No rule relies on a check at run time.
   are dropped. The editor counts what's dropped, and Undo brings it back.
 - **An extended verdict doesn't depend on the passage that it came from,** so it stays when that
   passage is edited.
+- **Some ties are refused.** None may cross a repeat sign, whether into a section, out of it, or from
+  its end back to its start. A tie can't lead into a second ending unless it also leads into the first.
+- **A section is played just twice.** There are no third passes or endings, da capo or segno.
 - **A crash of the browser may lose the last minute** of your work.
 
 ## The code
