@@ -9,6 +9,7 @@ import ./stems { Placed }
 import ./system { Head, System, sign_room }
 
 const bar_padding = 12.0
+const announcement_padding = 4.0
 
 // A last line that would be stretched by more than this is left short.
 const most_stretch = 2.2
@@ -23,19 +24,35 @@ pub fn Score.lay_out(self, first: Size, end: Size, width: F64) -> List<System> {
     var room = @measure(start, true), stop = start + 1
     while stop < end {
       more = @measure(stop, false)
-      if room.fixed + room.elastic + more.fixed + more.elastic > width { break }
+      ending = @announcement_width(stop + 1, end)
+      if room.fixed + room.elastic + more.fixed + more.elastic + ending > width { break }
       room = Room { fixed: room.fixed + more.fixed, elastic: room.elastic + more.elastic }
       stop += 1
     }
 
-    stretch = max(1.0, (width - room.fixed) / room.elastic)
-    systems.push(
+    stretch = max(1.0, (width - room.fixed - @announcement_width(stop, end)) / room.elastic)
+    var line =
       @draw_line(start, stop, if stop == end { min(stretch, most_stretch) } else { stretch })
-    )
+    @announce(edit line, stop, end)
+    systems.push(line)
     start = stop
   }
 
   systems
+}
+
+// A line ends with any new clef, key or time that the next one begins with.
+fn Score.announce(self, edit line: System, next: Size, end: Size) {
+  if next == end { return }
+  bar_line_x = line.width
+  signatures.draw(edit line, @part.bars, next, false)
+  if line.width > bar_line_x { line.width += announcement_padding }
+}
+
+fn Score.announcement_width(self, next: Size, end: Size) -> F64 {
+  var ending = System {}
+  @announce(edit ending, next, end)
+  ending.width
 }
 
 // Only the gaps between notes are stretched to fill a line.

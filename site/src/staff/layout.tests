@@ -1,6 +1,7 @@
 import ../composer { compose }
 import ../rules/pitch { Accidental }
 import ../rules/review { Review }
+import ../samples
 import ../text/parse { parse }
 import ./system { MarkKind }
 
@@ -84,7 +85,45 @@ test "the key is drawn on every line and at each change, and the time only at a 
   source = "key: D-Dur\ntime: 2/2\nd'1 | d' |\nkey: F-Dur\ntime: 3/4\nd'2."
   expect heights_of(source, :signature) == [-20.0, -5.0, -20.0, -5.0, 0.0]
   lines = lines_of(source, width: 180.0)
-  expect lines.map(line => line.marks.count(mark => mark.kind == :signature)) == [2, 2, 3]
+  expect lines.map(line => line.marks.count(mark => mark.kind == :signature)) == [2, 5, 3]
   meters = lines.flat_map(line => line.labels.filter(label => label.kind == :meter))
-  expect meters.map(label => label.text) == ["2", "2", "3", "4"]
+  expect meters.map(label => label.text) == ["2", "2", "3", "4", "3", "4"]
+}
+
+// What stands after a line's last bar line.
+fn announced(line: System) -> List<Text> {
+  end = line.marks.last_where(mark => mark.kind == :bar_line)?.x else panic("a line has a bar")
+  marks = line.marks.filter(mark => mark.x > end).map(mark => {
+    sign = Accidental.all.first_where(one => mark.path == glyphs.sign(one))
+    "{sign?.word else mark.kind.name}"
+  })
+
+  marks + line.labels.filter(label => label.x > end).map(label => label.text)
+}
+
+test "a new clef, key or time is announced at the end of the line before, and nothing else is" {
+  (setting, shown) = each(
+    ("clef: bass", "clef"),
+    ("key: F-Dur", "natural flat"),
+    ("time: 4/4", "4 4"),
+    ("key: e-Moll", ""),
+    ("time: 2/2", ""),
+  )
+  lines = lines_of("key: G-Dur\ntime: 2/2\nd'1 |\n{setting}\nd'1 | d'", width: 100.0)
+  expect lines.map(line => announced(line).join(" ")) == [shown, "", ""]
+}
+
+test "wherever the sample's bar 17 begins a line, the line before has room to announce G major" {
+  var breaks = 0
+  for width in 440..=1080 by 20 {
+    lines = lines_of(samples.laendler, F64(width))
+    expect lines.all(line => line.width < F64(width) + 0.001)
+    for at in 1..lines.size {
+      if lines[at].labels.first()?.text != "17" { continue }
+      expect announced(lines[at - 1]) == ["natural", "natural", "sharp"]
+      breaks += 1
+    }
+  }
+
+  expect breaks > 0
 }
