@@ -14,6 +14,8 @@ pub table Clef | middle: Int {
 // `note` is an index into the part's notes, or none for a rest.
 pub data Entry { length: Length, note: Size? }
 
+pub type Ending = first | second
+
 pub data Bar {
   clef: Clef = :treble,
   key: Tonality = Tonality {},
@@ -21,6 +23,11 @@ pub data Bar {
   entries: List<Entry> = [],
   // The line of text where the bar begins.
   line: Size = 0,
+  // A first section can do without its opening sign.
+  starts_repeat: Bool = false,
+  ends_repeat: Bool = false,
+  // The bracket that the bar stands under.
+  ending: Ending? = none,
 }
 
 pub fn Bar.ticks(self) -> Int { @entries.sum(entry => entry.length.ticks()) }

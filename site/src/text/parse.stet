@@ -1,6 +1,6 @@
 // Reads a typed part. It carries on past a mistake, so that the editor can show them all at once.
 import ../rules/note { Note }
-import ../rules/part { Bar, Clef, Entry, Part }
+import ../rules/part { Bar, Clef, Ending, Entry, Part }
 import ../rules/pitch { Pitch }
 import ../rules/rhythm { Beats, Dots, Length, Meter, Value }
 import ./names { Naming }
@@ -35,13 +35,20 @@ type Parser {
   bar_starts: List<Span> = [],
   length: Length = Length {},
   open_tie: Span? = none,
+  section: Section = Section {},
+  // The :| of a first ending, until the bar after it has been read.
+  first_ending_close: Span? = none,
 }
+
+// The music since the last repeat sign, and where its |: and its [1 were typed.
+type Section { first_bar: Size = 0, opening: Span? = none, first_ending: Span? = none }
 
 pub fn parse(source: Str) -> Parsed {
   var parser = Parser {}
   for index, line in source.lines() { parser.read_line(line, index + 1) }
   parser.end_bar()
   parser.end_tie(none)
+  parser.check_last_section()
   parser.check_bar_lengths()
   parser.parsed.problems.sort_by(problem => problem.span.line)
   parser.parsed
@@ -54,7 +61,7 @@ fn Parser.refuse(edit self, span: Span, message: Str) {
 fn Parser.read_line(edit self, whole_line: Str, number: Size) {
   line = whole_line.cut('%').0
   (label, value) = line.cut(':')
-  if value is some(text) and label.words().list() is [name] and not name.has('|') {
+  if value is some(text) and label.words().list() is [name] and is_setting(name, text) {
     @read_setting(name, text.trim(), Span { line: number, start: 0, end: line.size })
     return
   }
@@ -62,10 +69,23 @@ fn Parser.read_line(edit self, whole_line: Str, number: Size) {
   for word in words.split(line, number) {
     match word.text {
       "|" => @end_bar()
+      "|:" => @start_section(word.span)
+      ":|" => @end_section(word.span)
+      ":|:" => {
+        @end_section(word.span)
+        @start_section(word.span)
+      }
+      "[1" => @start_ending(:first, word.span)
+      "[2" => @start_ending(:second, word.span)
       "~" => @start_tie(word.span)
       else => @read_entry(word)
     }
   }
+}
+
+// The colon may belong to a repeat sign instead, but a title can begin with anything.
+fn is_setting(name: Str, value: Str) -> Bool {
+  name.lower_ascii() == "title" or not (name.has('|') or value.starts_with("|"))
 }
 
 fn Parser.read_setting(edit self, name: Str, value: Str, span: Span) {
@@ -131,6 +151,7 @@ fn Parser.read_entry(edit self, word: Word) {
 }
 
 fn naming_hint(naming: Naming, name: Str) -> Text {
+  if name.starts_with("[") { return "The endings are [1 and [2." }
   if name.size > 1 and name.ends_with(":") { return "A setting goes on a line of its own." }
   if naming.read_pitch(name.lower_ascii()) is not none { return "Write names in small letters." }
   other: Naming = if naming == :german { :english } else { :german }
@@ -181,8 +202,98 @@ fn Parser.end_tie(edit self, next: Pitch?) {
 
 fn Parser.end_bar(edit self) {
   if @bar.entries.is_empty() { return }
+  @check_ending(@bar_starts[@parsed.part.bars.size])
   @parsed.part.bars.push(@bar)
   @bar.entries = []
+  @bar.starts_repeat = false
+  if @bar.ending == :second { @bar.ending = none }
+}
+
+fn Parser.end_bar_at_repeat(edit self) {
+  @end_bar()
+  if @open_tie.take() is some(tie) {
+    @refuse(tie, "A tie can't cross a repeat sign. Remove the ~, or move the sign.")
+  }
+}
+
+fn Parser.start_section(edit self, span: Span) {
+  @end_bar_at_repeat()
+  if @section.opening is not none or @section.first_ending is not none {
+    return @refuse(span, "A section can't be inside another. End the one before with :| first.")
+  }
+
+  @section = Section { first_bar: @parsed.part.bars.size, opening: span }
+  @bar.starts_repeat = true
+}
+
+fn Parser.end_section(edit self, span: Span) {
+  @end_bar_at_repeat()
+  end = @parsed.part.bars.size
+  section = replace(edit @section, Section { first_bar: end })
+  (@bar.starts_repeat, @bar.ending) = (false, none)
+  if section.first_ending is not none { @first_ending_close = span }
+  if section.first_bar == end {
+    return @refuse(span, "This section is empty. Put a bar before the :|, or remove it.")
+  }
+
+  if section.opening is none and section.first_bar > 0 {
+    return @refuse(span, "Begin this section with |:, which only the first can do without.")
+  }
+
+  if section.first_ending is some(sign) and @parsed.part.bars[end - 1].ending != :first {
+    @refuse(sign, "This ending is empty. Put a bar between the [1 and the :|.")
+  }
+
+  @parsed.part.bars[end - 1].ends_repeat = true
+}
+
+fn Parser.start_ending(edit self, ending: Ending, span: Span) {
+  if not @bar.entries.is_empty() {
+    @refuse(span, "An ending can't begin in mid-bar. Move it to the start of a bar.")
+    @end_bar()
+  }
+
+  match ending {
+    :first if @section.first_ending is not none =>
+      return @refuse(span, "This section already has a first ending. Remove one [1.")
+    :first => @section.first_ending = span
+    :second if @first_ending_close is none or @bar.ending == :second => return @refuse(
+      span,
+      "A second ending needs a first. Put [2 straight after an ending that runs from [1 to :|.",
+    )
+    :second => {}
+  }
+
+  @bar.ending = ending
+}
+
+const missing_second_ending = "A first ending needs a second. Follow its :| with [2 and a bar."
+
+// Checks the bar that's just been read, which begins at `start`.
+fn Parser.check_ending(edit self, start: Span) {
+  if @first_ending_close.take() is some(close) and @bar.ending != :second {
+    @refuse(close, missing_second_ending)
+  }
+
+  if @bar.ending is none { return }
+  if @bar.starts_repeat or @parsed.part.bars.is_empty() {
+    return @refuse(start, "An ending can't be on a section's first bar. Put a bar between them.")
+  }
+
+  previous = @parsed.part.bars[@parsed.part.bars.size - 1]
+  is_changed = (@bar.key, @bar.clef, @bar.meter) != (previous.key, previous.clef, previous.meter)
+  if @bar.ending == :first and is_changed {
+    @refuse(start, "A first ending can't change the key, clef or time. Move the change out of it.")
+  }
+}
+
+fn Parser.check_last_section(edit self) {
+  if @first_ending_close is some(close) { @refuse(close, missing_second_ending) }
+  if @section.opening is some(sign) {
+    @refuse(sign, "This section isn't closed. End it with :|.")
+  } else if @section.first_ending is some(sign) {
+    @refuse(sign, "This ending isn't closed. End it with :|, and mark the next bar with [2.")
+  }
 }
 
 // A missing bar line changes which signs are needed, so an odd length is worth a warning.

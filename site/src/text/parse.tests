@@ -54,6 +54,69 @@ test "each mistake is one error" {
   expect parse(source).problems.map(problem => problem.is_error) == [true]
 }
 
+// Each bar as its signs, with a dash for its music.
+fn outline(source: Str) -> Text {
+  parsed = parse(source)
+  expect not parsed.has_errors()
+  parsed.part.bars
+    .map(bar => {
+      (opening, closing) =
+        (if bar.starts_repeat { "(" } else { "" }, if bar.ends_repeat { ")" } else { "" })
+      "{opening}{bar.ending.map(ending => "{Int(ending) + 1}") else "-"}{closing}"
+    })
+    .join(" ")
+}
+
+test outline {
+  "c |: d | e :|: f :| g"                     => "- (- -) (-) -"
+  "c | [1 d | e :| [2 f | g"                  => "- 1 1) 2 -"
+  "|:c|[1d:|[2e|:f:||:g:|"                    => "(- 1) 2 (-) (-)"
+  "|:\nkey: G-Dur\nc |\n:|\n|: |\nd :|"       => "(-) (-)"
+  "c | [1 d :|\nclef: bass\n[2\ntime: 1/4\ne" => "- 1) 2"
+}
+
+test "a note before :| isn't taken for a setting, and a title may still begin with |" {
+  expect outline(each("c'2. :|", "c:|")) == "-)"
+  expect parse("Title:| Trio :|").part.title == "| Trio :|"
+}
+
+test "each mistake in the repeats is one error, on its line, that says what to do" {
+  (source, line, advice) = each(
+    ("c |\n|: :| d", 2, "Put a bar before the :|"),
+    (":| c", 1, "Put a bar before the :|"),
+    ("|: c'2. |\nd'2. |", 1, "End it with :|"),
+    ("c |\nd :|:", 2, "End it with :|"),
+    ("|: c'2.\n|: d'2. :|", 2, "End the one before"),
+    ("c | [1 d\n|: e :| [2 f", 2, "End the one before"),
+    ("c'2. :|\nd'2. :|", 2, "Begin this section with |:"),
+    ("c :| d | [1 e\n:| [2 f", 2, "Begin this section with |:"),
+    ("|: c |\nd [1 e :| [2 f", 2, "Move it to the start of a bar"),
+    ("|: c'2. |\n[1 d'2. :| e'2. |", 2, "Follow its :| with [2"),
+    ("c |\n[1 d :|", 2, "Follow its :| with [2"),
+    ("c |\n[1 d :| [2", 2, "Follow its :| with [2"),
+    ("c |\n[1 d |\ne", 2, "End it with :|, and mark the next bar"),
+    ("c :|\n[2 d", 2, "Put [2 straight after"),
+    ("c | [1 d :| [2 e |\n[2 f", 2, "Put [2 straight after"),
+    ("c | [1 d |\n[1 e :| [2 f", 2, "Remove one [1"),
+    ("c |\n[1 :| [2 d", 2, "Put a bar between the [1"),
+    ("c | [1 d :| [2 e |\n[3 f", 2, "The endings are [1 and [2"),
+    ("|: [1 c'2. :|\n[2 d'2. |", 1, "a section's first bar"),
+    ("[1 c :|\n[2 d", 1, "a section's first bar"),
+    ("c | [1 d :|:\n[2 e | f :|", 2, "a section's first bar"),
+    ("|: c'2. |\nkey: G-Dur\n[1 d'2. :| [2 e'2. |", 3, "Move the change"),
+    ("c | [1 d |\nclef: bass\ne :| [2 f", 3, "Move the change"),
+    ("c | [1\ntime: 1/4\nd :| [2 e", 3, "Move the change"),
+    ("c'2.~\n|: c'2. :|", 1, "Remove the ~"),
+    ("c~ :|: c :|", 1, "Remove the ~"),
+    ("|: c |\nc~ :|", 2, "Remove the ~"),
+    ("c |\n[1 d~ :| [2 d", 2, "Remove the ~"),
+    ("c~ |\n[1 d :| [2 c", 1, "A tie has to lead to the same note"),
+  )
+  problems = parse(source).problems
+  expect problems.map(problem => (problem.span.line, problem.is_error)) == [(line, true)]
+  expect problems[0].message.contains(advice)
+}
+
 test "a bar has a limit" {
   expect not parse("c ".repeat(64)).has_errors() and parse("c ".repeat(65)).has_errors()
 }

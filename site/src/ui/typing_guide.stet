@@ -21,6 +21,10 @@ pub view TypingGuide(naming: Naming) {
         "Half, dotted quarter, triplet eighth. A length holds until the next"
       </Tip>
       <Tip sample="r4 g'~ | g'">"A rest, and a tie over a bar line"</Tip>
+      <Tip sample="|: c' :|: d' :|">
+        "Sections that are played twice. The first can do without its " <code>"|:"</code>
+      </Tip>
+      <Tip sample="[1 e' :| [2 f' |">"First and second endings, each at the start of a bar"</Tip>
       <Tip sample="time: 6/8">"The time, against which bars are checked"</Tip>
       <Tip sample="clef: bass">"Treble, alto, tenor or bass"</Tip>
       <Tip sample="% Trio">"A comment"</Tip>
