@@ -28,23 +28,34 @@ pub data Bar {
   ends_repeat: Bool = false,
   // The bracket that the bar stands under.
   ending: Ending? = none,
+  // Whether it makes a split bar with the one before it on paper, and how many have, up to this one.
+  is_second_half: Bool = false,
+  second_halves: Size = 0,
 }
 
 pub fn Bar.ticks(self) -> Int { @entries.sum(entry => entry.length.ticks()) }
 
 pub fn Bar.is_short(self) -> Bool { @meter is some(meter) and @ticks() < meter.ticks() }
 
+// Whether two bars make one split bar when they're played in a row.
+pub fn are_halves(first: Bar, second: Bar) -> Bool {
+  (first.ends_repeat or second.starts_repeat)
+    and first.meter == second.meter
+    and first.meter?.ticks() == first.ticks() + second.ticks()
+}
+
 pub data Part { title: Text = "Untitled part", notes: List<Note> = [], bars: List<Bar> = [] }
 
 // An upbeat isn't counted, so it's bar 0.
 pub fn Part.bar_number(self, bar: Int) -> Int {
-  if @bars.size > 1 and @bars[0].is_short() { bar } else { bar + 1 }
+  has_upbeat = @bars.size > 1 and @bars[0].is_short() and not @bars[1].is_second_half
+  bar - @bars[bar].second_halves + (if has_upbeat { 0 } else { 1 })
 }
 
-// How far into its bar the first entry comes, which is 0 except in an upbeat.
+// How far into its bar the first entry comes, which is 0 except in an upbeat or a second half.
 pub fn Part.first_tick(self, bar: Int) -> Int {
-  if @bar_number(bar) == 0 and @bars[0].meter is some(meter) {
-    meter.ticks() - @bars[0].ticks()
+  if (@bar_number(bar) == 0 or @bars[bar].is_second_half) and @bars[bar].meter is some(meter) {
+    meter.ticks() - @bars[bar].ticks()
   } else {
     0
   }

@@ -1,8 +1,9 @@
 // Reads a typed part. It carries on past a mistake, so that the editor can show them all at once.
 import ../rules/note { Note }
-import ../rules/part { Bar, Clef, Ending, Entry, Part }
+import ../rules/part { Bar, Clef, Ending, Entry, Part, are_halves }
 import ../rules/pitch { Pitch }
 import ../rules/rhythm { Beats, Dots, Length, Meter, Value }
+import ../rules/route
 import ./names { Naming }
 import ./words { Span, Word }
 
@@ -203,10 +204,19 @@ fn Parser.end_tie(edit self, next: Pitch?) {
 fn Parser.end_bar(edit self) {
   if @bar.entries.is_empty() { return }
   @check_ending(@bar_starts[@parsed.part.bars.size])
+  @join_to_first_half()
   @parsed.part.bars.push(@bar)
   @bar.entries = []
   @bar.starts_repeat = false
   if @bar.ending == :second { @bar.ending = none }
+}
+
+fn Parser.join_to_first_half(edit self) {
+  previous = @parsed.part.bars.last() else return
+
+  // Nobody plays on from a first ending to the bar that's printed after it.
+  @bar.is_second_half = previous.ending != :first and are_halves(previous, @bar)
+  if @bar.is_second_half { @bar.second_halves += 1 }
 }
 
 fn Parser.end_bar_at_repeat(edit self) {
@@ -300,12 +310,26 @@ fn Parser.check_last_section(edit self) {
 fn Parser.check_bar_lengths(edit self) {
   // A note that was refused leaves its bar short, which needs no second message.
   if @parsed.has_errors() { return }
+  halves = halves_of_split_bars(@parsed.part.bars)
   for index, bar in @parsed.part.bars {
     meter = bar.meter else continue
+    if halves.has(index) { continue }
     is_at_an_end = index == 0 or index == @parsed.part.bars.size - 1
     if bar.ticks() == meter.ticks() or (is_at_an_end and bar.is_short()) { continue }
     fault = if bar.is_short() { "short" } else { "long" }
     message = "Bar {@parsed.part.bar_number(index)} is too {fault} for {meter.label()}."
     @parsed.problems.push(Problem { span: @bar_starts[index], message, is_error: false })
   }
+}
+
+fn halves_of_split_bars(bars: [Bar]) -> Set<Size> {
+  var halves = Set<Size>()
+  order = route.playing_order(bars)
+  for at in 1..order.size {
+    if not are_halves(bars[order[at - 1]], bars[order[at]]) { continue }
+    halves.add(order[at - 1])
+    halves.add(order[at])
+  }
+
+  halves
 }

@@ -127,6 +127,26 @@ test "a bar of the wrong length is only a warning, and the ends may be short" {
   expect not parse(source).has_errors()
 }
 
+test "the halves of a split bar get no warning, whether or not they're neighbors" {
+  music = each(
+    "|: g4 | c2. | g2 :|: c4 | h2. | g2 :|",
+    "c2. |: g4 | c2. | g2 :| c2.",
+    "g4 | c2. | [1 g2 :| [2 g4 |: c2 | c2. | c4 :| c2.",
+  )
+  expect messages("time: 3/4\n{music}").is_empty()
+}
+
+test "other short bars at a repeat sign still get one" {
+  (music, short) = each(
+    ("c2. | d4 :| e4 | f2.", "2 3"),
+    ("c2. | d2 | e4 :| f2.", "2 3"),
+    ("c2. | [1 d2 :| [2 e4 | f2.", "2 3"),
+    ("c2. | d2 | [1 e2. :| [2 f4 | g2.", "2 4"),
+  )
+  expect messages("time: 3/4\n{music}")
+    == short.words().list().map(bar => "Bar {bar} is too short for 3/4.")
+}
+
 test "any text can be read, and each note has a place in it" (source: Text) {
   parsed = parse(source)
   expect parsed.spans.size == parsed.part.notes.size

@@ -110,8 +110,8 @@ fn key_change_before(parsed: Parsed, at: Size) -> Int {
 // Such as "bar 6", or "bars 6, 10 and 18".
 pub fn bar_list(parsed: Parsed, notes: [Size]) -> Text {
   var numbers = List<Text>()
-  for bar in Set.of(notes.map(at => parsed.part.notes[at].bar)) {
-    numbers.push("{parsed.part.bar_number(bar)}")
+  for number in Set.of(notes.map(at => parsed.part.bar_number(parsed.part.notes[at].bar))) {
+    numbers.push("{number}")
   }
 
   last = numbers.last() else return "no bars"

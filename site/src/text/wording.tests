@@ -31,3 +31,21 @@ test "beats count rests, and an upbeat's are counted from the end" {
   expect [0, 1, 2].map(at => place(parsed, at))
     == ["The upbeat, beat 6", "Bar 1, beat 3", "Bar 1, beat 3"]
 }
+
+fn places(music: Str) -> List<Text> {
+  parsed = parse("time: 3/4\n{music}")
+  List.filled_by(parsed.part.notes.size, at => place(parsed, at))
+}
+
+test "halves that are neighbors share a number, and the beats count on" {
+  expect places("|: g4 | c2. | g2 :|: c8 d | h2. | g2 :|")[2..]
+    == ["Bar 2, beat 1", "Bar 2, beat 3", "Bar 2, beat 3", "Bar 3, beat 1", "Bar 4, beat 1"]
+  expect places("c4 |: d2 | e2. | f4 :|")
+    == ["Bar 1, beat 1", "Bar 1, beat 2", "Bar 2, beat 1", "Bar 3, beat 1"]
+  expect bar_list(parse("time: 2/4\nc2 | d4 :| e4 | f2"), [1, 2, 3]) == "bars 2 and 3"
+}
+
+test "endings and other halves are numbered in printed order" {
+  expect places("c2. |: g4 | c2. | [1 g2 :| [2 g4")
+    == [1, 2, 3, 4, 5].map(bar => "Bar {bar}, beat 1")
+}
