@@ -10,6 +10,8 @@ pub data Note {
   starts_tie: Bool = false,
   // The signature of each bar of rests since the note before, in playing order.
   rest_signatures: List<Signature> = [],
+  // Whether its bar makes a split bar with the one before it on paper.
+  is_in_second_half: Bool = false,
 }
 
 // What the key signature alone would make of this note.
@@ -18,6 +20,11 @@ pub fn Note.in_key(self) -> Accidental { in_signature(@signature, @pitch.step) }
 // A new key signature counts as a bar line.
 pub fn Note.shares_bar(self, other: Note) -> Bool {
   @bar == other.bar and @signature == other.signature
+}
+
+// Whether just a repeat sign in mid-bar lies between the two notes' bars, with no new signature.
+pub fn Note.follows_first_half(self, earlier: Note) -> Bool {
+  @is_in_second_half and @bar == earlier.bar + 1 and @signature == earlier.signature
 }
 
 // Whether a note only continues the one before it, through a tie.

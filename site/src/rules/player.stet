@@ -1,26 +1,35 @@
 // How a careful player reads a printed part. This is the standard that signs.stet is proved
 // against, so it sees only what's on the paper, and must stay apart from the code that it checks.
-import ./pitch { Accidental, in_signature }
+//
+// Players differ on whether a sign outlasts a repeat sign in mid-bar, and `carries` is true for one
+// who thinks so. Whoever has just jumped starts the bar afresh, as if it were false.
+import ./pitch { Accidental, Step, in_signature }
 import ./signs { Printed }
 
 // A note is what its own sign says. Without one, a tied note keeps sounding, and any other is what
 // the player remembers for its line or space.
-pub spec fn reads(printed: [Printed], at: Size) -> Accidental {
+pub spec fn reads(printed: [Printed], at: Size, carries: Bool) -> Accidental {
   require at < printed.size
 
   if printed[at].sign is some(sign) { return sign }
-  if at > 0 and printed[at].is_held { return reads(printed, at - 1) }
-  remembers(printed, at, printed[at])
+  if at > 0 and printed[at].is_held { return reads(printed, at - 1, carries) }
+  remembers(printed, at, printed[at].step, carries)
 }
 
-// The last sign before `end` on the note's line or space in its bar, or else the key signature's.
-pub spec fn remembers(printed: [Printed], end: Size, note: Printed) -> Accidental {
-  require end <= printed.size
+// The last sign on a line or space before the note at `at`, in its bar, or else the key
+// signature's.
+pub spec fn remembers(printed: [Printed], at: Size, step: Step, carries: Bool) -> Accidental {
+  require at < printed.size
 
-  in_key = in_signature(note.signature, note.step)
-  if end == 0 { return in_key }
-  earlier = printed[end - 1]
-  if earlier.bar != note.bar or earlier.signature != note.signature { return in_key }
-  if earlier.step == note.step and earlier.sign is some(sign) { return sign }
-  remembers(printed, end - 1, note)
+  note = printed[at]
+  in_key = in_signature(note.signature, step)
+  if at == 0 { return in_key }
+  earlier = printed[at - 1]
+  is_carried = carries and note.is_in_second_half and earlier.bar == note.bar - 1
+  if earlier.signature != note.signature or not (earlier.bar == note.bar or is_carried) {
+    return in_key
+  }
+
+  if earlier.step == step and earlier.sign is some(sign) { return sign }
+  remembers(printed, at - 1, step, carries and not is_carried)
 }

@@ -102,7 +102,8 @@ pub fn Review.count(self, kind: RiskKind, verdict: Verdict) -> Int {
 pub fn Review.printed(self) -> List<Printed> {
   claim result.size == @notes.size
   claim every at, note in @notes {
-    result[at].step == note.pitch.step and player.reads(result, at) == note.pitch.accidental
+    result[at].step == note.pitch.step
+      and every carries: Bool { player.reads(result, at, carries) == note.pitch.accidental }
   }
 
   claim every at, decision in @decisions {

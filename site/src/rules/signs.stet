@@ -1,7 +1,7 @@
 // Which signs are printed. The claims on `engrave` are the first two rules of the brief.
 import json { Json }
 import ./note { Note, is_held }
-import ./pitch { Accidental, Signature, Step }
+import ./pitch { Accidental, Signature, Step, in_signature }
 import ./player
 
 pub type Verdict = add | bracket | omit
@@ -11,33 +11,47 @@ Verdict is Json
 pub data Printed {
   step: Step,
   bar: Size,
+  is_in_second_half: Bool,
   signature: Signature,
   is_held: Bool,
   sign: Accidental?,
   is_bracketed: Bool,
 }
 
-// The accidental that holds on a note's line or space, going by the notes before `end`. It's none
-// after a foreign note has been tied into the bar, since the answer would then depend on whether
-// that note was given a reminder.
-pub fn in_force(notes: [Note], end: Size, note: Note) -> Accidental? {
-  require end <= notes.size
+// The accidental that holds on a line or space just before the note at `at`. With `carries`, signs
+// outlast a repeat sign in mid-bar. It's none after a foreign note has been tied into the bar,
+// since the answer would then depend on whether that note was given a reminder.
+pub fn in_force(notes: [Note], at: Size, step: Step, carries: Bool) -> Accidental? {
+  require at < notes.size
 
-  if end == 0 or not notes[end - 1].shares_bar(note) { return note.in_key() }
-  earlier = notes[end - 1].pitch
-  if earlier.step != note.pitch.step { return in_force(notes, end - 1, note) }
-  if is_held(notes, end - 1) and in_force(notes, end - 1, note) != earlier.accidental {
+  note = notes[at]
+  if at == 0 { return in_signature(note.signature, step) }
+  earlier = notes[at - 1]
+  is_same_bar = earlier.shares_bar(note)
+  if not is_same_bar and not (carries and note.follows_first_half(earlier)) {
+    return in_signature(note.signature, step)
+  }
+
+  if earlier.pitch.step != step {
+    return in_force(notes, at - 1, step, carries and is_same_bar)
+  }
+
+  if is_held(notes, at - 1)
+      and in_force(notes, at - 1, step, carries and is_same_bar) != earlier.pitch.accidental {
     return none
   }
 
-  earlier.accidental
+  earlier.pitch.accidental
 }
 
 // Whether a note could be read at the wrong pitch if it had no sign. No verdict affects this.
 pub fn needs_sign(notes: [Note], at: Size) -> Bool {
   require at < notes.size
 
-  not is_held(notes, at) and in_force(notes, at, notes[at]) != notes[at].pitch.accidental
+  pitch = notes[at].pitch
+  not is_held(notes, at)
+    and (in_force(notes, at, pitch.step, false) != pitch.accidental
+      or in_force(notes, at, pitch.step, true) != pitch.accidental)
 }
 
 fn print_note(notes: [Note], at: Size, verdict: Verdict) -> Printed {
@@ -48,6 +62,7 @@ fn print_note(notes: [Note], at: Size, verdict: Verdict) -> Printed {
   Printed {
     step: note.pitch.step,
     bar: note.bar,
+    is_in_second_half: note.is_in_second_half,
     signature: note.signature,
     is_held: is_held(notes, at),
     sign: if is_needed or verdict != :omit { note.pitch.accidental } else { none },
@@ -59,15 +74,17 @@ pub fn engrave(notes: [Note], verdicts: [Verdict]) -> List<Printed> {
   require verdicts.size == notes.size
   claim result.size == notes.size
 
-  // Whatever the verdicts are, a player reads each note at the pitch that was typed.
+  // Whatever the verdicts are, either kind of player reads each note at the pitch that was typed.
   claim every at in 0..notes.size {
-    result[at].step == notes[at].pitch.step
-      and player.reads(result, at) == notes[at].pitch.accidental
+    result[at].step == notes[at].pitch.step and every carries: Bool {
+      player.reads(result, at, carries) == notes[at].pitch.accidental
+    }
   }
 
   // The player goes by the bars, keys and ties that were typed. A tie joins two notes of one pitch.
   claim every at, note in notes {
     result[at].bar == note.bar
+      and result[at].is_in_second_half == note.is_in_second_half
       and result[at].signature == note.signature
       and result[at].is_held
         == (at > 0 and notes[at - 1].starts_tie and notes[at - 1].pitch == note.pitch)
@@ -87,8 +104,13 @@ pub fn engrave(notes: [Note], verdicts: [Verdict]) -> List<Printed> {
   }
 
   printed = List.filled_by(notes.size, at => print_note(notes, at, verdicts[at]))
-  prove every at in 0..notes.size { player.reads(printed, at) == notes[at].pitch.accidental } by {
-    is_read_as_typed(notes, verdicts, printed, at)
+  prove every at in 0..notes.size {
+    every carries: Bool {
+      player.reads(printed, at, carries) == notes[at].pitch.accidental
+    }
+  } by {
+    is_read_as_typed(notes, verdicts, printed, at, false)
+    is_read_as_typed(notes, verdicts, printed, at, true)
   }
 
   printed
@@ -105,33 +127,54 @@ proof fn player_agrees(
   notes: [Note],
   verdicts: [Verdict],
   printed: [Printed],
-  end: Size,
   at: Size,
+  step: Step,
+  carries: Bool,
 ) {
-  require is_engraving(notes, verdicts, printed) and end <= at < notes.size
-  claim if in_force(notes, end, notes[at]) is some(accidental) {
-    player.remembers(printed, end, printed[at]) == accidental
+  require is_engraving(notes, verdicts, printed) and at < notes.size
+  claim if in_force(notes, at, step, carries) is some(accidental) {
+    player.remembers(printed, at, step, carries) == accidental
   }
 
-  if end > 0 { player_agrees(notes, verdicts, printed, end - 1, at) }
+  if at > 0 {
+    player_agrees(
+      notes,
+      verdicts,
+      printed,
+      at - 1,
+      step,
+      carries and notes[at - 1].shares_bar(notes[at]),
+    )
+  }
 }
 
-proof fn is_read_as_typed(notes: [Note], verdicts: [Verdict], printed: [Printed], at: Size) {
+proof fn is_read_as_typed(
+  notes: [Note],
+  verdicts: [Verdict],
+  printed: [Printed],
+  at: Size,
+  carries: Bool,
+) {
   require is_engraving(notes, verdicts, printed) and at < notes.size
-  claim player.reads(printed, at) == notes[at].pitch.accidental
+  claim player.reads(printed, at, carries) == notes[at].pitch.accidental
 
-  player_agrees(notes, verdicts, printed, at, at)
-  if at > 0 { is_read_as_typed(notes, verdicts, printed, at - 1) }
+  player_agrees(notes, verdicts, printed, at, notes[at].pitch.step, carries)
+  if at > 0 { is_read_as_typed(notes, verdicts, printed, at - 1, carries) }
 }
 
-// The engraver is never denied a choice without cause. A sign is called needed only if a player
+// The engraver is never denied a choice without cause. A sign is called needed only if some player
 // would misread the note without it, in the part with no reminders or the part with all of them.
 pub proof fn needed_signs_matter(notes: [Note], bare: [Printed], full: [Printed], at: Size) {
   require are_extremes(notes, bare, full) and at < notes.size and needs_sign(notes, at)
-  claim player.remembers(bare, at, bare[at]) != notes[at].pitch.accidental
-    or player.remembers(full, at, full[at]) != notes[at].pitch.accidental
 
-  doubt_is_real(notes, bare, full, at, at)
+  spec pitch = notes[at].pitch
+  claim any carries: Bool {
+    player.remembers(bare, at, pitch.step, carries) != pitch.accidental
+      or player.remembers(full, at, pitch.step, carries) != pitch.accidental
+  }
+
+  doubt_is_real(notes, bare, full, at, pitch.step, false)
+  doubt_is_real(notes, bare, full, at, pitch.step, true)
 }
 
 spec fn are_extremes(notes: [Note], bare: [Printed], full: [Printed]) -> Bool {
@@ -141,16 +184,25 @@ spec fn are_extremes(notes: [Note], bare: [Printed], full: [Printed]) -> Bool {
 }
 
 // `in_force` has no answer just where the reminders would change what a player remembers.
-proof fn doubt_is_real(notes: [Note], bare: [Printed], full: [Printed], end: Size, at: Size) {
-  require are_extremes(notes, bare, full) and end <= at < notes.size
+proof fn doubt_is_real(
+  notes: [Note],
+  bare: [Printed],
+  full: [Printed],
+  at: Size,
+  step: Step,
+  carries: Bool,
+) {
+  require are_extremes(notes, bare, full) and at < notes.size
 
-  spec with_none = player.remembers(bare, end, bare[at])
-  spec with_all = player.remembers(full, end, full[at])
-  claim if in_force(notes, end, notes[at]) is some(accidental) {
+  spec with_none = player.remembers(bare, at, step, carries)
+  spec with_all = player.remembers(full, at, step, carries)
+  claim if in_force(notes, at, step, carries) is some(accidental) {
     with_none == accidental and with_all == accidental
   } else {
     with_none != with_all
   }
 
-  if end > 0 { doubt_is_real(notes, bare, full, end - 1, at) }
+  if at > 0 {
+    doubt_is_real(notes, bare, full, at - 1, step, carries and notes[at - 1].shares_bar(notes[at]))
+  }
 }

@@ -1,3 +1,4 @@
+import ../text/parse { parse }
 import ./pitch { Pitch, middle_c }
 
 const f = Pitch { step: middle_c + 3, accidental: :natural }
@@ -26,4 +27,33 @@ test "after a sharp is tied into a bar, the next note on its line needs a sign e
     Note { pitch: next, bar: 1 },
   ]
   expect bare_signs(notes) == [:sharp, none, next.accidental]
+}
+
+// The indexes of the notes that need their signs.
+fn needed(music: Str) -> List<Int> {
+  notes = parse("time: 4/4\n{music}").part.notes
+  List.filled_by(notes.size, at => Int(at)).filter(at => needs_sign(notes, at))
+}
+
+test "a second half's first note on a line needs its sign if the first half left another there" {
+  expect needed("fis4 g :| f f") == [0, 2]
+  expect needed("fis4 r |: g f :|") == [0, 2]
+  expect needed("fis1~ | fis2 :| f") == [0, 2]
+  expect needed("key: G-Dur\nf2 :| fis") == [0, 1]
+  expect needed("key: G-Dur\nf2 :|\nkey: e-Moll\nfis") == [0, 1]
+}
+
+test "a second half still needs every sign that a new bar would" {
+  expect needed("fis2 :| fis4 fis") == [0, 1]
+}
+
+test "nothing else is carried over a repeat sign" {
+  expect needed("fis4 f :| f2") == [0, 1]
+  expect needed("fis2 :| f'") == [0]
+  expect needed("fis1 :| f") == [0]
+  expect needed("fis1 | r2 :| f") == [0]
+  expect needed("fis2 :|\nkey: F-Dur\nf") == [0]
+  expect needed("|: f2 | g1 | fis2 :|") == [2]
+  expect needed("g1 | [1 fis2 :| [2 f") == [1]
+  expect needed("fis2 |: g :| f") == [0]
 }

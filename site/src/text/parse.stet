@@ -216,7 +216,11 @@ fn Parser.join_to_first_half(edit self) {
 
   // Nobody plays on from a first ending to the bar that's printed after it.
   @bar.is_second_half = previous.ending != :first and are_halves(previous, @bar)
-  if @bar.is_second_half { @bar.second_halves += 1 }
+  if not @bar.is_second_half { return }
+  @bar.second_halves += 1
+  for at in @bar.entries.filter_map(entry => entry.note) {
+    @parsed.part.notes[at].is_in_second_half = true
+  }
 }
 
 fn Parser.end_bar_at_repeat(edit self) {

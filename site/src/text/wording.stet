@@ -73,12 +73,15 @@ pub fn reasons(parsed: Parsed, at: Size) -> List<Text> {
 
 fn why_needed(parsed: Parsed, at: Size) -> Text {
   notes = parsed.part.notes
-  sign = notes[at].pitch.accidental.word
-  if in_force(notes, at, notes[at]) is some(misread) {
-    return "Without its {sign} this note would be {misread_name(parsed, at, misread)}, so the sign has to stay."
+  pitch = notes[at].pitch
+  sign = pitch.accidental.word
+  match in_force(notes, at, pitch.step, false) {
+    none =>
+      "A sign that's tied into a bar counts only for the tied note, so this {sign} has to stay."
+    some(accidental) if accidental == pitch.accidental =>
+      "Some players carry a sign over a repeat sign in mid-bar, so this {sign} has to stay."
+    some(misread) => "Without its {sign} this note would be {misread_name(parsed, at, misread)}, so the sign has to stay."
   }
-
-  "A sign that's tied into a bar counts only for the tied note, so this {sign} has to stay."
 }
 
 fn why_risky(parsed: Parsed, at: Size, risk: Risk) -> Text {
