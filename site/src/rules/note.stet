@@ -8,6 +8,8 @@ pub data Note {
   bar: Size,
   signature: Signature = 0,
   starts_tie: Bool = false,
+  // For the note that opens a second ending, the one that's played just before it.
+  follows: Size? = none,
   // The signature of each bar of rests since the note before, in playing order.
   rest_signatures: List<Signature> = [],
   // Whether its bar makes a split bar with the one before it on paper.
@@ -27,9 +29,17 @@ pub fn Note.follows_first_half(self, earlier: Note) -> Bool {
   @is_in_second_half and @bar == earlier.bar + 1 and @signature == earlier.signature
 }
 
-// Whether a note only continues the one before it, through a tie.
+// The earlier note that this one only continues, through a tie.
+pub fn held_from(notes: [Note], at: Size) -> Size? {
+  require at < notes.size
+
+  before = notes[at].follows else try Size.of(at - 1)
+  is_tied = before < at and notes[before].starts_tie and notes[before].pitch == notes[at].pitch
+  if is_tied { before } else { none }
+}
+
 pub fn is_held(notes: [Note], at: Size) -> Bool {
   require at < notes.size
 
-  at > 0 and notes[at - 1].starts_tie and notes[at - 1].pitch == notes[at].pitch
+  held_from(notes, at) is not none
 }

@@ -12,7 +12,7 @@ pub spec fn reads(printed: [Printed], at: Size, carries: Bool) -> Accidental {
   require at < printed.size
 
   if printed[at].sign is some(sign) { return sign }
-  if at > 0 and printed[at].is_held { return reads(printed, at - 1, carries) }
+  if printed[at].held_from is some(start) and start < at { return reads(printed, start, carries) }
   remembers(printed, at, printed[at].step, carries)
 }
 

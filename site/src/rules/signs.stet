@@ -1,6 +1,6 @@
 // Which signs are printed. The claims on `engrave` are the first two rules of the brief.
 import json { Json }
-import ./note { Note, is_held }
+import ./note { Note, held_from, is_held }
 import ./pitch { Accidental, Signature, Step, in_signature }
 import ./player
 
@@ -13,7 +13,7 @@ pub data Printed {
   bar: Size,
   is_in_second_half: Bool,
   signature: Signature,
-  is_held: Bool,
+  held_from: Size?,
   sign: Accidental?,
   is_bracketed: Bool,
 }
@@ -64,7 +64,7 @@ fn print_note(notes: [Note], at: Size, verdict: Verdict) -> Printed {
     bar: note.bar,
     is_in_second_half: note.is_in_second_half,
     signature: note.signature,
-    is_held: is_held(notes, at),
+    held_from: held_from(notes, at),
     sign: if is_needed or verdict != :omit { note.pitch.accidental } else { none },
     is_bracketed: not is_needed and verdict == :bracket,
   }
@@ -86,8 +86,13 @@ pub fn engrave(notes: [Note], verdicts: [Verdict]) -> List<Printed> {
     result[at].bar == note.bar
       and result[at].is_in_second_half == note.is_in_second_half
       and result[at].signature == note.signature
-      and result[at].is_held
-        == (at > 0 and notes[at - 1].starts_tie and notes[at - 1].pitch == note.pitch)
+      and every start: Size {
+        (result[at].held_from == start)
+          == (start < at
+            and start == (note.follows else at - 1)
+            and notes[start].starts_tie
+            and notes[start].pitch == note.pitch)
+      }
   }
 
   // A sign that's needed is printed, and never in brackets.
@@ -159,7 +164,9 @@ proof fn is_read_as_typed(
   claim player.reads(printed, at, carries) == notes[at].pitch.accidental
 
   player_agrees(notes, verdicts, printed, at, notes[at].pitch.step, carries)
-  if at > 0 { is_read_as_typed(notes, verdicts, printed, at - 1, carries) }
+  if held_from(notes, at) is some(start) {
+    is_read_as_typed(notes, verdicts, printed, start, carries)
+  }
 }
 
 // The engraver is never denied a choice without cause. A sign is called needed only if some player

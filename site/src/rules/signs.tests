@@ -57,3 +57,23 @@ test "nothing else is carried over a repeat sign" {
   expect needed("g1 | [1 fis2 :| [2 f") == [1]
   expect needed("fis2 |: g :| f") == [0]
 }
+
+test "a tie into a first ending holds the second's first note, if that opens it at the same pitch" {
+  (second, start, signs) = each(
+    ("fis2 fis", some(Size(0)), 2),
+    ("f2 f", none, 1),
+    ("fis'2 fis'", none, 2),
+    ("r2 fis", none, 2),
+    ("r1 | fis", none, 2),
+  )
+  notes = parse("fis1~ | [1 fis | g :| [2 {second}").part.notes
+  printed = engrave(notes, List.filled(notes.size, Verdict.omit))
+  expect printed[1].held_from == 0 and printed[3].held_from == start
+  expect printed.count(note => note.sign is not none) == signs
+  if start is not none { expect needs_sign(notes, 4) }
+}
+
+test "without that tie, a second ending's first note is struck" {
+  expect needed("fis1 | [1 fis :| [2 fis") == [0, 1, 2]
+  expect needed("fis2~ fis | [1 g1 :| [2 fis") == [0, 3]
+}

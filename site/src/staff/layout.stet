@@ -107,7 +107,7 @@ fn Score.draw_ties(self, edit line: System, stem_directions: [F64]) {
   heads = copy line.heads
   for at, head in heads {
     side = -stem_directions[at]
-    if at == 0 and @printed[head.note].is_held {
+    if at == 0 and @printed[head.note].held_from is not none {
       line.mark(:tie, tie(head.left() - 13.0, head.left(), side), 0.0, head.y)
     }
 

@@ -64,7 +64,7 @@ fn note_body(part: Part, printed: [Printed], entry: Entry) -> Text {
   if entry.note is some(at) {
     sound = pitch_element(part.notes[at].pitch)
     sign = sign_element(printed[at])
-    if printed[at].is_held { ties.push("stop") }
+    if printed[at].held_from is not none { ties.push("stop") }
     if part.notes[at].starts_tie { ties.push("start") }
   }
 

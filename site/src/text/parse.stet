@@ -174,16 +174,25 @@ fn Parser.add_entry(edit self, sound: Pitch?, span: Span) {
   pitch = sound else return @bar.entries.push(Entry { length: @length, note: none })
   edit part = @parsed.part
   first_silent = part.notes.last().map(last => min(last.bar + 1, part.bars.size)) else 0
+  opens_second_ending = @bar.ending == :second and @bar.entries.is_empty()
+  follows = if opens_second_ending { note_before_first_ending(part.bars) } else { none }
   @bar.entries.push(Entry { length: @length, note: part.notes.size })
   part.notes.push(Note {
     pitch,
     length: @length,
     bar: part.bars.size,
     signature: @bar.key.signature,
+    follows,
     rest_signatures: part.bars[first_silent..].map(bar => bar.key.signature),
   })
 
   @parsed.spans.push(span)
+}
+
+// It's none if a rest leads into the ending.
+fn note_before_first_ending(bars: [Bar]) -> Size? {
+  bar = try bars.last_where(one => one.ending != :first)
+  (try bar.entries.last()).note
 }
 
 fn Parser.start_tie(edit self, span: Span) {
