@@ -37,7 +37,7 @@ pub fn compose(seed: u32) -> Piece {
   parsed = parse(typed(measures, pick(edit rng, Naming.all)))
   expect not parsed.has_errors()
   notes = parsed.part.notes
-  printed = Review.restore(notes, notes.map(_ => pick(edit rng, decisions))).printed()
+  printed = Review.restore(parsed.music, notes.map(_ => pick(edit rng, decisions))).printed()
   var at = 0
   for edit measure in measures {
     for edit symbol in measure.symbols {

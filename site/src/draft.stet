@@ -19,8 +19,8 @@ pub live parsed = parse(@text)
 pub live can_apply = @is_changed and not @parsed.has_errors()
 
 live change = Edit {
-  before: desk.part.notes,
-  after: @parsed.part.notes,
+  before: desk.parsed.music,
+  after: @parsed.music,
   origins: origins.find(desk.part, @parsed.part),
 }
 

@@ -6,16 +6,16 @@ import ./signs { needs_sign }
 
 // The note at `at` is the one that was at `was`, though it may have been edited.
 pub spec fn is_same_note(change: Edit, was: Size, at: Size) -> Bool {
-  was < change.before.size
-    and at < change.after.size
+  was < change.before.notes.size
+    and at < change.after.notes.size
     and at < change.origins.size
     and change.origins[at] == was
 }
 
 pub spec fn is_untouched(change: Edit, was: Size, at: Size) -> Bool {
   is_same_note(change, was, at)
-    and change.before[was].pitch == change.after[at].pitch
-    and change.before[was].length == change.after[at].length
+    and change.before.notes[was].pitch == change.after.notes[at].pitch
+    and change.before.notes[was].length == change.after.notes[at].length
 }
 
 // A risk of the same kind invites the same mistake, and any note that caused it still does.
@@ -49,6 +49,6 @@ pub spec fn is_undisturbed(change: Edit, was: Size, at: Size) -> Bool {
 pub spec fn is_moot(change: Edit, was: Size, at: Size) -> Bool {
   require is_same_note(change, was, at)
 
-  is_another = change.before[was].pitch != change.after[at].pitch
-  needs_sign(change.after, at) or (is_another and risks_at(change.after, at).is_empty())
+  is_another = change.before.notes[was].pitch != change.after.notes[at].pitch
+  needs_sign(change.after.notes, at) or (is_another and risks_at(change.after, at).is_empty())
 }

@@ -1,15 +1,18 @@
 // What an edit does to the decisions. This is the third rule of the brief.
 import ./dependence { is_moot, is_same_note, is_same_risk, is_undisturbed, is_untouched }
-import ./note { Note }
+import ./music { Music }
 import ./review { Decision, Review }
 import ./risks { Risk, risks_at }
 import ./signs { needs_sign }
 
 // `origins` gives the index that each note of `after` had in `before`, or none for a new note.
-pub data Edit { before: List<Note>, after: List<Note>, origins: List<Size?> }
+pub data Edit { before: Music, after: Music, origins: List<Size?> }
 
 fn Edit.origin(self, at: Size) -> Size? {
-  if at < @after.size and at < @origins.size and @origins[at] is some(was) and was < @before.size {
+  if at < @after.notes.size
+      and at < @origins.size
+      and @origins[at] is some(was)
+      and was < @before.notes.size {
     return was
   }
 
@@ -19,8 +22,8 @@ fn Edit.origin(self, at: Size) -> Size? {
 // Whether a note has come through with the same pitch and length.
 fn Edit.spares(self, was: Size, at: Size) -> Bool {
   @origin(at) == was
-    and @before[was].pitch == @after[at].pitch
-    and @before[was].length == @after[at].length
+    and @before.notes[was].pitch == @after.notes[at].pitch
+    and @before.notes[was].length == @after.notes[at].length
 }
 
 fn Edit.spares_risk(self, before: Risk, after: Risk) -> Bool {
@@ -36,19 +39,21 @@ fn Edit.spares_risk(self, before: Risk, after: Risk) -> Bool {
 
 // A decision depends on its note, on that note's risks, and on the notes that cause them.
 fn Edit.spares_decision(self, was: Size, at: Size) -> Bool {
-  claim result == (is_undisturbed(self, was, at) and not needs_sign(@after, at))
+  claim result == (is_undisturbed(self, was, at) and not needs_sign(@after.notes, at))
 
-  if not @spares(was, at) or needs_sign(@after, at) { return false }
+  if not @spares(was, at) or needs_sign(@after.notes, at) { return false }
   old_risks = risks_at(@before, was)
   new_risks = risks_at(@after, at)
-  old_risks.size == new_risks.size
-    and every index in 0..old_risks.size { @spares_risk(old_risks[index], new_risks[index]) }
+
+  // A risk may have moved to the other pass, so their order doesn't count.
+  old_risks.all(before => new_risks.any(after => @spares_risk(before, after)))
+    and new_risks.all(after => old_risks.any(before => @spares_risk(before, after)))
 }
 
 // There's nothing left to ask if the sign is now needed, or the note has become another, safe one.
 fn Edit.ends_question(self, was: Size, at: Size) -> Bool {
-  needs_sign(@after, at)
-    or (@before[was].pitch != @after[at].pitch and risks_at(@after, at).is_empty())
+  needs_sign(@after.notes, at)
+    or (@before.notes[was].pitch != @after.notes[at].pitch and risks_at(@after, at).is_empty())
 }
 
 fn Edit.carry(self, decisions: [Decision], at: Size) -> Decision {
@@ -62,13 +67,13 @@ fn Edit.carry(self, decisions: [Decision], at: Size) -> Decision {
 }
 
 pub fn Edit.apply(self, decisions: [Decision]) -> Review {
-  require decisions.size == @before.size
-  claim result.notes == @after
+  require decisions.size == @before.notes.size
+  claim identical(result.music, @after)
 
   // A decision is dropped if it's moot, left alone if all that it depends on was, and else
   // reopened.
-  claim every at in 0..@after.size {
-    every was in 0..@before.size {
+  claim every at in 0..@after.notes.size {
+    every was in 0..@before.notes.size {
       if is_same_note(self, was, at) {
         result.decisions[at] == match decisions[was] {
           _ if is_moot(self, was, at) => Decision.open
@@ -81,12 +86,13 @@ pub fn Edit.apply(self, decisions: [Decision]) -> Review {
   }
 
   // A new note starts with no decision.
-  claim every at in 0..@after.size {
-    result.decisions[at] == :open or any was in 0..@before.size { is_same_note(self, was, at) }
+  claim every at in 0..@after.notes.size {
+    result.decisions[at] == :open
+      or any was in 0..@before.notes.size { is_same_note(self, was, at) }
   }
 
   // An edit never makes up a verdict, or keeps one whose note, or a cause of its risk, was touched.
-  claim every at in 0..@after.size {
+  claim every at in 0..@after.notes.size {
     if result.decisions[at] is :settled(_) {
       at < @origins.size
         and @origins[at] is some(was)
@@ -94,24 +100,24 @@ pub fn Edit.apply(self, decisions: [Decision]) -> Review {
         and decisions[was] == result.decisions[at]
         and every risk in risks_at(@before, was) {
           if risk.source is some(source) {
-            any now in 0..@after.size { is_untouched(self, source, now) }
+            any now in 0..@after.notes.size { is_untouched(self, source, now) }
           }
         }
     }
   }
 
-  Review.restore(@after, List.filled_by(@after.size, at => @carry(decisions, at)))
+  Review.restore(@after, List.filled_by(@after.notes.size, at => @carry(decisions, at)))
 }
 
 // What an edit would do to the verdicts. `reopened` has the notes' new indexes.
 pub data Impact { kept: Int, reopened: List<Size>, dropped: Int }
 
 pub fn Edit.impact(self, decisions: [Decision]) -> Impact {
-  require decisions.size == @before.size
+  require decisions.size == @before.notes.size
 
   // The engraver is warned of just the verdicts that applying the edit would reopen.
-  claim every at in 0..@after.size {
-    result.reopened.has(at) == any was in 0..@before.size {
+  claim every at in 0..@after.notes.size {
+    result.reopened.has(at) == any was in 0..@before.notes.size {
       is_same_note(self, was, at)
         and decisions[was] is :settled(_)
         and not is_moot(self, was, at)

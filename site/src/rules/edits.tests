@@ -8,11 +8,15 @@ const reopened = Decision.reopened(:add)
 
 fn edit_between(before: Str, after: Str) -> Edit {
   (old_part, new_part) = (parse(before).part, parse(after).part)
-  Edit { before: old_part.notes, after: new_part.notes, origins: origins.find(old_part, new_part) }
+  Edit {
+    before: Music(old_part),
+    after: Music(new_part),
+    origins: origins.find(old_part, new_part),
+  }
 }
 
-fn all_added(notes: [Note]) -> List<Decision> {
-  var review = Review(notes)
+fn all_added(music: Music) -> List<Decision> {
+  var review = Review(music)
   for at in review.queue() { review.decide(at, kept) }
   review.decisions
 }
@@ -84,11 +88,11 @@ fn two_to_a_bar(tune: [Name]) -> Text {
 }
 
 // Each spot's verdict goes by its bar and its place there, so a swap between two spots shows.
-fn with_verdicts(notes: [Note], verdicts: [Verdict]) -> List<Decision> {
-  var review = Review(notes)
+fn with_verdicts(music: Music, verdicts: [Verdict]) -> List<Decision> {
+  var review = Review(music)
   for at in review.queue() {
-    place = notes[..at].count(note => note.bar == notes[at].bar)
-    review.decide(at, :settled(verdicts[2 * notes[at].bar + place]))
+    place = music.notes[..at].count(note => note.bar == music.notes[at].bar)
+    review.decide(at, :settled(verdicts[2 * music.notes[at].bar + place]))
   }
 
   review.decisions
@@ -129,8 +133,24 @@ test "removing or adding one note touches no decision beyond its bar and the nex
     ] {
       decisions = change.apply(with_verdicts(change.before, verdicts)).decisions
       for at, untouched in with_verdicts(change.after, verdicts) {
-        expect bar <= change.after[at].bar <= bar + 1 or decisions[at] == untouched
+        expect bar <= change.after.notes[at].bar <= bar + 1 or decisions[at] == untouched
       }
     }
   }
+}
+
+test "changing the repeats reopens just the decisions whose risks have changed" {
+  expect outcome("fis | f gis | g fis", "fis |: f gis | g fis :|") == [(1, reopened), (3, kept)]
+  expect outcome("f gis | g | fis :| d", "f gis | g | fis | d :|") == [(0, reopened), (2, kept)]
+  expect outcome("cis | c gis | g", "cis | [1 c gis :| [2 g") == [(1, kept), (3, reopened)]
+}
+
+test "a risk that comes through another jump, or on another pass, is the same risk" {
+  expect outcome("cis | [1 d :| [2 c", "cis | c") == [(1, kept)]
+  expect outcome("key: G-Dur\ng |\nkey: C-Dur\nf", "key: G-Dur\ng |\nkey: C-Dur\n|: f :|")
+    == [(1, kept)]
+}
+
+test "editing a cause that's printed later reopens the decision before it" {
+  expect outcome("f4 | g | fis :|", "f4 | g | fis2 :|") == [(0, reopened)]
 }

@@ -10,7 +10,7 @@ pub data Note {
   starts_tie: Bool = false,
   // For the note that opens a second ending, the one that's played just before it.
   follows: Size? = none,
-  // The signature of each bar of rests since the note before, in playing order.
+  // The signature of each bar of rests since the note before, in order.
   rest_signatures: List<Signature> = [],
   // Whether its bar makes a split bar with the one before it on paper.
   is_in_second_half: Bool = false,

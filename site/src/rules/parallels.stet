@@ -1,4 +1,5 @@
 // Finds the same spot in repeated passages, and the verdicts that disagree there.
+import ./music { Music }
 import ./note { Note, is_held }
 import ./part { Part }
 import ./partition { Partition }
@@ -13,7 +14,7 @@ const most_bars_in_passage = 3
 
 // Each family is two or more notes that a chain of parallels connects. Notes are parallel if they
 // are of one kind, and have a role in common.
-pub fn families(part: Part) -> List<List<Size>> {
+pub fn families(part: Part, music: Music) -> List<List<Size>> {
   // Each note of a family is offered just the rest of it, so it doesn't matter which comes first.
   claim every family in result {
     every one in family {
@@ -26,15 +27,15 @@ pub fn families(part: Part) -> List<List<Size>> {
   // However long the chain, a family never mixes notes that call for different treatment.
   claim every family in result {
     every one in family {
-      every other in family { may_share_verdict(part.notes, one, other) }
+      every other in family { may_share_verdict(music, one, other) }
     }
   }
 
-  var sets = Partition(part.notes.size), first_with = Map<(Kind, Role), Size>()
+  var sets = Partition(music.notes.size), first_with = Map<(Kind, Role), Size>()
   for at, roles in roles_of_notes(part) {
-    invariant keeps_kinds_apart(part.notes, sets, first_with)
+    invariant keeps_kinds_apart(music, sets, first_with)
 
-    kind = kind_of(part.notes, at) else continue
+    kind = kind_of(music, at) else continue
     for role in roles { sets.join(first_with.get_or_insert((kind, role), at), at) }
   }
 
@@ -42,32 +43,35 @@ pub fn families(part: Part) -> List<List<Size>> {
 
   // The invariant is about two different notes, which every family has.
   prove every family in found {
-    family[0] != family[1] and every one in family { kind_of(part.notes, one) is not none }
+    family[0] != family[1] and every one in family { kind_of(music, one) is not none }
   }
 
   found
 }
 
-spec fn may_share_verdict(notes: [Note], one: Size, other: Size) -> Bool {
+spec fn may_share_verdict(music: Music, one: Size, other: Size) -> Bool {
+  notes = music.notes
   if one >= notes.size or other >= notes.size { return false }
-  is_safe = risks_at(notes, one).is_empty()
+  is_safe = risks_at(music, one).is_empty()
   not needs_sign(notes, one)
     and is_held(notes, one) == is_held(notes, other)
-    and is_safe == risks_at(notes, other).is_empty()
+    and is_safe == risks_at(music, other).is_empty()
     and (not is_safe or notes[one].pitch == notes[other].pitch)
 }
 
 spec fn keeps_kinds_apart(
-  notes: [Note],
+  music: Music,
   sets: Partition,
   first_with: Map<(Kind, Role), Size>,
 ) -> Bool {
-  sets.size() == notes.size
-    and every key, first in first_with { first < notes.size and kind_of(notes, first) == key.0 }
-    and every one in 0..notes.size {
-      every other in 0..notes.size {
+  sets.size() == music.notes.size
+    and every key, first in first_with {
+      first < music.notes.size and kind_of(music, first) == key.0
+    }
+    and every one in 0..music.notes.size {
+      every other in 0..music.notes.size {
         if one != other and sets.are_together(one, other) {
-          kind_of(notes, one) is not none and kind_of(notes, one) == kind_of(notes, other)
+          kind_of(music, one) is not none and kind_of(music, one) == kind_of(music, other)
         }
       }
     }
@@ -77,9 +81,10 @@ spec fn keeps_kinds_apart(
 data Kind { is_held: Bool, safe_pitch: Pitch? }
 
 // It's none for a note that needs its sign.
-fn kind_of(notes: [Note], at: Size) -> Kind? {
+fn kind_of(music: Music, at: Size) -> Kind? {
+  notes = music.notes
   if needs_sign(notes, at) { return none }
-  safe_pitch: Pitch? = if risks_at(notes, at).is_empty() { notes[at].pitch } else { none }
+  safe_pitch: Pitch? = if risks_at(music, at).is_empty() { notes[at].pitch } else { none }
   Kind { is_held: is_held(notes, at), safe_pitch }
 }
 
@@ -163,7 +168,7 @@ pub fn is_inconsistent(family: [Size], decisions: [Decision]) -> Bool {
 // Each family whose choices differ, without any notes that are still waiting for a verdict.
 pub fn clashes(all: [List<Size>], review: Review) -> List<List<Size>> {
   require every family in all {
-    every at in family { at < review.notes.size }
+    every at in family { at < review.music.notes.size }
   }
 
   // Parallel notes that are printed differently are listed together, unless one is still waiting in
@@ -185,11 +190,11 @@ pub fn clashes(all: [List<Size>], review: Review) -> List<List<Size>> {
     }
   }
 
-  differing(all, List.filled_by(review.notes.size, at => review.standing(at)))
+  differing(all, List.filled_by(review.music.notes.size, at => review.standing(at)))
 }
 
 spec fn are_left_different(review: Review, one: Size, other: Size) -> Bool {
-  if one >= review.notes.size or other >= review.notes.size { return false }
+  if one >= review.music.notes.size or other >= review.music.notes.size { return false }
   (first, second) = (review.decisions[one], review.decisions[other])
   (first is :settled(_) or not review.queue().has(one))
     and (second is :settled(_) or not review.queue().has(other))

@@ -2,9 +2,12 @@ import random
 import ../text/parse { parse }
 import ./rhythm { Length }
 
-fn parallels_in(source: Str, at: Size) -> List<Size> {
-  parallels_of(families(parse(source).part), at)
+fn families_in(source: Str) -> List<List<Size>> {
+  parsed = parse(source)
+  families(parsed.part, parsed.music)
 }
+
+fn parallels_in(source: Str, at: Size) -> List<Size> { parallels_of(families_in(source), at) }
 
 test "exact and transposed repeats are parallel" {
   expect parallels_in("fis | f g a | fis | f g a | cis | c d e", 1) == [5, 9]
@@ -69,16 +72,15 @@ test "apart from ties, the kinds of risk may differ within a family" {
 }
 
 test "families come in the order of their first notes" {
-  expect families(parse("cis gis a | c g e | cis gis a | c g e").part)
-    == [[2, 8], [3, 9], [4, 10], [5, 11]]
+  expect families_in("cis gis a | c g e | cis gis a | c g e") == [[2, 8], [3, 9], [4, 10], [5, 11]]
 }
 
 // A plain model of the README's rule, which compares the music round two notes entry by entry.
-fn are_parallel(part: Part, one: Size, other: Size) -> Bool {
+fn are_parallel(part: Part, music: Music, one: Size, other: Size) -> Bool {
   notes = part.notes
   if one == other or needs_sign(notes, one) or needs_sign(notes, other) { return false }
-  is_safe = risks_at(notes, one).is_empty()
-  if is_safe != risks_at(notes, other).is_empty() { return false }
+  is_safe = risks_at(music, one).is_empty()
+  if is_safe != risks_at(music, other).is_empty() { return false }
   if is_safe and notes[one].pitch != notes[other].pitch { return false }
   if is_held(notes, one) != is_held(notes, other) { return false }
   are_alike(part, model_passage(part, one), model_passage(part, other), one, other)
@@ -191,9 +193,10 @@ test "the parallels are those that a plain model finds" (seed: u32) {
   var rng = random.new(seed)
   few = rng.sample(phrases, rng.between(2, 6))
   part = parse(List.filled_by(14, _ => few[rng.below(few.size)]).join(" | ")).part
-  all = families(part)
+  music = Music(part)
+  all = families(part, music)
   indexes: List<Size> = List.filled_by(part.notes.size, at => at)
-  direct = indexes.map(at => indexes.filter(other => are_parallel(part, at, other)))
+  direct = indexes.map(at => indexes.filter(other => are_parallel(part, music, at, other)))
   for at in indexes { expect parallels_of(all, at) == model_parallels(direct, at) }
 }
 

@@ -28,8 +28,9 @@ pub data Bar {
   ends_repeat: Bool = false,
   // The bracket that the bar stands under.
   ending: Ending? = none,
-  // Whether it makes a split bar with the one before it on paper, and how many have, up to this one.
+  // Whether it makes a split bar with the one before it on paper.
   is_second_half: Bool = false,
+  // How many such bars there are, up to and including this one.
   second_halves: Size = 0,
 }
 

@@ -1,6 +1,6 @@
 import ../text/parse { parse }
 
-fn review_of(source: Str) -> Review { Review(parse(source).part.notes) }
+fn review_of(source: Str) -> Review { Review(parse(source).music) }
 
 test "each verdict is printed, and a needed sign takes none" {
   var review = review_of("fis gis ais | f g a")

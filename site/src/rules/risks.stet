@@ -1,4 +1,5 @@
 // Finds the notes that need no sign, but that a player might misread without one.
+import ./music { Music }
 import ./note { Note, is_held }
 import ./pitch { Accidental, Pitch, in_signature }
 import ./risky
@@ -6,19 +7,51 @@ import ./signs { needs_sign }
 
 pub type RiskKind = tie | lapsed | octave | key_change
 
-// `source` is the earlier note that's to blame, if one is, and `misread` is the likely mistake.
+// `source` is the note that's to blame, if one is, and `misread` is the likely mistake.
 pub data Risk { kind: RiskKind, source: Size?, misread: Accidental }
 
-pub fn risks_at(notes: [Note], at: Size) -> List<Risk> {
-  require at < notes.size
-  claim every risk: Risk { result.has(risk) == risky.has_risk(notes, at, risk) }
+// A note has the risks of both passes.
+pub fn risks_at(music: Music, at: Size) -> List<Risk> {
+  require at < music.notes.size
+  claim every risk: Risk { result.has(risk) == risky.has_risk(music, at, risk) }
 
-  // There's at most one of each kind, in a fixed order, so two lists can be compared item by item.
+  // Each is listed once.
+  claim every later in 0..result.size {
+    every earlier in 0..later { result[earlier] != result[later] }
+  }
+
+  var found = List<Risk>()
+  for playing in music.playings_of[at] {
+    for risk in risks_of_playing(music, playing) {
+      if not found.has(risk) { found.push(risk) }
+    }
+  }
+
+  found
+}
+
+// Whether a sign is needed goes by the paper, and the rest by what's played before the note.
+pub fn risks_of_playing(music: Music, playing: Size) -> List<Risk> {
+  require playing < music.played.size
+  claim every risk: Risk {
+    result.has(risk) == risky.has_risk_in_playing(music, playing, risk)
+  }
+
+  if needs_sign(music.notes, music.playings[playing].note) { return [] }
+  risks_in_order(music.played, playing)
+    .map(risk => Risk { ..risk, source: risk.source.map(cause => music.playings[cause].note) })
+}
+
+// The risks that a note with no sign has if these notes are played straight through.
+pub fn risks_in_order(notes: [Note], at: Size) -> List<Risk> {
+  require at < notes.size
+  claim every risk: Risk { result.has(risk) == risky.has_risk_in_order(notes, at, risk) }
+
+  // There's at most one of each kind, in a fixed order.
   claim every later in 0..result.size {
     every earlier in 0..later { Int(result[earlier].kind) < Int(result[later].kind) }
   }
 
-  if needs_sign(notes, at) { return [] }
   if is_held(notes, at) { return [tie_risk(notes, at)].filter_map(risk => risk) }
   [lapsed_risk(notes, at), octave_risk(notes, at), key_risk(notes, at)].filter_map(risk => risk)
 }

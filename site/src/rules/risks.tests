@@ -2,10 +2,10 @@ import ../text/parse { parse }
 
 // Lists each risk by the index of its note.
 fn found(source: Str) -> List<(Int, RiskKind)> {
-  notes = parse(source).part.notes
+  music = parse(source).music
   var risks = List<(Int, RiskKind)>()
-  for at in 0..notes.size {
-    for risk in risks_at(notes, at) { risks.push((at, risk.kind)) }
+  for at in 0..music.notes.size {
+    for risk in risks_at(music, at) { risks.push((at, risk.kind)) }
   }
 
   risks
@@ -48,8 +48,9 @@ type KeyIndex = Int where 0 <= it < 4
 type BarIndex = Int where 0 <= it < 8
 
 // The proof begins with the notes, so this reads the keys from the bars, as a player does.
-test "each key on the page counts, whatever is played in it" (music: [(KeyIndex, BarIndex); 8]) {
-  part = parse(music.map(((key, bar)) => "key: {keys[key]}\n{bars[bar]} |").join("\n")).part
+test "each key on the page counts, whatever is played in it" (tune: [(KeyIndex, BarIndex); 8]) {
+  part = parse(tune.map(((key, bar)) => "key: {keys[key]}\n{bars[bar]} |").join("\n")).part
+  music = Music(part)
 
   // For each letter, what it was before its last change, until it's played in its new form.
   var former: List<Accidental?> = List.filled(7, none)
@@ -67,17 +68,56 @@ test "each key on the page counts, whatever is played in it" (music: [(KeyIndex,
         none
       }
 
-      risk = risks_at(part.notes, at).first_where(risk => risk.kind == :key_change)
+      risk = risks_at(music, at).first_where(risk => risk.kind == :key_change)
       expect risk?.misread == (if needs_sign(part.notes, at) { none } else { due })
     }
   }
 }
 
 test "a note can have several risks, each with its source and its likely mistake" {
-  notes = parse("key: G-Dur\nfes fisis' |\nkey: C-Dur\nf").part.notes
-  expect risks_at(notes, 2) == [
+  music = parse("key: G-Dur\nfes fisis' |\nkey: C-Dur\nf").music
+  expect risks_at(music, 2) == [
     Risk { kind: :lapsed, source: 0, misread: :flat },
     Risk { kind: :octave, source: 1, misread: :double_sharp },
     Risk { kind: :key_change, source: none, misread: :sharp },
   ]
+}
+
+// Lists each risk as its note, its kind and its source.
+fn caused(source: Str) -> Text {
+  music = parse("time: 2/4\n{source}").music
+  var risks = List<Text>()
+  for at in 0..music.notes.size {
+    for risk in risks_at(music, at) {
+      risks.push("{at} {risk.kind.name}{risk.source.map(cause => " {cause}") else ""}")
+    }
+  }
+
+  risks.join(", ")
+}
+
+test "a note has the risks of both passes, each once" {
+  expect caused("f2 | g | fis :| g") == "0 lapsed 2"
+  expect caused("f4 fis :|") == "0 lapsed 1"
+  expect caused("fis2 |: f | g | fis :|") == "1 lapsed 0, 1 lapsed 3"
+  expect caused("|: fis2 | f | g :|") == "1 lapsed 0"
+}
+
+test "a second ending follows the bar before the first" {
+  expect caused("cis2 | [1 c4 gis :| [2 c g") == "1 lapsed 0, 3 lapsed 0"
+  expect caused("fis2~ | [1 fis :| [2 fis") == "1 tie 0, 2 tie 0"
+  expect caused("fis2~ | [1 fis :| [2 f") == "1 tie 0, 2 lapsed 0"
+  expect caused("key: G-Dur\nfis'4 f~ | [1 f2 :|\nkey: C-Dur\n[2 r4 f")
+    == "0 octave 2, 2 tie 1, 3 key_change"
+}
+
+test "a split bar is one bar, and a sign that the paper doesn't need is still a risk in it" {
+  expect caused("|: g4 | f2 | fis4 :|") == "1 lapsed 2"
+  expect caused("|: f4 | g2 | fis4 :|") == "0 lapsed 2"
+  expect caused("g2 | fis4 :| g | f2") == "3 lapsed 1"
+  expect caused("fis2 | g4 :| f") == "2 lapsed 0"
+}
+
+test "going back can be a key change, even from a bar of rests" {
+  expect caused("key: G-Dur\n|: g2 | g | fis |\nkey: C-Dur\nr :|") == "2 key_change"
 }

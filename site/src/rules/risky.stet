@@ -1,16 +1,35 @@
 // The four risks, in the README's terms. This is the standard that risks.stet is proved against, so
 // it must stay apart from the code that it checks.
+import ./music { Music }
 import ./note { Note, is_held }
 import ./pitch { Accidental, Pitch, in_signature }
 import ./risks { Risk }
 import ./signs { needs_sign }
 
-pub spec fn has_risk(notes: [Note], at: Size, risk: Risk) -> Bool {
+// A printed note has a risk if any playing of it has.
+pub spec fn has_risk(music: Music, at: Size, risk: Risk) -> Bool {
+  any index, playing in music.playings {
+    playing.note == at and has_risk_in_playing(music, index, risk)
+  }
+}
+
+// A printed sign leaves no doubt. Any note that's to blame has been played before this one.
+pub spec fn has_risk_in_playing(music: Music, playing: Size, risk: Risk) -> Bool {
+  require playing < music.played.size
+
+  if needs_sign(music.notes, music.playings[playing].note) { return false }
+  cause = risk.source else return has_risk_in_order(music.played, playing, risk)
+  any earlier in 0..playing {
+    music.playings[earlier].note == cause
+      and has_risk_in_order(music.played, playing, Risk { ..risk, source: earlier })
+  }
+}
+
+pub spec fn has_risk_in_order(notes: [Note], at: Size, risk: Risk) -> Bool {
   require at < notes.size
 
-  // A printed sign leaves no doubt, and a tied note isn't struck, so only its tie can mislead.
-  if needs_sign(notes, at) or is_held(notes, at) != (risk.kind == :tie) { return false }
-  invites_mistake(notes, at, risk)
+  // A tied note isn't struck, so only its tie can mislead.
+  is_held(notes, at) == (risk.kind == :tie) and invites_mistake(notes, at, risk)
 }
 
 pub spec fn invites_mistake(notes: [Note], at: Size, risk: Risk) -> Bool {

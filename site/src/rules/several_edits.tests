@@ -45,13 +45,13 @@ fn rebroken(edit rng: Rng, before: [Line], after: [Line]) -> List<Line> {
 
 fn expect_traced(edit rng: Rng, before: [Line], after: [Line]) {
   (old_text, new_text) = (typed(before), typed(after))
-  (old_part, new_part) = (parse(old_text).part, parse(new_text).part)
+  (old_one, new_one) = (parse(old_text), parse(new_text))
   old_ids = ids(before)
   known: List<Size?> = ids(after).map(id => if id is none { none } else { old_ids.find(id) })
-  found = origins.find(old_part, new_part)
+  found = origins.find(old_one.part, new_one.part)
   verdicts = old_ids.map(_ => Decision.settled(Verdict.all[rng.below(3)]))
-  decisions = Review.restore(old_part.notes, verdicts).decisions
-  change = Edit { before: old_part.notes, after: new_part.notes, origins: found }
+  decisions = Review.restore(old_one.music, verdicts).decisions
+  change = Edit { before: old_one.music, after: new_one.music, origins: found }
   (given, due) = (change.apply(decisions), Edit { ..change, origins: known }.apply(decisions))
   for at, was in known {
     if was is none {

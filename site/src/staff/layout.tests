@@ -2,12 +2,12 @@ import ../composer { compose }
 import ../rules/pitch { Accidental }
 import ../rules/review { Review }
 import ../samples
-import ../text/parse { parse }
+import ../text/parse { Parsed, parse }
 import ./system { MarkKind }
 
 fn lines_of(source: Str, width: F64 = 2000.0) -> List<System> {
-  part = parse(source).part
-  Score { part, printed: Review(part.notes).printed() }.lay_out(0, part.bars.size, width)
+  Parsed { part, music, .. } = parse(source)
+  Score { part, printed: Review(music).printed() }.lay_out(0, part.bars.size, width)
 }
 
 fn heights_of(source: Str, kind: MarkKind) -> List<F64> {

@@ -11,8 +11,8 @@ test "every note, sign, tie, clef, key and time reads back" (seed: u32) {
 }
 
 fn document_of(source: Str) -> Element {
-  part = parse(source).part
-  document(write(part, Review(part.notes).printed()))
+  parsed = parse(source)
+  document(write(parsed.part, Review(parsed.music).printed()))
 }
 
 test "bars are numbered from 1, after any upbeat" {

@@ -1,4 +1,5 @@
 // Reads a typed part. It carries on past a mistake, so that the editor can show them all at once.
+import ../rules/music { Music }
 import ../rules/note { Note }
 import ../rules/part { Bar, Clef, Ending, Entry, Part, are_halves }
 import ../rules/pitch { Pitch }
@@ -15,6 +16,7 @@ pub data Problem { span: Span, message: Text, is_error: Bool = true }
 
 pub data Parsed {
   part: Part = Part {},
+  music: Music = Music(Part {}),
   naming: Naming = :german,
   // Where each of the part's notes was typed.
   spans: List<Span> = [],
@@ -52,6 +54,7 @@ pub fn parse(source: Str) -> Parsed {
   parser.check_last_section()
   parser.check_bar_lengths()
   parser.parsed.problems.sort_by(problem => problem.span.line)
+  parser.parsed.music = Music(parser.parsed.part)
   parser.parsed
 }
 

@@ -56,14 +56,14 @@ pub fn place(parsed: Parsed, at: Size) -> Text {
 
 pub fn topics(parsed: Parsed, at: Size) -> List<Text> {
   if needs_sign(parsed.part.notes, at) { return ["Needed sign"] }
-  risks = risks_at(parsed.part.notes, at)
+  risks = risks_at(parsed.music, at)
   if risks.is_empty() { ["No risk found"] } else { risks.map(risk => "{risk_name(risk.kind)}") }
 }
 
 // There's one sentence for each topic.
 pub fn reasons(parsed: Parsed, at: Size) -> List<Text> {
   if needs_sign(parsed.part.notes, at) { return [why_needed(parsed, at)] }
-  risks = risks_at(parsed.part.notes, at)
+  risks = risks_at(parsed.music, at)
   if risks.is_empty() {
     return ["Nothing nearby makes this note risky, but it can have a reminder."]
   }

@@ -1,0 +1,61 @@
+// A part's notes, both as they're printed and as they're played.
+import ./note { Note, held_from }
+import ./part { Part }
+import ./pitch { Signature }
+import ./route { Visit }
+
+// One playing of a note, as indexes into the printed notes and into the route.
+pub data Playing { note: Size, visit: Size }
+
+pub type Music {
+  pub readonly notes: List<Note>,
+  pub readonly route: List<Visit>,
+  // The notes as if the part were written out, and which printed note each of those is.
+  pub readonly played: List<Note>,
+  pub readonly playings: List<Playing>,
+  // Where each printed note comes among the played ones.
+  pub readonly playings_of: List<List<Size>>,
+}
+  claim @playings.size == @played.size and @playings_of.size == @notes.size
+  // Each playing has the pitch and the key that are printed.
+  claim every index, playing in @playings {
+    playing.note < @notes.size
+      and @played[index].pitch == @notes[playing.note].pitch
+      and @played[index].signature == @notes[playing.note].signature
+  }
+  claim every index, playing in @playings { @playings_of[playing.note].has(index) }
+  claim every at, indexes in @playings_of {
+    every index in indexes { index < @playings.size and @playings[index].note == at }
+  }
+
+pub fn Music.new(part: Part) -> Music {
+  claim result.notes == part.notes
+
+  visits = route.through(part.bars)
+  var played = List<Note>(), playings = List<Playing>(), rest_signatures = List<Signature>()
+  var playings_of = List.filled_by(part.notes.size, _ => List<Size>())
+  for index, visit in visits {
+    bar = part.bars[visit.bar]
+    if bar.entries.all(entry => entry.note is none) { rest_signatures.push(bar.key.signature) }
+    for entry in bar.entries {
+      at = entry.note else continue
+
+      // A tie into a first ending may lead nowhere the second time.
+      if playings.last() is some(last) {
+        played[played.size - 1].starts_tie = held_from(part.notes, at) == last.note
+      }
+
+      playings_of[at].push(played.size)
+      playings.push(Playing { note: at, visit: index })
+      played.push(Note {
+        ..part.notes[at],
+        bar: visit.played_bar,
+        follows: none,
+        rest_signatures: replace(edit rest_signatures, []),
+        is_in_second_half: false,
+      })
+    }
+  }
+
+  Music { notes: part.notes, route: visits, played, playings, playings_of }
+}
