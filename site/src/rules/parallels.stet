@@ -1,11 +1,12 @@
 // Finds the same spot in repeated passages, and the verdicts that disagree there.
 import ./music { Music }
 import ./note { Note, is_held }
-import ./part { Part }
+import ./part { Entry, Part }
 import ./partition { Partition }
 import ./pitch { Pitch }
 import ./review { Decision, Review }
 import ./risks { risks_at }
+import ./route { Visit }
 import ./signs { needs_sign }
 
 // Fewer notes than this would match too much.
@@ -32,7 +33,7 @@ pub fn families(part: Part, music: Music) -> List<List<Size>> {
   }
 
   var sets = Partition(music.notes.size), first_with = Map<(Kind, Role), Size>()
-  for at, roles in roles_of_notes(part) {
+  for at, roles in roles_of_notes(music.notes, written_out(part, music.route)) {
     invariant keeps_kinds_apart(music, sets, first_with)
 
     kind = kind_of(music, at) else continue
@@ -91,16 +92,28 @@ fn kind_of(music: Music, at: Size) -> Kind? {
 // A note's place among the notes of a stretch of music, which begins at a bar line.
 data Role { shape: Shape, place: Size }
 
-fn roles_of_notes(part: Part) -> List<List<Role>> {
-  var roles = List.filled_by(part.notes.size, _ => List<Role>()), shapes = Shapes {}
-  for first in 0..part.bars.size {
+// The entries of each bar in playing order, with a split bar as one.
+fn written_out(part: Part, visits: [Visit]) -> List<List<Entry>> {
+  var bars = List<List<Entry>>()
+  for visit in visits {
+    if visit.played_bar == bars.size { bars.push([]) }
+    bars[visit.played_bar].extend(part.bars[visit.bar].entries)
+  }
+
+  bars
+}
+
+// A note has the roles of all its playings.
+fn roles_of_notes(all: [Note], bars: [List<Entry>]) -> List<List<Role>> {
+  var roles = List.filled_by(all.size, _ => List<Role>()), shapes = Shapes {}
+  for first in 0..bars.size {
     var shape = empty_shape, notes = List<Size>()
-    for last in first..min(first + most_bars_in_passage, part.bars.size) {
+    for last in first..min(first + most_bars_in_passage, bars.size) {
       shape = shapes.after(shape, :bar_line)
       in_earlier_bars = notes.size
-      for entry in part.bars[last].entries {
+      for entry in bars[last] {
         if entry.note is some(at) {
-          shape = shapes.after(shape, interval(part.notes, notes.last() else at, at))
+          shape = shapes.after(shape, interval(all, notes.last() else at, at))
           notes.push(at)
 
           // The note's approach stops short of its length.

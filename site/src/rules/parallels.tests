@@ -1,5 +1,7 @@
 import random
+import ../dances { Dance, dance }
 import ../text/parse { parse }
+import ./part { Bar }
 import ./rhythm { Length }
 
 fn families_in(source: Str) -> List<List<Size>> {
@@ -75,14 +77,34 @@ test "families come in the order of their first notes" {
   expect families_in("cis gis a | c g e | cis gis a | c g e") == [[2, 8], [3, 9], [4, 10], [5, 11]]
 }
 
+test "two endings are parallel by their approach, and no note is parallel to itself" {
+  expect parallels_in("|: e d cis | [1 c h gis :| [2 c2 g4", 3) == [6]
+  expect families_in("|: c d e | f g cis :|").is_empty()
+}
+
+test "a passage that runs through a jump is parallel to one that's written out" {
+  expect parallels_in("|: c2 | g | d4 cis :| a2 | d4 cis | c g", 0) == [7]
+}
+
+test "a split bar is parallel to a whole one" {
+  expect parallels_in("time: 3/4\nfis2. | f4 g :| a | fis2. | f4 g a", 1) == [5]
+}
+
 // A plain model of the README's rule, which compares the music round two notes entry by entry.
 fn are_parallel(part: Part, music: Music, one: Size, other: Size) -> Bool {
-  notes = part.notes
+  are_of_one_kind(music, one, other) and have_like_music(part, one, other)
+}
+
+fn are_of_one_kind(music: Music, one: Size, other: Size) -> Bool {
+  notes = music.notes
   if one == other or needs_sign(notes, one) or needs_sign(notes, other) { return false }
   is_safe = risks_at(music, one).is_empty()
   if is_safe != risks_at(music, other).is_empty() { return false }
   if is_safe and notes[one].pitch != notes[other].pitch { return false }
-  if is_held(notes, one) != is_held(notes, other) { return false }
+  is_held(notes, one) == is_held(notes, other)
+}
+
+fn have_like_music(part: Part, one: Size, other: Size) -> Bool {
   are_alike(part, model_passage(part, one), model_passage(part, other), one, other)
     or have_same_surroundings(part, one, other)
     or have_same_approach(part, one, other)
@@ -154,7 +176,7 @@ fn model_interval(part: Part, from: Size, to: Size) -> (Int, Int) {
   (high.step - low.step, high.midi_number() - low.midi_number())
 }
 
-// Each note that a chain of parallels leads to, in playing order.
+// Each note that a chain of parallels leads to, in printed order.
 fn model_parallels(direct: [List<Size>], at: Size) -> List<Size> {
   var reached: List<Size> = [at]
   while reached.flat_map(one => direct[one]).first_where(one => not reached.has(one))
@@ -198,6 +220,40 @@ test "the parallels are those that a plain model finds" (seed: u32) {
   indexes: List<Size> = List.filled_by(part.notes.size, at => at)
   direct = indexes.map(at => indexes.filter(other => are_parallel(part, music, at, other)))
   for at in indexes { expect parallels_of(all, at) == model_parallels(direct, at) }
+}
+
+// The dance as a part with no repeats, and the printed note that each of its notes stands for.
+fn model_written_out(piece: Dance) -> (Part, List<Size>) {
+  var long = Part {}, printed_as = List<Size>()
+  for count, halves in piece.played {
+    var entries = halves.flat_map(half => piece.part.bars[half].entries)
+    for edit entry in entries {
+      at = entry.note else continue
+      entry.note = long.notes.size
+      long.notes.push(Note { pitch: piece.part.notes[at].pitch, bar: count })
+      printed_as.push(at)
+    }
+
+    long.bars.push(Bar { entries })
+  }
+
+  (long, printed_as)
+}
+
+test "two notes of a dance are parallel if any of their playings are" (seed: u32) {
+  piece = dance(seed)
+  (long, printed_as) = model_written_out(piece)
+  var direct = piece.part.notes.map(_ => List<Size>())
+  for playing, one in printed_as {
+    for twin, other in printed_as {
+      if are_of_one_kind(piece.music, one, other) and have_like_music(long, playing, twin) {
+        direct[one].push(other)
+      }
+    }
+  }
+
+  all = families(piece.part, piece.music)
+  for at in 0..direct.size { expect parallels_of(all, at) == model_parallels(direct, at) }
 }
 
 expect not is_inconsistent([0, 1, 2], [:settled(:add), :open, :reopened(:omit)])
