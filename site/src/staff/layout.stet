@@ -4,12 +4,14 @@ import ../rules/rhythm { Length }
 import ../rules/signs { Printed }
 import ./glyphs
 import ./pen { disc, slab, stroke, upright }
+import ./repeat_signs { Extent }
 import ./signatures
 import ./stems { Placed }
 import ./system { Head, System, sign_room }
 
 const bar_padding = 12.0
 const announcement_padding = 4.0
+const half_tie_padding = 6.0
 
 // A last line that would be stretched by more than this is left short.
 const most_stretch = 2.2
@@ -60,14 +62,32 @@ type Room { fixed: F64, elastic: F64 }
 
 fn Score.measure(self, index: Size, starts_line: Bool) -> Room {
   var opening = System {}
-  signatures.draw(edit opening, @part.bars, index, starts_line)
+  @draw_opening(edit opening, index, starts_line)
   var room = Room { fixed: opening.width + bar_padding, elastic: 0.0 }
+  if @part.bars[index].ends_repeat { room.fixed += repeat_signs.dots_width }
   for entry in @part.bars[index].entries {
     room.fixed += @room_before(entry) + room_after(entry.length)
     room.elastic += gap_after(entry.length)
   }
 
   room
+}
+
+// All that comes before a bar's first note or rest.
+fn Score.draw_opening(self, edit line: System, index: Size, starts_line: Bool) {
+  (bar, bar_line_x) = (@part.bars[index], line.width)
+  signatures.draw(edit line, @part.bars, index, starts_line)
+  if bar.starts_repeat {
+    if line.width > bar_line_x { line.width += bar_padding }
+    repeat_signs.draw_start(edit line)
+  }
+
+  if bar.entries[0].note is some(at) and @has_half_tie(at) { line.width += half_tie_padding }
+}
+
+// Whether a note is held from one that isn't printed just before it.
+fn Score.has_half_tie(self, at: Size) -> Bool {
+  @printed[at].held_from is some(start) and start + 1 != at
 }
 
 fn Score.room_before(self, entry: Entry) -> F64 {
@@ -85,20 +105,27 @@ fn room_after(length: Length) -> F64 { glyphs.head_radius(length.value) + 6.0 * 
 fn gap_after(length: Length) -> F64 { max(11.0, 0.62 * F64(length.ticks()).pow(0.78)) }
 
 fn Score.draw_line(self, start: Size, stop: Size, stretch: F64) -> System {
-  var line = System {}, directions = List<F64>()
+  var line = System {}, directions = List<F64>(), extents = List<Extent>()
   for index in start..stop {
-    number = @part.bar_number(index)
-    if number > 0 { line.label(:bar_number, "{number}", line.width, -36.0) }
-    signatures.draw(edit line, @part.bars, index, index == start)
+    (bar, number, bar_line_x) = (@part.bars[index], @part.bar_number(index), line.width)
+    if number > 0 and (index == start or not bar.is_second_half) {
+      line.label(:bar_number, "{number}", line.width, -36.0)
+    }
+
+    @draw_opening(edit line, index, index == start)
+    left = if index == start { line.width } else { bar_line_x }
     placed = @draw_entries(edit line, index, stretch)
-    for at, direction in stems.draw(edit line, @part.bars[index], placed) {
+    for at, direction in stems.draw(edit line, bar, placed) {
       if not placed[at].is_rest { directions.push(direction) }
     }
 
+    if bar.ends_repeat { repeat_signs.draw_end(edit line) }
     line.mark(:bar_line, bar_line(@part.bars, index), line.width)
+    extents.push(Extent { index, left, right: line.width })
   }
 
   @draw_ties(edit line, directions)
+  repeat_signs.draw_endings(edit line, @part.bars, extents)
   line
 }
 
@@ -107,7 +134,7 @@ fn Score.draw_ties(self, edit line: System, stem_directions: [F64]) {
   heads = copy line.heads
   for at, head in heads {
     side = -stem_directions[at]
-    if at == 0 and @printed[head.note].held_from is not none {
+    if @has_half_tie(head.note) or (at == 0 and @printed[head.note].held_from is not none) {
       line.mark(:tie, tie(head.left() - 13.0, head.left(), side), 0.0, head.y)
     }
 
@@ -181,9 +208,11 @@ fn draw_dots(edit line: System, length: Length, x: F64, y: F64) {
 }
 
 fn bar_line(bars: [Bar], index: Size) -> Text {
-  next = bars.get(index + 1)
-    else return upright(-2.2, -20.5, 20.5, 4.4) + upright(-8.0, -20.0, 20.0, 1.2)
+  if index + 1 == bars.size or bars[index].ends_repeat {
+    return upright(-2.2, -20.5, 20.5, 4.4) + upright(-8.0, -20.0, 20.0, 1.2)
+  }
+
   single = upright(-0.6, -20.5, 20.5, 1.2)
-  if next.key.signature == bars[index].key.signature { return single }
+  if bars[index + 1].key.signature == bars[index].key.signature { return single }
   single + upright(-5.0, -20.0, 20.0, 1.2)
 }

@@ -1,4 +1,5 @@
 import ../composer { compose }
+import ../dances { dance }
 import ../rules/pitch { Accidental }
 import ../rules/review { Review }
 import ../samples
@@ -126,4 +127,64 @@ test "wherever the sample's bar 17 begins a line, the line before has room to an
   }
 
   expect breaks > 0
+}
+
+// The notes, bar lines, repeat signs and endings' numbers, from left to right.
+fn outline(line: System) -> Text {
+  var shown = line.heads.map(head => (head.x, "{head.note}"))
+  for mark in line.marks {
+    match mark.kind {
+      :bar_line => shown.push((mark.x, "|"))
+      :repeat_start => shown.push((mark.x + 1.0, "("))
+      :repeat_end => shown.push((mark.x - 1.0, ")"))
+      else => {}
+    }
+  }
+
+  shown += line.labels
+    .filter(label => label.kind == :ending)
+    .map(label => (label.x, "[{label.text}"))
+  shown.sort_with((one, other) => one.0 < other.0)
+  shown.map(symbol => symbol.1).join(" ")
+}
+
+test "repeat signs and endings are drawn where they're typed, and not written out" {
+  expect outline(lines_of("c :|: d | [1 e | f :| [2 g | a")[0])
+    == "0 ) | ( 1 | [1. 2 | 3 ) | [2. 4 | 5 |"
+  expect lines_of("|: c :|: d | [1 e | f :| [2 g | a", width: 100.0).map(outline)
+    == ["( 0 ) |", "( 1 |", "[1. 2 |", "3 ) |", "[2. 4 |", "5 |"]
+}
+
+test "a bracket covers each bar of a first ending and one of a second, above every note" {
+  line = lines_of("c' | [1 c'''' | d' :| [2 e' | f'")[0]
+  brackets = line.marks.filter(mark => mark.kind == :ending)
+  expect brackets.size == 3
+  expect brackets.all(mark => line.top < mark.y < line.heads[1].y - 22.0)
+}
+
+test "a split bar's number is repeated only where its second half begins a line" {
+  (width, shown) = each((2000.0, "1 2 3"), (100.0, "1 2 2 3"))
+  labels = lines_of("time: 2/4\nc2 | d4 :| e | f2", width).flat_map(line => line.labels)
+  expect labels.filter(label => label.kind == :bar_number).map(label => label.text).join(" ")
+    == shown
+}
+
+test "a second ending has a half tie just if its first note is held" {
+  expect count_of("fis~ | [1 fis :| [2 fis", :tie) == 2
+  expect count_of("fis~ | [1 fis :| [2 f", :tie) == 1
+}
+
+test "a dance's lines are filled, and show each of its signs once" (seed: u32) {
+  piece = dance(seed)
+  bars = piece.part.bars
+  lines =
+    Score { part: piece.part, printed: Review(piece.music).printed() }.lay_out(0, bars.size, 600.0)
+  expect lines[..lines.size - 1].all(line => (line.width - 600.0).abs() < 0.001)
+  words = lines.map(outline).join(" ")
+  expect ["(", ")", "[1.", "[2."].map(sign => words.words().list().count(word => word == sign)) == [
+    bars.count(bar => bar.starts_repeat),
+    bars.count(bar => bar.ends_repeat),
+    bars.count(bar => bar.ending == :second),
+    bars.count(bar => bar.ending == :second),
+  ]
 }

@@ -4,10 +4,10 @@ import ../rules/pitch { Accidental }
 import ../rules/rhythm { Value }
 import ./glyphs
 
-pub type MarkKind = clef | signature | bar_line | ledger | rest | dot | stem | flag | beam | tie
+pub type MarkKind = clef | signature | bar_line | repeat_start | repeat_end | ending | ledger | rest | dot | stem | flag | beam | tie
 pub data Mark { kind: MarkKind, path: Text, x: F64, y: F64 }
 
-pub type LabelKind = bar_number | meter | triplet
+pub type LabelKind = bar_number | meter | triplet | ending
 pub data Label { kind: LabelKind, text: Text, x: F64, y: F64 }
 
 // A note's head and sign are kept apart from the other marks, so that a view can color them.

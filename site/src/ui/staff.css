@@ -4,6 +4,7 @@ text { font-family: var(--font-heading); text-anchor: middle; user-select: none 
 
 .label-meter { font-size: 27px; font-weight: 700; font-variant-numeric: lining-nums }
 .label-triplet { font-size: 13px; font-style: italic; font-weight: 700 }
+.label-ending { font-size: 14px; font-weight: 700; font-variant-numeric: lining-nums }
 .label-bar_number { font-size: 12px; font-style: italic; fill: var(--muted-foreground) }
 
 .ring { fill: var(--tint); opacity: 0.38; transition: fill 0.2s }
