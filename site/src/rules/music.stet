@@ -59,3 +59,8 @@ pub fn Music.new(part: Part) -> Music {
 
   Music { notes: part.notes, route: visits, played, playings, playings_of }
 }
+
+// Whether the bar that's played after this visit isn't the next one on paper.
+pub fn Music.jumps_after(self, visit: Size) -> Bool {
+  @route.get(visit + 1) is some(next) and next.bar != @route[visit].bar + 1
+}

@@ -1,5 +1,6 @@
 // Says in words where a note is, and why it's risky or needs its sign.
-import ../rules/pitch { Accidental, Pitch, in_signature }
+import ../rules/causes
+import ../rules/pitch { Accidental, Pitch }
 import ../rules/review { Decision }
 import ../rules/rhythm { Value, whole_note_ticks }
 import ../rules/risks { Risk, RiskKind, risks_at }
@@ -36,7 +37,10 @@ fn misread_name(parsed: Parsed, at: Size, accidental: Accidental) -> Text {
 }
 
 pub fn bar_name(parsed: Parsed, at: Size) -> Text {
-  number = parsed.part.bar_number(parsed.part.notes[at].bar)
+  numbered_bar(parsed.part.bar_number(parsed.part.notes[at].bar))
+}
+
+fn numbered_bar(number: Int) -> Text {
   if number == 0 { "The upbeat" } else { "Bar {number}" }
 }
 
@@ -57,10 +61,13 @@ pub fn place(parsed: Parsed, at: Size) -> Text {
 pub fn topics(parsed: Parsed, at: Size) -> List<Text> {
   if needs_sign(parsed.part.notes, at) { return ["Needed sign"] }
   risks = risks_at(parsed.music, at)
-  if risks.is_empty() { ["No risk found"] } else { risks.map(risk => "{risk_name(risk.kind)}") }
+  if risks.is_empty() { return ["No risk found"] }
+  risks.map(risk => {
+    "{risk_name(risk.kind)}{if jumped_from(parsed, at, risk) is none { "" } else { " after a jump" }}"
+  })
 }
 
-// There's one sentence for each topic.
+// There's one reason for each topic.
 pub fn reasons(parsed: Parsed, at: Size) -> List<Text> {
   if needs_sign(parsed.part.notes, at) { return [why_needed(parsed, at)] }
   risks = risks_at(parsed.music, at)
@@ -68,7 +75,11 @@ pub fn reasons(parsed: Parsed, at: Size) -> List<Text> {
     return ["Nothing nearby makes this note risky, but it can have a reminder."]
   }
 
-  risks.map(risk => why_risky(parsed, at, risk))
+  risks.map(risk => {
+    reason = why_risky(parsed, at, risk)
+    number = jumped_from(parsed, at, risk) else return reason
+    "{reason} The risk comes only through the jump from {numbered_bar(number).lower_ascii()}."
+  })
 }
 
 fn why_needed(parsed: Parsed, at: Size) -> Text {
@@ -92,22 +103,25 @@ fn why_risky(parsed: Parsed, at: Size, risk: Risk) -> Text {
     :lapsed =>
       "{bar_name(parsed, source)} had {misread}. That ended at the bar line, so this is {name}."
     :octave => "After {note_name(parsed, source)} in another octave, this {name} could be taken for {misread}."
-    :key_change => {
-      change = key_change_before(parsed, at)
-      key = parsed.naming.key_name(parsed.part.bars[change].key)
-      "The change to {key} in bar {parsed.part.bar_number(change)} turned {misread} into {name}."
-    }
+    :key_change => "{key_change_name(parsed, at, risk)} turned {misread} into {name}."
   }
 }
 
-// The index of the bar whose signature last changed this note's letter.
-fn key_change_before(parsed: Parsed, at: Size) -> Int {
-  note = parsed.part.notes[at]
-  last_in_old_key = parsed.part.bars[..note.bar].find_last_where(bar => {
-    in_signature(bar.key.signature, note.pitch.step) != note.in_key()
-  })
+fn key_change_name(parsed: Parsed, at: Size, risk: Risk) -> Text {
+  old_key = causes.origin(parsed.part, parsed.music, at, risk)
+  (from, to) = (parsed.music.route[old_key].bar, parsed.music.route[old_key + 1].bar)
+  key = parsed.naming.key_name(parsed.part.bars[to].key)
+  if to <= from {
+    "Going back to {key}"
+  } else {
+    "The change to {key} in bar {parsed.part.bar_number(to)}"
+  }
+}
 
-  (last_in_old_key else panic("the key never changed")) + 1
+// The number of the bar that's jumped from, if the risk comes only that way.
+fn jumped_from(parsed: Parsed, at: Size, risk: Risk) -> Int? {
+  visit = try causes.jump(parsed.part, parsed.music, at, risk)
+  parsed.part.bar_number(parsed.music.route[visit].bar)
 }
 
 // Such as "bar 6", or "bars 6, 10 and 18".

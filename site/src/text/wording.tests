@@ -1,3 +1,4 @@
+import ../dances { dance }
 import ./parse { parse }
 
 fn last_reason(source: Str) -> Text {
@@ -50,4 +51,57 @@ test "halves that are neighbors share a number, and the beats count on" {
 test "endings and other halves are numbered in printed order" {
   expect places("c2. |: g4 | c2. | [1 g2 :| [2 g4")
     == [1, 2, 3, 4, 5].map(bar => "Bar {bar}, beat 1")
+}
+
+fn explained(source: Str, at: Size) -> List<Text> {
+  parsed = parse(source)
+  sentences = reasons(parsed, at)
+  List.filled_by(sentences.size, index => "{topics(parsed, at)[index]}. {sentences[index]}")
+}
+
+test "a risk that comes only through a jump says so, and the note's other risks don't" {
+  expect explained("fis |: f | g | fes :|", 1) == [
+    "Lapsed sign. Bar 1 had fis. That ended at the bar line, so this is f.",
+    "Lapsed sign after a jump. Bar 4 had fes. That ended at the bar line, so this is f. "
+      + "The risk comes only through the jump from bar 4.",
+  ]
+  expect explained("|: fis | f :|", 1)
+    == ["Lapsed sign. Bar 1 had fis. That ended at the bar line, so this is f."]
+  expect explained("c | fis~ | [1 fis :| [2 fis", 3)[0].ends_with("the jump from bar 2.")
+}
+
+test "a key change names the jump that makes it, or that brings the player to the note" {
+  expect explained("key: G-Dur\ng | g | fis |\nkey: C-Dur\nr :|", 2) == [
+    "Key change after a jump. Going back to G-Dur turned f into fis. "
+      + "The risk comes only through the jump from bar 4.",
+  ]
+  expect explained("f |\nkey: G-Dur\ng |\nkey: C-Dur\ng | g :|", 0) == [
+    "Key change after a jump. The change to C-Dur in bar 3 turned fis into f. "
+      + "The risk comes only through the jump from bar 4.",
+  ]
+}
+
+test "a key change that's there without the jump doesn't blame it" {
+  source = each("c |\nkey: G-Dur\n|: g | a :| fis", "c | [1 d :|\nkey: G-Dur\n[2 g | fis")
+  expect topics(parse(source), 3) == ["Key change"]
+}
+
+test "in a dance, a cause that's printed later or before a skipped ending is told as a jump" (
+  seed: u32,
+) {
+  piece = dance(seed)
+  parsed = Parsed { part: piece.part, music: piece.music }
+  for at, note in piece.part.notes {
+    for index, risk in risks_at(piece.music, at) {
+      says_jump = reasons(parsed, at)[index].contains("jump")
+      expect topics(parsed, at)[index].contains("jump") == says_jump
+      source = risk.source else continue
+      between = piece.part.bars[min(piece.part.notes[source].bar + 1, note.bar)..note.bar]
+      if source > at or between.any(bar => bar.ending == :first and bar.ends_repeat) {
+        expect says_jump
+      }
+
+      if source < at and piece.part.notes[source].bar >= note.bar - 1 { expect not says_jump }
+    }
+  }
 }
