@@ -28,12 +28,13 @@ pub live is_saved = not @saved.has_failed
 pub live source = @saved.value.source
 pub live parsed = parse(@source)
 pub live part = @parsed.part
-pub live review = Review.restore(@parsed.music, @saved.value.decisions)
+pub live music = @parsed.music
+pub live review = Review.restore(@music, @saved.value.decisions)
 pub live queue = @review.queue()
 pub live score = Score { part: @part, printed: @review.printed(), spots: Set.of(@queue) }
 pub live open_count = @queue.count(at => @review.decisions[at] is not :settled(_))
 
-live families = parallels.families(@part, @parsed.music)
+live families = parallels.families(@part, @music)
 pub live clashes = parallels.clashes(@families, @review)
 
 var picked: Size? = none

@@ -19,7 +19,7 @@ pub live parsed = parse(@text)
 pub live can_apply = @is_changed and not @parsed.has_errors()
 
 live change = Edit {
-  before: desk.parsed.music,
+  before: desk.music,
   after: @parsed.music,
   origins: origins.find(desk.part, @parsed.part),
 }

@@ -46,11 +46,11 @@ view Heading(at: Size) {
         <Icon name={icons.eraser}/>"Clear verdict"
       </button>
     }
-    <button class="ghost small" on.click={sound.play(melody.around(desk.part, at, none))}>
+    <button class="ghost small" on.click={sound.play(melody.around(desk.part, desk.music, at, false))}>
       <Icon name={icons.play}/>"Listen"
     </button>
-    if desk.review.risks(at).first()?.misread is some(mistake) {
-      <button class="ghost small" on.click={sound.play(melody.around(desk.part, at, mistake))}>
+    if not desk.review.risks(at).is_empty() {
+      <button class="ghost small" on.click={sound.play(melody.around(desk.part, desk.music, at, true))}>
         <Icon name={icons.ear}/>"Hear it misread"
       </button>
     }
