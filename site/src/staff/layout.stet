@@ -12,6 +12,7 @@ import ./system { Head, System, sign_room }
 const bar_padding = 12.0
 const announcement_padding = 4.0
 const half_tie_padding = 6.0
+const gap_width = 22.0
 
 // A last line that would be stretched by more than this is left short.
 const most_stretch = 2.2
@@ -19,23 +20,37 @@ const most_stretch = 2.2
 // The notes in `spots` have room kept for a reminder, so that a verdict moves nothing.
 pub data Score { part: Part, printed: List<Printed>, spots: Set<Size> = Set() }
 
-// Lays out the bars from `first` up to `end`. A bar that can't fit makes its line wider.
-pub fn Score.lay_out(self, first: Size, end: Size, width: F64) -> List<System> {
-  var systems = List<System>(), start = first
-  while start < end {
-    var room = @measure(start, true), stop = start + 1
-    while stop < end {
-      more = @measure(stop, false)
-      ending = @announcement_width(stop + 1, end)
+// A bar to draw. Its clef, key and time are compared with those of the bar at `previous`.
+type Slot { index: Size, previous: Size? }
+
+fn Slot.follows_gap(self) -> Bool { @previous is some(previous) and previous + 1 != @index }
+
+pub fn Score.lay_out_all(self, width: F64) -> List<System> {
+  @lay_out(List.filled_by(@part.bars.size, index => index), width)
+}
+
+// Lays out these bars, with a gap between any that aren't neighbors on paper. A bar that can't fit
+// makes its line wider.
+pub fn Score.lay_out(self, bars: [Size], width: F64) -> List<System> {
+  slots = List.filled_by(bars.size, at => {
+    Slot { index: bars[at], previous: if at > 0 { bars[at - 1] } else { Size.of(bars[0] - 1) } }
+  })
+
+  var systems = List<System>(), start = 0
+  while start < slots.size {
+    var room = @measure(slots[start], true), stop = start + 1
+    while stop < slots.size {
+      more = @measure(slots[stop], false)
+      ending = @announcement_width(slots[stop + 1..])
       if room.fixed + room.elastic + more.fixed + more.elastic + ending > width { break }
       room = Room { fixed: room.fixed + more.fixed, elastic: room.elastic + more.elastic }
       stop += 1
     }
 
-    stretch = max(1.0, (width - room.fixed - @announcement_width(stop, end)) / room.elastic)
-    var line =
-      @draw_line(start, stop, if stop == end { min(stretch, most_stretch) } else { stretch })
-    @announce(edit line, stop, end)
+    var stretch = max(1.0, (width - room.fixed - @announcement_width(slots[stop..])) / room.elastic)
+    if stop == slots.size { stretch = min(stretch, most_stretch) }
+    var line = @draw_line(slots[start..stop], stretch, start == 0)
+    @announce(edit line, slots[stop..])
     systems.push(line)
     start = stop
   }
@@ -44,28 +59,29 @@ pub fn Score.lay_out(self, first: Size, end: Size, width: F64) -> List<System> {
 }
 
 // A line ends with any new clef, key or time that the next one begins with.
-fn Score.announce(self, edit line: System, next: Size, end: Size) {
-  if next == end { return }
+fn Score.announce(self, edit line: System, to_come: [Slot]) {
+  next = to_come.first() else return
   bar_line_x = line.width
-  signatures.draw(edit line, @part.bars, next, false)
+  signatures.draw(edit line, @part.bars, next.index, next.previous, false)
   if line.width > bar_line_x { line.width += announcement_padding }
 }
 
-fn Score.announcement_width(self, next: Size, end: Size) -> F64 {
+fn Score.announcement_width(self, to_come: [Slot]) -> F64 {
   var ending = System {}
-  @announce(edit ending, next, end)
+  @announce(edit ending, to_come)
   ending.width
 }
 
 // Only the gaps between notes are stretched to fill a line.
 type Room { fixed: F64, elastic: F64 }
 
-fn Score.measure(self, index: Size, starts_line: Bool) -> Room {
+fn Score.measure(self, slot: Slot, starts_line: Bool) -> Room {
   var opening = System {}
-  @draw_opening(edit opening, index, starts_line)
+  if not starts_line { draw_gap(edit opening, slot) }
+  @draw_opening(edit opening, slot, starts_line)
   var room = Room { fixed: opening.width + bar_padding, elastic: 0.0 }
-  if @part.bars[index].ends_repeat { room.fixed += repeat_signs.dots_width }
-  for entry in @part.bars[index].entries {
+  if @part.bars[slot.index].ends_repeat { room.fixed += repeat_signs.dots_width }
+  for entry in @part.bars[slot.index].entries {
     room.fixed += @room_before(entry) + room_after(entry.length)
     room.elastic += gap_after(entry.length)
   }
@@ -73,10 +89,17 @@ fn Score.measure(self, index: Size, starts_line: Bool) -> Room {
   room
 }
 
+// It hides the staff's lines.
+fn draw_gap(edit line: System, slot: Slot) {
+  if not slot.follows_gap() { return }
+  line.mark(:gap, slab(0.0, 0.0, gap_width, 0.0, 44.0), line.width)
+  line.width += gap_width
+}
+
 // All that comes before a bar's first note or rest.
-fn Score.draw_opening(self, edit line: System, index: Size, starts_line: Bool) {
-  (bar, bar_line_x) = (@part.bars[index], line.width)
-  signatures.draw(edit line, @part.bars, index, starts_line)
+fn Score.draw_opening(self, edit line: System, slot: Slot, starts_line: Bool) {
+  (bar, bar_line_x) = (@part.bars[slot.index], line.width)
+  signatures.draw(edit line, @part.bars, slot.index, slot.previous, starts_line)
   if bar.starts_repeat {
     if line.width > bar_line_x { line.width += bar_padding }
     repeat_signs.draw_start(edit line)
@@ -104,16 +127,18 @@ fn room_after(length: Length) -> F64 { glyphs.head_radius(length.value) + 6.0 * 
 
 fn gap_after(length: Length) -> F64 { max(11.0, 0.62 * F64(length.ticks()).pow(0.78)) }
 
-fn Score.draw_line(self, start: Size, stop: Size, stretch: F64) -> System {
+fn Score.draw_line(self, slots: [Slot], stretch: F64, is_first_line: Bool) -> System {
   var line = System {}, directions = List<F64>(), extents = List<Extent>()
-  for index in start..stop {
+  for place, slot in slots {
+    (index, starts_line) = (slot.index, place == 0)
+    if not starts_line { draw_gap(edit line, slot) }
     (bar, number, bar_line_x) = (@part.bars[index], @part.bar_number(index), line.width)
-    if number > 0 and (index == start or not bar.is_second_half) {
+    if number > 0 and (starts_line or slot.follows_gap() or not bar.is_second_half) {
       line.label(:bar_number, "{number}", line.width, -36.0)
     }
 
-    @draw_opening(edit line, index, index == start)
-    left = if index == start { line.width } else { bar_line_x }
+    @draw_opening(edit line, slot, starts_line)
+    left = if starts_line { line.width } else { bar_line_x }
     placed = @draw_entries(edit line, index, stretch)
     for at, direction in stems.draw(edit line, bar, placed) {
       if not placed[at].is_rest { directions.push(direction) }
@@ -121,25 +146,32 @@ fn Score.draw_line(self, start: Size, stop: Size, stretch: F64) -> System {
 
     if bar.ends_repeat { repeat_signs.draw_end(edit line) }
     line.mark(:bar_line, bar_line(@part.bars, index), line.width)
-    extents.push(Extent { index, left, right: line.width })
+    is_resumed = slot.follows_gap() or (is_first_line and starts_line)
+    extents.push(Extent { index, left, right: line.width, is_resumed })
   }
 
-  @draw_ties(edit line, directions)
+  @draw_ties(edit line, directions, extents)
   repeat_signs.draw_endings(edit line, @part.bars, extents)
   line
 }
 
-// A tie that crosses from one line to the next is drawn in two halves.
-fn Score.draw_ties(self, edit line: System, stem_directions: [F64]) {
+// A tie that crosses from one line to the next, or a gap, is drawn in two halves.
+fn Score.draw_ties(self, edit line: System, stem_directions: [F64], extents: [Extent]) {
   heads = copy line.heads
   for at, head in heads {
     side = -stem_directions[at]
-    if @has_half_tie(head.note) or (at == 0 and @printed[head.note].held_from is not none) {
+    is_cut_off = heads.get(at - 1)?.note != Size.of(head.note - 1)
+    if @has_half_tie(head.note) or (is_cut_off and @printed[head.note].held_from is not none) {
       line.mark(:tie, tie(head.left() - 13.0, head.left(), side), 0.0, head.y)
     }
 
     if @part.notes[head.note].starts_tie {
-      end = heads.get(at + 1)?.left() else line.width
+      end = if heads.get(at + 1) is some(next) and next.note == head.note + 1 {
+        next.left()
+      } else {
+        extents.first_where(bar => bar.right > head.x)?.right else line.width
+      }
+
       line.mark(:tie, tie(head.x + 5.0, end - 1.0, side), 0.0, head.y)
     }
   }

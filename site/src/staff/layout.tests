@@ -8,7 +8,7 @@ import ./system { MarkKind }
 
 fn lines_of(source: Str, width: F64 = 2000.0) -> List<System> {
   Parsed { part, music, .. } = parse(source)
-  Score { part, printed: Review(music).printed() }.lay_out(0, part.bars.size, width)
+  Score { part, printed: Review(music).printed() }.lay_out_all(width)
 }
 
 fn heights_of(source: Str, kind: MarkKind) -> List<F64> {
@@ -18,7 +18,7 @@ fn heights_of(source: Str, kind: MarkKind) -> List<F64> {
 test "every note of a marked part is drawn on its line or space, with its sign" (seed: u32) {
   piece = compose(seed)
   score = Score { part: piece.part, printed: piece.printed }
-  heads = score.lay_out(0, piece.measures.size, 500.0).flat_map(line => line.heads)
+  heads = score.lay_out_all(500.0).flat_map(line => line.heads)
   var at = 0
   for measure in piece.measures {
     for symbol in measure.symbols {
@@ -137,6 +137,7 @@ fn outline(line: System) -> Text {
       :bar_line => shown.push((mark.x, "|"))
       :repeat_start => shown.push((mark.x + 1.0, "("))
       :repeat_end => shown.push((mark.x - 1.0, ")"))
+      :gap => shown.push((mark.x + 2.0, "_"))
       else => {}
     }
   }
@@ -177,8 +178,7 @@ test "a second ending has a half tie just if its first note is held" {
 test "a dance's lines are filled, and show each of its signs once" (seed: u32) {
   piece = dance(seed)
   bars = piece.part.bars
-  lines =
-    Score { part: piece.part, printed: Review(piece.music).printed() }.lay_out(0, bars.size, 600.0)
+  lines = Score { part: piece.part, printed: Review(piece.music).printed() }.lay_out_all(600.0)
   expect lines[..lines.size - 1].all(line => (line.width - 600.0).abs() < 0.001)
   words = lines.map(outline).join(" ")
   expect ["(", ")", "[1.", "[2."].map(sign => words.words().list().count(word => word == sign)) == [
@@ -187,4 +187,28 @@ test "a dance's lines are filled, and show each of its signs once" (seed: u32) {
     bars.count(bar => bar.ending == :second),
     bars.count(bar => bar.ending == :second),
   ]
+}
+
+fn excerpt(source: Str, bars: [Size]) -> System {
+  Parsed { part, music, .. } = parse(source)
+  Score { part, printed: Review(music).printed() }.lay_out(bars, 2000.0)[0]
+}
+
+test "an excerpt has a gap at a jump, and numbers an ending that it begins within" {
+  source = "|: c | d | [1 e | f :| [2 g"
+  expect outline(excerpt(source, [3, 0])) == "[1. 3 ) | _ ( 0 |"
+  expect outline(excerpt(source, [1, 4])) == "1 | _ [2. 4 |"
+}
+
+test "an excerpt shows the key and the clef that a jump goes back to" {
+  line = excerpt("key: G-Dur\nfis | g |\nkey: C-Dur\nclef: bass\ng | a :|", [3, 0])
+  shown = line.marks.filter(mark => mark.kind is :clef | :signature).map(mark => mark.path)
+  expect shown == [glyphs.clef(:bass), glyphs.clef(:treble), glyphs.sign(:sharp)]
+}
+
+test "a tie that's cut off by a gap ends with its own bar" {
+  line = excerpt("fis~ | [1 fis :| [2 f", [0, 2])
+  [tied] = line.marks.filter(mark => mark.kind == :tie) else panic("there's one tie")
+  [gap] = line.marks.filter(mark => mark.kind == :gap) else panic("there's one gap")
+  expect tied.path == tie(line.heads[0].x + 5.0, gap.x - 1.0, 1.0)
 }

@@ -23,8 +23,9 @@ pub fn draw_end(edit system: System) {
   system.mark(:repeat_end, dots(-13.6), system.width)
 }
 
-// Where the bar at `index` lies in its system.
-pub data Extent { index: Size, left: F64, right: F64 }
+// Where the bar at `index` lies in its system. It's resumed if it begins the staff, or follows
+// a gap.
+pub data Extent { index: Size, left: F64, right: F64, is_resumed: Bool }
 
 // The brackets go above all else, so they're drawn last.
 pub fn draw_endings(edit system: System, bars: [Bar], extents: [Extent]) {
@@ -39,7 +40,7 @@ pub fn draw_endings(edit system: System, bars: [Bar], extents: [Extent]) {
     if opens { path += upright(left, -0.6, hook_length, 1.2) }
     if bar.ends_repeat { path += upright(right, -0.6, hook_length, 1.2) }
     system.mark(:ending, path, 0.0, y)
-    if opens {
+    if opens or extent.is_resumed {
       system.label(:ending, "{Int(ending) + 1}.", left + 11.0, y + hook_length - 1.0)
     }
 

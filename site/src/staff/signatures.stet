@@ -10,9 +10,9 @@ table clef_y(clef: Clef) -> F64 {
   :tenor or :bass => -10.0
 }
 
-// Adds whatever the bar needs to the end of the system.
-pub fn draw(edit system: System, bars: [Bar], index: Size, starts_line: Bool) {
-  (bar, previous) = (bars[index], bars[max(index - 1, 0)])
+// Adds whatever the bar needs, after the one at `before`, to the end of the system.
+pub fn draw(edit system: System, bars: [Bar], index: Size, before: Size?, starts_line: Bool) {
+  (bar, previous) = (bars[index], bars[before else index])
   if starts_line or bar.clef != previous.clef {
     system.mark(:clef, glyphs.clef(bar.clef), system.width + 7.0, clef_y(bar.clef))
     system.width += 36.0
@@ -22,7 +22,7 @@ pub fn draw(edit system: System, bars: [Bar], index: Size, starts_line: Bool) {
     draw_key(edit system, bar.clef, previous.key.signature, bar.key.signature)
   }
 
-  if bar.meter is some(meter) and (index == 0 or bar.meter != previous.meter) {
+  if bar.meter is some(meter) and (before is none or bar.meter != previous.meter) {
     system.label(:meter, "{meter.beats}", system.width + 16.0, -1.0)
     system.label(:meter, "{meter.unit.number}", system.width + 16.0, 19.0)
     system.width += 28.0

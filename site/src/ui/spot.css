@@ -1,10 +1,11 @@
-.spot { display: grid; gap: 0.9rem; scroll-margin: 1rem }
+.spot { display: grid; grid-template-columns: minmax(0, 1fr); gap: 0.9rem; scroll-margin: 1rem }
 header { display: flex; flex-wrap: wrap; align-items: center; gap: 0.25rem }
 h2 { margin: 0 auto 0 0; font-size: 1.6rem }
 h2 i { color: var(--primary-text) }
 
 /* The height is steady, so that the buttons stay under the pointer from one spot to the next. */
-.excerpt { display: grid; align-content: center; aspect-ratio: 660 / 140 }
+.excerpt { display: grid; align-content: center; width: 100%; aspect-ratio: 660 / 140 }
+.excerpt small { margin-top: 0.5rem }
 
 .verdicts { display: grid; grid-template-columns: repeat(3, 1fr); gap: 0.75rem }
 .verdicts button { height: auto; padding: 0.5rem; gap: 0.75rem; font-size: 1rem }

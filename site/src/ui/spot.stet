@@ -2,9 +2,11 @@
 import icons { Icon }
 import ../commands { verdict_key }
 import ../desk
+import ../rules/approach
 import ../rules/melody
 import ../rules/pitch { Accidental }
 import ../rules/review { Decision }
+import ../rules/risks { Risk }
 import ../rules/signs { Verdict }
 import ../sound
 import ../staff/system { Head }
@@ -93,23 +95,31 @@ view Verdicts(sign: Accidental) {
   </div>
 }
 
-// A note's bar and the one before, with rings on the note and on whatever makes it risky.
+// The bars that lead to a note, with rings on the note and on whatever makes it risky.
 pub view Excerpt(at: Size, line_width: F64, ...div) {
-  note = desk.part.notes.get(at) else return
+  if at >= desk.part.notes.size { return }
+
+  approaches = approach.all_to(desk.part, desk.music, at)
+
   <div ...>
-    <Staff
-      score={desk.score}
-      label="The music at {wording.place(desk.parsed, at).lower_ascii()}"
-      bars={(max(note.bar, 1) - 1, note.bar + 1)}
-      line_width={line_width}
-      tints={tints_around(at)}
-      current={at}
-    />
+    for pass, one in approaches key pass {
+      if approaches.size > 1 {
+        <small class="muted">if pass == 0 { "The first time" } else { "The second time" }</small>
+      }
+      <Staff
+        score={desk.score}
+        label="The music at {wording.place(desk.parsed, at).lower_ascii()}"
+        bars={one.bars}
+        line_width={line_width}
+        tints={tints_around(at, one.risks)}
+        current={at}
+      />
+    }
   </div>
 }
 
-fn tints_around(at: Size) -> Map<Size, Tint> {
-  causes = desk.review.risks(at).filter_map(risk => risk.source)
+fn tints_around(at: Size, risks: [Risk]) -> Map<Size, Tint> {
+  causes = risks.filter_map(risk => risk.source)
   var tints = Map.of(causes, cause => (cause, Tint.cause))
   if desk.queue.has(at) { tints[at] = tint_of(desk.review.decisions[at]) }
   tints

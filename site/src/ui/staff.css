@@ -7,6 +7,8 @@ text { font-family: var(--font-heading); text-anchor: middle; user-select: none 
 .label-ending { font-size: 14px; font-weight: 700; font-variant-numeric: lining-nums }
 .label-bar_number { font-size: 12px; font-style: italic; fill: var(--muted-foreground) }
 
+.mark-gap { fill: var(--paper) }
+
 .ring { fill: var(--tint); opacity: 0.38; transition: fill 0.2s }
 .cursor { fill: none; stroke: var(--primary-text); stroke-width: 1.4 }
 .target { fill: transparent }

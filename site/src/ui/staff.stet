@@ -21,16 +21,15 @@ pub type Tint = open | reopened | settled | cause | clash
 pub view Staff(
   score: Score,
   label: Str,
-  bars: (Size, Size)? = none,
+  bars: List<Size>? = none,
   line_width: F64 = 1080.0,
   tints: Map<Size, Tint> = Map(),
   current: Size? = none,
   on.pick: Size,
   ...div,
 ) {
-  live range = bars else (0, score.part.bars.size)
   live width = min(line_width, max(F64(@window_width) * 1.2, least_line_width))
-  live systems = score.lay_out(@range.0, @range.1, @width)
+  live systems = if bars is some(chosen) { score.lay_out(chosen, @width) } else { score.lay_out_all(@width) }
 
   <div class="staff" role="img" aria-label={label} ...>
     for index, line in @systems key index {
