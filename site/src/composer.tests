@@ -1,6 +1,7 @@
 // Generates marked parts, along with what any copy of one has to show.
 import random { Rng }
-import ./rules/part { Clef, Part }
+import ./dances { dance }
+import ./rules/part { Clef, Ending, Part }
 import ./rules/pitch { Accidental, Pitch, Tonality }
 import ./rules/review { Decision, Review }
 import ./rules/rhythm { Length, Meter, Value }
@@ -13,6 +14,7 @@ pub data Symbol {
   pitch: Pitch?,
   length: Length,
   starts_tie: Bool = false,
+  has_half_tie: Bool = false,
   sign: Accidental? = none,
   is_bracketed: Bool = false,
 }
@@ -22,6 +24,10 @@ pub data Measure {
   key: Tonality = Tonality {},
   meter: Meter? = none,
   symbols: List<Symbol> = [],
+  starts_repeat: Bool = false,
+  ends_repeat: Bool = false,
+  ending: Ending? = none,
+  is_second_half: Bool = false,
 }
 
 // The measures are made first and then typed, so a mistake in reading the text shows too.
@@ -48,6 +54,35 @@ pub fn compose(seed: u32) -> Piece {
   }
 
   Piece { measures, part: parsed.part, printed }
+}
+
+// A marked part with repeats. Its measures come from reading it, which music.tests checks.
+pub fn compose_dance(seed: u32) -> Piece {
+  var rng = random.new(seed)
+  piece = dance(seed)
+  notes = piece.part.notes
+  printed = Review.restore(piece.music, notes.map(_ => pick(edit rng, decisions))).printed()
+  measures = piece.part.bars.map(bar => Measure {
+    key: bar.key,
+    meter: bar.meter,
+    starts_repeat: bar.starts_repeat,
+    ends_repeat: bar.ends_repeat,
+    ending: bar.ending,
+    is_second_half: bar.is_second_half,
+    symbols: bar.entries.map(entry => {
+      at = entry.note else return Symbol { pitch: none, length: entry.length }
+      Symbol {
+        pitch: notes[at].pitch,
+        length: entry.length,
+        starts_tie: notes[at].starts_tie,
+        has_half_tie: notes[at].follows is not none and printed[at].held_from is not none,
+        sign: printed[at].sign,
+        is_bracketed: printed[at].is_bracketed,
+      }
+    }),
+  })
+
+  Piece { measures, part: piece.part, printed }
 }
 
 fn pick<T: Copy>(edit rng: Rng, choices: [T]) -> T { choices[rng.below(choices.size)] }

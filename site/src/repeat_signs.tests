@@ -1,5 +1,5 @@
 // Parts with repeat signs and endings, as the engraver sees them.
-import test_tabs { BrowserTab, css }
+import test_tabs { BrowserTab, css, open_tab }
 import ./helpers { click_note, heading, open_part, sign_at, statuses }
 
 with test_tabs
@@ -48,6 +48,29 @@ test "both endings follow the bar before the first, and are offered to each othe
   tab.click("Marked part")
   expect tab.texts(css(".sheet .label-ending")) == ["1.", "2."]
   expect [3, 6, 7].map(note => sign_at(tab, ".sheet", note)) == ["(natural)", "(natural)", ""]
+}
+
+test "both downloads have the repeat and its endings, and a saved file brings it all back" {
+  set_time_limit(120s)
+  tab = in_three_four(two_endings)
+  for step in ["Bracket it", "Extend to 1 passage", "Marked part", "LilyPond", "MusicXML"] {
+    tab.click(step)
+  }
+
+  (lilypond, xml) = (tab.downloads()[0].text(), tab.downloads()[1].text())
+  expect lilypond.lines().filter(line => line.ends_with("|")).map(line => "{line.trim()}")
+    == ["e''4 d''4 cis''!4 |", "c''?4 h'4 gis'!4 |", "c''?2 g'4 |"]
+  expect lilypond.contains(`\repeat volta 2`) and lilypond.contains(`\alternative`)
+  pieces = ["<measure ", "<repeat ", `type="start">`, `<accidental parentheses="yes">natural<`]
+  expect pieces.map(piece => xml.lines().count(line => line.contains(piece))) == [3, 2, 2, 2]
+
+  for step in ["Part", "Save this review to a file"] { tab.click(step) }
+  other = open_tab("/", browser: "another")
+  other.add_file("kept.json", "application/json", tab.downloads()[2].body)
+  for step in ["Part", "Open a saved review"] { other.click(step) }
+  other.type("Choose a file", "kept.json")
+  expect statuses(other) == ["bracketed", "bracketed"]
+  expect other.texts(css(".overview .label-ending")) == ["1.", "2."]
 }
 
 test "a dance with an upbeat repeats in mid-bar" {

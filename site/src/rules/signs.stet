@@ -18,6 +18,11 @@ pub data Printed {
   is_bracketed: Bool,
 }
 
+// Whether a note is held from one that isn't printed just before it.
+pub fn has_half_tie(printed: [Printed], at: Size) -> Bool {
+  printed[at].held_from is some(start) and start + 1 != at
+}
+
 // The accidental that holds on a line or space just before the note at `at`. With `carries`, signs
 // outlast a repeat sign in mid-bar. It's none after a foreign note has been tied into the bar,
 // since the answer would then depend on whether that note was given a reminder.

@@ -1,7 +1,7 @@
 // Breaks bars into lines, and spaces their notes.
 import ../rules/part { Bar, Entry, Part }
 import ../rules/rhythm { Length }
-import ../rules/signs { Printed }
+import ../rules/signs { Printed, has_half_tie }
 import ./glyphs
 import ./pen { disc, slab, stroke, upright }
 import ./repeat_signs { Extent }
@@ -105,12 +105,7 @@ fn Score.draw_opening(self, edit line: System, slot: Slot, starts_line: Bool) {
     repeat_signs.draw_start(edit line)
   }
 
-  if bar.entries[0].note is some(at) and @has_half_tie(at) { line.width += half_tie_padding }
-}
-
-// Whether a note is held from one that isn't printed just before it.
-fn Score.has_half_tie(self, at: Size) -> Bool {
-  @printed[at].held_from is some(start) and start + 1 != at
+  if bar.entries[0].note is some(at) and has_half_tie(@printed, at) { line.width += half_tie_padding }
 }
 
 fn Score.room_before(self, entry: Entry) -> F64 {
@@ -161,7 +156,7 @@ fn Score.draw_ties(self, edit line: System, stem_directions: [F64], extents: [Ex
   for at, head in heads {
     side = -stem_directions[at]
     is_cut_off = heads.get(at - 1)?.note != Size.of(head.note - 1)
-    if @has_half_tie(head.note) or (is_cut_off and @printed[head.note].held_from is not none) {
+    if has_half_tie(@printed, head.note) or (is_cut_off and @printed[head.note].held_from is not none) {
       line.mark(:tie, tie(head.left() - 13.0, head.left(), side), 0.0, head.y)
     }
 

@@ -14,13 +14,16 @@ pub fn write(part: Part, printed: [Printed]) -> Text {
   ]
   for index, bar in part.bars {
     number = part.bar_number(index)
-    lines.push("<measure number=\"{number}\"{only_if(number == 0, ` implicit="yes"`)}>")
+    is_uncounted = number == 0 or bar.is_second_half
+    lines.push("<measure number=\"{number}\"{only_if(is_uncounted, ` implicit="yes"`)}>")
+    lines += bar_line("left", opening_signs(bar, part.bars.get(index - 1)))
     changes = attributes(bar, part.bars.get(index - 1))
     if not changes.is_empty() { lines.push("  <attributes>{changes}</attributes>") }
     for entry in bar.entries {
       lines.push("  <note>{note_body(part, printed, entry)}</note>")
     }
 
+    lines += bar_line("right", closing_signs(bar))
     lines.push("</measure>")
   }
 
@@ -42,6 +45,33 @@ fn escaped(text: Str) -> Text {
   }
 
   plain.replace("&", "&amp;").replace("<", "&lt;").replace(">", "&gt;")
+}
+
+fn bar_line(side: Str, signs: Str) -> List<Text> {
+  if signs.is_empty() { [] } else { ["  <barline location=\"{side}\">{signs}</barline>"] }
+}
+
+// An ending is never on a section's first bar, so no bar opens with both.
+fn opening_signs(bar: Bar, previous: read Bar?) -> Text {
+  if bar.starts_repeat {
+    return `<bar-style>heavy-light</bar-style><repeat direction="forward"/>`
+  }
+
+  ending = bar.ending else return ""
+  number = Int(ending) + 1
+  only_if(
+    previous?.ending != ending,
+    "<ending number=\"{number}\" type=\"start\">{number}.</ending>",
+  )
+}
+
+fn closing_signs(bar: Bar) -> Text {
+  if bar.ending == :second { return `<ending number="2" type="discontinue"/>` }
+  ending = only_if(bar.ending == :first, `<ending number="1" type="stop"/>`)
+  only_if(
+    bar.ends_repeat,
+    "<bar-style>light-heavy</bar-style>{ending}<repeat direction=\"backward\"/>",
+  )
 }
 
 fn attributes(bar: Bar, previous: read Bar?) -> Text {

@@ -1,5 +1,6 @@
 // Reads the download back by MusicXML's own vocabulary, using none of the writer's tables.
-import ../composer { Measure, Symbol, compose, is_close }
+import ../composer { Measure, Symbol, compose, compose_dance, is_close }
+import ../rules/part { Ending }
 import ../rules/pitch { Tonality }
 import ../rules/review { Review }
 import ../rules/rhythm { Length, Meter }
@@ -7,6 +8,11 @@ import ./parse { parse }
 
 test "every note, sign, tie, clef, key and time reads back" (seed: u32) {
   piece = compose(seed)
+  expect read_measures(document(write(piece.part, piece.printed))) == piece.measures
+}
+
+test "so does every repeat sign, ending, split bar and half tie" (seed: u32) {
+  piece = compose_dance(seed)
   expect read_measures(document(write(piece.part, piece.printed))) == piece.measures
 }
 
@@ -32,9 +38,21 @@ test "a control character that's pasted into the title becomes a space" {
 
 fn read_measures(score: Element) -> List<Measure> {
   var measures = List<Measure>(), measure = Measure {}, divisions = 0, is_held = false
+  var last_number = ""
   for bar in score.child("part").all("measure") {
-    measure.symbols = []
+    measure = Measure { ..measure, symbols: [], starts_repeat: false, ends_repeat: false }
+    number = bar.attributes.cut(' ').0
+    measure.is_second_half = number == last_number
+    last_number = number
+    expect bar.attributes.ends_with(`implicit="yes"`)
+      == (measure.is_second_half or number == `number="0"`)
+    var ending_stops = false
     for element in bar.children {
+      if element.name == "barline" {
+        ending_stops = read_bar_line(element, edit measure)
+        continue
+      }
+
       if element.name == "attributes" {
         expect measure.symbols.is_empty()
         if element.has("divisions") { divisions = element.number_of("divisions") }
@@ -42,16 +60,48 @@ fn read_measures(score: Element) -> List<Measure> {
         continue
       }
 
-      symbol = read_note(element, is_held)
+      symbol = read_note(element, is_held, measure.ending == :second and measure.symbols.is_empty())
       expect is_close(F64(element.number_of("duration")), symbol.wholes() * F64(4 * divisions))
       is_held = symbol.starts_tie
       measure.symbols.push(symbol)
     }
 
     measures.push(measure)
+    if ending_stops { measure.ending = none }
   }
 
+  expect measure.ending is none
   measures
+}
+
+// Returns whether an ending stops here.
+fn read_bar_line(element: Element, edit measure: Measure) -> Bool {
+  expect element.is_in_order(["bar-style", "ending", "repeat"])
+  is_left = position(element.attributes, [`location="right"`, `location="left"`]) == 1
+  expect is_left == measure.symbols.is_empty()
+  for repeat in element.all("repeat") {
+    (direction, style) = if is_left {
+      ("forward", "heavy-light")
+    } else {
+      ("backward", "light-heavy")
+    }
+
+    expect repeat.attributes == "direction=\"{direction}\""
+      and element.text_of("bar-style") == style
+    if is_left { measure.starts_repeat = true } else { measure.ends_repeat = true }
+  }
+
+  [ending] = element.all("ending") else return false
+  if is_left {
+    number = position(ending.attributes, [`number="1" type="start"`, `number="2" type="start"`])
+    expect measure.ending is none and ending.text == ["1.", "2."][number]
+    measure.ending = Ending.all[number]
+    return false
+  }
+
+  number = position(ending.attributes, [`number="1" type="stop"`, `number="2" type="discontinue"`])
+  expect measure.ending == Ending.all[number]
+  true
 }
 
 fn read_attributes(element: Element, edit measure: Measure) {
@@ -81,7 +131,7 @@ const note_order: List<Text> = [
 const sign_names: List<Text> = ["flat-flat", "flat", "natural", "sharp", "double-sharp"]
 const value_names: List<Text> = ["whole", "half", "quarter", "eighth", "16th", "32nd"]
 
-fn read_note(note: Element, is_held: Bool) -> Symbol {
+fn read_note(note: Element, is_held: Bool, opens_second_ending: Bool) -> Symbol {
   expect note.name == "note" and note.is_in_order(note_order)
   expect note.has("pitch") != note.has("rest")
   value = Value.all[position(note.text_of("type"), value_names)]
@@ -105,7 +155,8 @@ fn read_note(note: Element, is_held: Bool) -> Symbol {
   // One element makes a tie sound, and another draws it.
   ties = note.all("tie").map(tie => tie.attributes)
   expect ties == note.all("notations").flat_map(one => one.all("tied")).map(tie => tie.attributes)
-  expect ties.has(`type="stop"`) == is_held
+  symbol.has_half_tie = opens_second_ending and ties.has(`type="stop"`)
+  expect ties.has(`type="stop"`) == (is_held or symbol.has_half_tie)
   symbol.starts_tie = ties.has(`type="start"`)
   symbol
 }
