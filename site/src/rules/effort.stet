@@ -1,6 +1,6 @@
 // What each kind of change costs, so that the cheapest edit is the one that was most likely made.
 // The numbers only matter in proportion, and several_edits.tests shows whether they're in balance.
-import ./part { Clef }
+import ./part { Clef, Ending }
 import ./pitch { Tonality }
 import ./rhythm { Meter }
 
@@ -30,8 +30,9 @@ const straddle_cost = correction_cost + 1
 // A note or a rest. These numbers are only compared, so any that tell the values apart will do.
 pub data Sound { pitch: Int, length: Int }
 
-// What else can tell two pieces with the same sounds apart. `ties` has the places where one starts.
-pub data Details { setting: (Clef, Tonality, Meter?)? = none, ties: List<Size> = [] }
+// What else can tell two pieces with the same sounds apart. `ties` has the places where one starts,
+// and `repeats` says whether a section starts, whether one ends, and which ending this is.
+pub data Details { setting: (Clef, Tonality, Meter?)? = none, ties: List<Size> = [], repeats: (Bool, Bool, Ending?)? = none }
 
 // A bar, which may be first in its line, or a note, which may be first in its bar.
 pub data Piece { sounds: List<Sound>, is_bar: Bool, is_first: Bool, details: Details = Details {} }

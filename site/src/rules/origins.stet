@@ -72,7 +72,12 @@ fn bars(part: Part) -> List<Piece> {
   List.filled_by(part.bars.size, index => {
     bar = part.bars[index]
     is_first = part.bars.get(index - 1)?.line != bar.line
-    details = Details { setting: (bar.clef, bar.key, bar.meter), ties: ties(part, bar.entries) }
+    details = Details {
+      setting: (bar.clef, bar.key, bar.meter),
+      ties: ties(part, bar.entries),
+      repeats: (bar.starts_repeat, bar.ends_repeat, bar.ending),
+    }
+
     Piece { sounds: bar.entries.map(entry => sound(part, entry)), is_bar: true, is_first, details }
   })
 }

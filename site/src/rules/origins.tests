@@ -65,6 +65,22 @@ test "of two lines with the same notes, the one with the right key or ties stays
   expect origins_of("fis~ | fis f |\nfis | fis f", "fis | fis f") == [3, 4, 5]
 }
 
+test "of two lines with the same notes, the one with the right repeat signs or ending stays" {
+  expect origins_of("{line}|: fis | f c :|", "|: fis | f c :|") == [3, 4, 5]
+  expect origins_of("c | [1 f |\nf :| [2 g", "c | [1\nf :| [2 g") == [0, 2, 3]
+}
+
+test "adding, moving or removing repeats keeps every note, with or without a correction" {
+  texts = ["c d | c d | c d | e", "c :|: d | c d :| c d | e", "c d | [1 c d :| [2 c d | e"]
+  (before, after, last) = (each(texts), each(texts), each("e", "f"))
+  expect origins_of(before, after.replace("e", last)) == [0, 1, 2, 3, 4, 5, 6]
+}
+
+test "turning a written-out repeat into signs keeps its first playing" {
+  expect origins_of("c | d | e |\nc | d | f", "|: c | d | [1 e :|\n[2 f") == [0, 1, 2, 5]
+  expect origins_of(line + line, "|: fis | f c :|") == [0, 1, 2]
+}
+
 test "of two notes of one pitch, the one with the right length stays" {
   expect origins_of("f8 f4 g", "f4 g") == [1, 2]
 }
