@@ -5,7 +5,8 @@ import ./rules/music { Music }
 import ./rules/part { Part }
 import ./text/parse { parse }
 
-// `played` has the bars as if they were written out, each as the indexes of one or two printed bars.
+// `played` has the bars as if they were written out, each as the indexes of one or two printed
+// bars.
 pub data Dance { part: Part, music: Music, played: List<List<Size>> }
 
 type Writer {
@@ -60,7 +61,12 @@ fn Writer.write_section(edit self, edit rng: Rng) {
   @play(second_ending)
 }
 
-fn Writer.write_bars(edit self, edit rng: Rng, count: Int, may_change_key: Bool = true) -> List<Size> {
+fn Writer.write_bars(
+  edit self,
+  edit rng: Rng,
+  count: Int,
+  may_change_key: Bool = true,
+) -> List<Size> {
   var written = List<Size>()
   for index in 0..count {
     if index > 0 and rng.chance(0.2) { @tie() }

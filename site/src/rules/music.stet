@@ -7,6 +7,9 @@ import ./route { Visit }
 // One playing of a note, as indexes into the printed notes and into the route.
 pub data Playing { note: Size, visit: Size }
 
+// A section is played just twice.
+pub type Passes = List<Size> where it.size <= 2
+
 pub type Music {
   pub readonly notes: List<Note>,
   pub readonly route: List<Visit>,
@@ -14,7 +17,7 @@ pub type Music {
   pub readonly played: List<Note>,
   pub readonly playings: List<Playing>,
   // Where each printed note comes among the played ones.
-  pub readonly playings_of: List<List<Size>>,
+  pub readonly playings_of: List<Passes>,
 }
   claim @playings.size == @played.size and @playings_of.size == @notes.size
   // Each playing has the pitch and the key that are printed.
@@ -33,7 +36,7 @@ pub fn Music.new(part: Part) -> Music {
 
   visits = route.through(part.bars)
   var played = List<Note>(), playings = List<Playing>(), rest_signatures = List<Signature>()
-  var playings_of = List.filled_by(part.notes.size, _ => List<Size>())
+  var playings_of: List<Passes> = List.filled(part.notes.size, [])
   for index, visit in visits {
     bar = part.bars[visit.bar]
     if bar.entries.all(entry => entry.note is none) { rest_signatures.push(bar.key.signature) }

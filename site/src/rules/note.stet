@@ -33,7 +33,8 @@ pub fn Note.follows_first_half(self, earlier: Note) -> Bool {
 pub fn held_from(notes: [Note], at: Size) -> Size? {
   require at < notes.size
 
-  before = notes[at].follows else try Size.of(at - 1)
+  if at == 0 { return none }
+  before = notes[at].follows else (at - 1)
   is_tied = before < at and notes[before].starts_tie and notes[before].pitch == notes[at].pitch
   if is_tied { before } else { none }
 }

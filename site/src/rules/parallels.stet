@@ -105,6 +105,8 @@ fn written_out(part: Part, visits: [Visit]) -> List<List<Entry>> {
 
 // A note has the roles of all its playings.
 fn roles_of_notes(all: [Note], bars: [List<Entry>]) -> List<List<Role>> {
+  claim result.size == all.size
+
   var roles = List.filled_by(all.size, _ => List<Role>()), shapes = Shapes {}
   for first in 0..bars.size {
     var shape = empty_shape, notes = List<Size>()

@@ -10,6 +10,7 @@ import ./signs { Printed }
 // the player remembers for its line or space.
 pub spec fn reads(printed: [Printed], at: Size, carries: Bool) -> Accidental {
   require at < printed.size
+  decreases at
 
   if printed[at].sign is some(sign) { return sign }
   if printed[at].held_from is some(start) and start < at { return reads(printed, start, carries) }

@@ -14,20 +14,19 @@ pub data Risk { kind: RiskKind, source: Size?, misread: Accidental }
 pub fn risks_at(music: Music, at: Size) -> List<Risk> {
   require at < music.notes.size
   claim every risk: Risk { result.has(risk) == risky.has_risk(music, at, risk) }
+  claim are_distinct(result)
 
-  // Each is listed once.
-  claim every later in 0..result.size {
-    every earlier in 0..later { result[earlier] != result[later] }
+  playings = music.playings_of[at]
+  if playings.is_empty() { return [] }
+  first = risks_of_playing(music, playings[0])
+  if playings.size == 1 { return first }
+  first + risks_of_playing(music, playings[1]).filter(risk => not first.has(risk))
+}
+
+spec fn are_distinct(risks: [Risk]) -> Bool {
+  every later in 0..risks.size {
+    every earlier in 0..later { risks[earlier] != risks[later] }
   }
-
-  var found = List<Risk>()
-  for playing in music.playings_of[at] {
-    for risk in risks_of_playing(music, playing) {
-      if not found.has(risk) { found.push(risk) }
-    }
-  }
-
-  found
 }
 
 // Whether a sign is needed goes by the paper, and the rest by what's played before the note.
@@ -36,6 +35,8 @@ pub fn risks_of_playing(music: Music, playing: Size) -> List<Risk> {
   claim every risk: Risk {
     result.has(risk) == risky.has_risk_in_playing(music, playing, risk)
   }
+
+  claim are_distinct(result)
 
   if needs_sign(music.notes, music.playings[playing].note) { return [] }
   risks_in_order(music.played, playing)

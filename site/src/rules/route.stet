@@ -22,12 +22,24 @@ pub fn through(bars: [Bar]) -> List<Visit> {
 }
 
 pub fn playing_order(bars: [Bar]) -> List<Size> {
+  // No bar is left out, and the player never jumps unless a sign says so.
+  claim every index in 0..bars.size { result.has(index) }
+  claim obeys_signs(bars, result)
+
   var order = List<Size>(), section_start = 0
   for index, bar in bars {
+    invariant every earlier in 0..index { order.has(earlier) }
+    invariant obeys_signs(bars, order) and section_start <= index
+    invariant if order.last() is some(last) { leads_on(bars, last, index) }
+
     if bar.starts_repeat { section_start = index }
     order.push(index)
     if not bar.ends_repeat { continue }
     for again in section_start..=index {
+      invariant every earlier in 0..=index { order.has(earlier) }
+      invariant obeys_signs(bars, order)
+      invariant order.last() is some(last) and (last == index or leads_on(bars, last, again))
+
       if bars[again].ending != :first { order.push(again) }
     }
 
@@ -35,4 +47,16 @@ pub fn playing_order(bars: [Bar]) -> List<Size> {
   }
 
   order
+}
+
+spec fn obeys_signs(bars: [Bar], order: [Size]) -> Bool {
+  every at in 1..order.size {
+    (from, to) = (order[at - 1], order[at])
+    leads_on(bars, from, to) or (to <= from < bars.size and bars[from].ends_repeat)
+  }
+}
+
+// Nothing but a first ending lies between the two bars.
+spec fn leads_on(bars: [Bar], from: Int, to: Int) -> Bool {
+  0 <= from < to <= bars.size and every skipped in from + 1..to { bars[skipped].ending == :first }
 }

@@ -167,6 +167,7 @@ proof fn is_read_as_typed(
 ) {
   require is_engraving(notes, verdicts, printed) and at < notes.size
   claim player.reads(printed, at, carries) == notes[at].pitch.accidental
+  decreases at
 
   player_agrees(notes, verdicts, printed, at, notes[at].pitch.step, carries)
   if held_from(notes, at) is some(start) {
@@ -177,7 +178,8 @@ proof fn is_read_as_typed(
 // The engraver is never denied a choice without cause. A sign is called needed only if some player
 // would misread the note without it, in the part with no reminders or the part with all of them.
 pub proof fn needed_signs_matter(notes: [Note], bare: [Printed], full: [Printed], at: Size) {
-  require are_extremes(notes, bare, full) and at < notes.size and needs_sign(notes, at)
+  require are_extremes(notes, bare, full) and half_ties_open_bars(notes)
+  require at < notes.size and needs_sign(notes, at)
 
   spec pitch = notes[at].pitch
   claim any carries: Bool {
@@ -187,6 +189,14 @@ pub proof fn needed_signs_matter(notes: [Note], bare: [Printed], full: [Printed]
 
   doubt_is_real(notes, bare, full, at, pitch.step, false)
   doubt_is_real(notes, bare, full, at, pitch.step, true)
+}
+
+// This is true of any part that can be typed, since an ending can't begin in mid-bar.
+spec fn half_ties_open_bars(notes: [Note]) -> Bool {
+  every at in 1..notes.size {
+    notes[at].follows is none
+      or (notes[at - 1].bar != notes[at].bar and not notes[at].is_in_second_half)
+  }
 }
 
 spec fn are_extremes(notes: [Note], bare: [Printed], full: [Printed]) -> Bool {
@@ -204,7 +214,7 @@ proof fn doubt_is_real(
   step: Step,
   carries: Bool,
 ) {
-  require are_extremes(notes, bare, full) and at < notes.size
+  require are_extremes(notes, bare, full) and half_ties_open_bars(notes) and at < notes.size
 
   spec with_none = player.remembers(bare, at, step, carries)
   spec with_all = player.remembers(full, at, step, carries)

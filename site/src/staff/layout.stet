@@ -105,7 +105,9 @@ fn Score.draw_opening(self, edit line: System, slot: Slot, starts_line: Bool) {
     repeat_signs.draw_start(edit line)
   }
 
-  if bar.entries[0].note is some(at) and has_half_tie(@printed, at) { line.width += half_tie_padding }
+  if bar.entries[0].note is some(at) and has_half_tie(@printed, at) {
+    line.width += half_tie_padding
+  }
 }
 
 fn Score.room_before(self, entry: Entry) -> F64 {
@@ -156,7 +158,8 @@ fn Score.draw_ties(self, edit line: System, stem_directions: [F64], extents: [Ex
   for at, head in heads {
     side = -stem_directions[at]
     is_cut_off = heads.get(at - 1)?.note != Size.of(head.note - 1)
-    if has_half_tie(@printed, head.note) or (is_cut_off and @printed[head.note].held_from is not none) {
+    if has_half_tie(@printed, head.note)
+        or (is_cut_off and @printed[head.note].held_from is not none) {
       line.mark(:tie, tie(head.left() - 13.0, head.left(), side), 0.0, head.y)
     }
 

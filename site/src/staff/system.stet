@@ -4,7 +4,22 @@ import ../rules/pitch { Accidental }
 import ../rules/rhythm { Value }
 import ./glyphs
 
-pub type MarkKind = clef | signature | bar_line | repeat_start | repeat_end | ending | ledger | rest | dot | stem | flag | beam | tie | gap
+pub type MarkKind =
+  | clef
+  | signature
+  | bar_line
+  | repeat_start
+  | repeat_end
+  | ending
+  | ledger
+  | rest
+  | dot
+  | stem
+  | flag
+  | beam
+  | tie
+  | gap
+
 pub data Mark { kind: MarkKind, path: Text, x: F64, y: F64 }
 
 pub type LabelKind = bar_number | meter | triplet | ending

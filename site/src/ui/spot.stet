@@ -48,11 +48,17 @@ view Heading(at: Size) {
         <Icon name={icons.eraser}/>"Clear verdict"
       </button>
     }
-    <button class="ghost small" on.click={sound.play(melody.around(desk.part, desk.music, at, false))}>
+    <button
+      class="ghost small"
+      on.click={sound.play(melody.around(desk.part, desk.music, at, false))}
+    >
       <Icon name={icons.play}/>"Listen"
     </button>
     if not desk.review.risks(at).is_empty() {
-      <button class="ghost small" on.click={sound.play(melody.around(desk.part, desk.music, at, true))}>
+      <button
+        class="ghost small"
+        on.click={sound.play(melody.around(desk.part, desk.music, at, true))}
+      >
         <Icon name={icons.ear}/>"Hear it misread"
       </button>
     }
@@ -104,7 +110,9 @@ pub view Excerpt(at: Size, line_width: F64, ...div) {
   <div ...>
     for pass, one in approaches key pass {
       if approaches.size > 1 {
-        <small class="muted">if pass == 0 { "The first time" } else { "The second time" }</small>
+        <small class="muted">
+          if pass == 0 { "The first time" } else { "The second time" }
+        </small>
       }
       <Staff
         score={desk.score}

@@ -17,11 +17,12 @@ task follow_window {
 // The color of the ring behind a note.
 pub type Tint = open | reopened | settled | cause | clash
 
-// Draws the bars in `bars`, or all of them. The fewer units in `line_width`, the larger they look.
+// Draws the bars in `bars`, or all of them if it's empty. The fewer units in `line_width`, the
+// larger they look.
 pub view Staff(
   score: Score,
   label: Str,
-  bars: List<Size>? = none,
+  bars: List<Size> = [],
   line_width: F64 = 1080.0,
   tints: Map<Size, Tint> = Map(),
   current: Size? = none,
@@ -29,11 +30,15 @@ pub view Staff(
   ...div,
 ) {
   live width = min(line_width, max(F64(@window_width) * 1.2, least_line_width))
-  live systems = if bars is some(chosen) { score.lay_out(chosen, @width) } else { score.lay_out_all(@width) }
+  live systems = if bars.is_empty() {
+    score.lay_out_all(@width)
+  } else {
+    score.lay_out(bars, @width)
+  }
 
   <div class="staff" role="img" aria-label={label} ...>
     for index, line in @systems key index {
-      margin = if bars is none { 0.0 } else { max(0.0, @width - line.width) / 2.0 }
+      margin = if bars.is_empty() { 0.0 } else { max(0.0, @width - line.width) / 2.0 }
       <svg viewBox="{-margin} {line.top} {max(line.width, @width)} {line.bottom - line.top}">
         for head in line.heads {
           if tints.get(head.note) is some(tint) {
