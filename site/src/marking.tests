@@ -1,5 +1,6 @@
-import test_tabs { css }
+import test_tabs { css, open_tab }
 import ./helpers { click_note, heading, open_part, sign_at }
+import ./staff/glyphs
 
 with test_tabs
 
@@ -109,4 +110,21 @@ test "the sheet and both downloads leave out a reopened verdict and an unapplied
     "</note>",
     `<accidental parentheses="yes">natural</accidental></note>`,
   ]
+}
+
+test "the sample's marked part announces G major at the end of the line before bar 17" {
+  tab = open_tab("/")
+  expect tab.texts(css(".tally")) == ["0 of 15 decided"]
+  tab.click("Marked part")
+  tab.resize(360, 800)
+  lines = List.filled_by(
+    tab.count(css(".sheet .staff svg")),
+    at => ".sheet .staff svg:nth-of-type({at + 1})",
+  )
+  next = lines.find_where(line => tab.texts(css("{line} .label-bar_number")).first() == "17")
+    else panic("bar 17 doesn't begin a line")
+
+  // Two naturals and a sharp follow the last bar line.
+  signature = ".mark-bar_line + .mark-signature + .mark-signature + .mark-signature:last-of-type"
+  expect tab.attribute(css("{lines[next - 1]} {signature}"), "d") == glyphs.sign(:sharp)
 }

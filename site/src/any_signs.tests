@@ -1,0 +1,51 @@
+// Types repeat signs in any order, since the editor draws its text whatever the mistakes.
+import random
+import ./rules/melody
+import ./rules/note { held_from }
+import ./rules/review { Review }
+import ./staff/layout { Score }
+import ./text/lilypond
+import ./text/parse { Parsed, parse }
+import ./text/wording
+
+const music: List<Text> = ["f4", "fis4", "fis2", "fis2~", "r4", "|", "|", "|\nkey: G-Dur\n"]
+const signs: List<Text> = ["|:", ":|", ":|:", "| [1", ":| [2", "[1", "[2"]
+
+test "any signs can be drawn, and any that are accepted can be reviewed and played" (seed: u32) {
+  var rng = random.new(seed)
+  for _ in 0..50 {
+    words = List.filled_by(rng.below(12), _ => {
+      if rng.chance(0.7) { music[rng.below(music.size)] } else { signs[rng.below(signs.size)] }
+    })
+
+    parsed = parse("time: 2/4\n{words.join(" ")}")
+    review = Review(parsed.music)
+    lines = Score { part: parsed.part, printed: review.printed() }.lay_out_all(300.0)
+    expect lines.sum(line => line.heads.size) == parsed.part.notes.size
+    expect review.queue().size <= parsed.part.notes.size
+    if parsed.has_errors() { continue }
+    expect_well_formed(parsed)
+    file = lilypond.write(parsed.part, review.printed())
+    expect file.bytes.count(byte => byte == '{') == file.bytes.count(byte => byte == '}')
+  }
+}
+
+fn expect_well_formed(parsed: Parsed) {
+  (notes, playings) = (parsed.part.notes, parsed.music.playings)
+  for at, note in notes {
+    expect not wording.reasons(parsed, at).is_empty()
+    expect not melody.around(parsed.part, parsed.music, at, true).is_empty()
+
+    // The proof that each needed sign matters takes this for granted.
+    if note.follows is not none {
+      expect notes[at - 1].bar != note.bar and not note.is_in_second_half
+    }
+  }
+
+  // A player who holds a note has always just played the one that it's tied from.
+  for index, playing in playings {
+    if held_from(notes, playing.note) is some(start) {
+      expect playings.get(index - 1)?.note == start
+    }
+  }
+}
