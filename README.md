@@ -75,37 +75,51 @@ Where the ticket was silent:
   section doesn't need a sign, but is queued as a lapsed one.
 - A note that's risky on either pass counts as risky when it's matched with others.
 - A risk comes only through a jump if a player who read straight on wouldn't meet it. If each pass has
-  a risk that the other lacks, the spot shows a staff for each.
+  a risk that the other lacks, the spot shows a staff for each, and listening plays the second.
+- If a key changes at a jump, and its first note comes several bars later, the staff leaves a gap for
+  the bars between. Listening plays them all.
 
 ## Its rules, and what's proved
 
 The proofs begin with a list of notes, and end with the signs to print. Each note comes with its bar,
-its key and the keys of any bars of rests before it. The proofs' standards are `player.stet`,
+its key, the keys of any bars of rests before it, whether it's in a second half, and, if it opens a
+second ending, the note that's played before it. The proofs' standards are `player.stet`,
 `risky.stet` and `dependence.stet` in site/src/rules, apart from the code they judge.
 
 **No verdict changes a note's pitch.** It's proved, for any notes and any verdicts, that a player
-who goes by the signature, ties and printed signs reads each note at its pitch. Which notes a
-signature alters, and which notes count as tied, are proved too.
+who goes by the signature, ties and printed signs reads each note at its pitch, whether or not they
+carry signs on into a second half. Which notes a signature alters, and which notes count as tied, are
+proved too. That player goes by the paper, and so reads the same on both passes. That a tied note is
+always played straight after the one that it's tied from is only tested.
 
 **A needed sign can't be left out.** It's proved that such a sign is printed, with no brackets, and
 that no review holds a verdict on it, even a saved one. It's also proved that a sign counts as needed
-only if that player could misread the note without it, and that every other note gets what its
-verdict says.
+only if one of those players could misread the note without it, and that every other note gets what
+its verdict says. Which bars are split is only tested.
 
 Reading the text, drawing the staff and writing the downloads are only tested. Generated parts, with
 every accidental, key, clef and length, are typed and given verdicts. Each download is then read back,
 and has to show the same notes, signs, ties, clefs, keys and times, and the staff's layout has to
-have the same heads and signs. Those readers are the tests' own: the files haven't been opened in a
+have the same heads and signs. Generated dances do the same for repeat signs, endings, split bars and,
+in the downloads, half ties. Those readers are the tests' own: the files haven't been opened in a
 notation program, which may add signs by its own rules.
 
-**Every risky note is queued.** It's proved that the page finds just the four risks below, each with
-its cause and its likely misreading, and that the queue has just the notes with a risk or a decision.
+**Every risky note is queued.** Given the notes in playing order, it's proved that the page finds just
+the four risks below, on either pass, and lists each once with its likely misreading. It's proved that
+any note that's blamed was played before, and that the queue has just the notes with a risk or a
+decision, in printed order.
+
+Of the playing order, it's proved that no bar is left out, and that it jumps only back from a `:|` or
+over a first ending. That it takes every repeat, lands on the right bar and has those bars' notes is
+only tested, against a player who plays generated dances through. So are the words, the staff and the
+tones that explain a jump.
 
 **An edit reopens the decisions that depended on it, and no others.** A decision depends on its
 note's pitch and length, on the kind and likely misreading of each of its risks, and on the pitch and
-length of the notes that cause them. It's proved that a decision is kept if none of those has changed,
-and is otherwise reopened, apart from the cases below where it's dropped. It's also proved that a new
-note has no decision, and that the editor lists just the verdicts that would be reopened.
+length of the notes that cause them. Which pass or jump brings a risk doesn't count. It's proved, for
+a change of repeats too, that a decision is kept if none of those has changed, and is otherwise
+reopened, apart from the cases below where it's dropped. It's also proved that a new note has no
+decision, and that the editor lists just the verdicts that would be reopened.
 
 Those proofs take as given which note was which before the edit. That's a guess from the two texts,
 and is only tested: with examples, with up to four generated changes at once in lines that repeat and
@@ -127,7 +141,7 @@ them back on the page, are only tested.
 
 What the page shows, its counts, extending a verdict, saving in the browser, undo and the controls are
 only tested. The tones to play are tested, but the sound, the printout and the shapes of the symbols
-aren't. No rule relies on a check at run time.
+aren't. One rule is checked whenever a part is read, and not proved: no note is played more than twice.
 
 ## Where the brief was silent
 
@@ -162,11 +176,11 @@ aren't. No rule relies on a check at run time.
   note. That's likelier if some 500 bars are added or removed along with another change, since
   what lies between the two is then traced by its pitches alone. To be safe, apply one at a time.
 - **Changing a length** also edits the notes that take their length from it. If you delete one of two
-  neighboring bars with the same notes, ties, key, clef and time, the first one's verdicts stay. A
-  passage that's moved counts as new.
-- **A part is one voice,** with no chords or grace notes, and at most 64 notes and rests to a
-  bar. The key, clef and time change only at bar lines, and tied notes are spelled alike.
-  A bar of the wrong length is only a warning.
+  neighboring bars with the same notes, ties, key, clef, time and repeat signs, the first one's
+  verdicts stay. A passage that's moved counts as new.
+- **A part is one voice,** with no chords or grace notes, and at most 64 notes and rests to a bar. The
+  key, clef and time change only at bar lines, and tied notes are spelled alike. A bar of the wrong
+  length is only a warning.
 - **A saved file also holds any text that hasn't been applied,** mistakes and all. Opening it restores
   the review, and shows the Notes screen with that text, still unapplied. Undo then brings back the
   part that was replaced, but leaves the editor's text as it is.
@@ -193,6 +207,6 @@ out, and `ui/` has the views. `desk.stet` holds the review's state, and `draft.s
 Check it with `stet prove --thorough` and `stet test --thorough --scripts`, which needs Chromium.
 
 It uses Stet's look, code field, undo, tabs, menus, dialogs, toasts, tooltips, shortcuts, uploads and
-icons. It leaves out extra/data_table, since the queue is a list that has to stay in playing order;
+icons. It leaves out extra/data_table, since the queue is a list that has to stay in printed order;
 extra/panes, since the columns stack on a phone; and extra/diff_view, since an edit's effect is
 clearer on the staff than as changed text.
