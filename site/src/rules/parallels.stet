@@ -41,6 +41,7 @@ pub fn families(part: Part, music: Music) -> List<List<Size>> {
   }
 
   found = sets.shared_sets()
+  proof sets_give_the_rest(sets, found)
 
   // The invariant is about two different notes, which every family has.
   prove every family in found {
@@ -48,6 +49,23 @@ pub fn families(part: Part, music: Music) -> List<List<Size>> {
   }
 
   found
+}
+
+// A note is in just one set, so the first that has it is its own.
+proof fn sets_give_the_rest(sets: Partition, all: [List<Size>]) {
+  require every family in all {
+    every one in family {
+      every other: Size { family.has(other) == sets.are_together(one, other) }
+    }
+  }
+
+  claim every family in all {
+    every one in family {
+      every other: Size {
+        parallels_of(all, one).has(other) == (family.has(other) and other != one)
+      }
+    }
+  }
 }
 
 spec fn may_share_verdict(music: Music, one: Size, other: Size) -> Bool {
