@@ -28,16 +28,12 @@ pub fn playing_order(bars: [Bar]) -> List<Size> {
 
   var order = List<Size>(), section_start = 0
   for index, bar in bars {
-    invariant every earlier in 0..index { order.has(earlier) }
-    invariant obeys_signs(bars, order) and section_start <= index
     invariant if order.last() is some(last) { leads_on(bars, last, index) }
 
     if bar.starts_repeat { section_start = index }
     order.push(index)
     if not bar.ends_repeat { continue }
     for again in section_start..=index {
-      invariant every earlier in 0..=index { order.has(earlier) }
-      invariant obeys_signs(bars, order)
       invariant order.last() is some(last) and (last == index or leads_on(bars, last, again))
 
       if bars[again].ending != :first { order.push(again) }

@@ -119,6 +119,7 @@ pub fn engrave(notes: [Note], verdicts: [Verdict]) -> List<Printed> {
       player.reads(printed, at, carries) == notes[at].pitch.accidental
     }
   } by {
+    // The lemma is used once for each kind of player.
     is_read_as_typed(notes, verdicts, printed, at, false)
     is_read_as_typed(notes, verdicts, printed, at, true)
   }
