@@ -23,8 +23,8 @@ It opens on a sample Ländler. The Part menu starts your own, or saves a review 
 
    Middle C is `c'`, and a length holds until the next one. Names are German, so `b` is B flat.
    Begin with `names: english` to write `f#`, `bb` and `key: G major`.
-2. **Review.** Add the reminder (A), bracket it (B) or leave it out (L), and then extend that to the
-   passage's repeats (E). The note that causes the risk is shown in blue. You can listen to a spot
+2. **Review.** Add the reminder (A), bracket it (B) or leave it out (L), and then extend that to
+   parallel passages (E). The note that causes the risk is shown in blue. You can listen to a spot
    as it's written or as it might be misread, and click any other note to give it a reminder.
 3. **Marked part.** See the result with its inconsistent choices. Print both, or download the part
    as MusicXML or LilyPond.
@@ -39,8 +39,12 @@ It opens on a sample Ländler. The Part menu starts your own, or saves a review 
   the next bar.
 - **These are errors:** a section that's empty, unclosed or inside another, or a later one with no
   `|:`; an ending that's in mid-bar, lacks its partner, or is on a section's first bar; a first
-  ending with any bar whose key, clef or time differs from the bar before; and a tie across a repeat
-  sign.
+  ending with any bar whose key, clef or time differs from the bar before; and a tie over `:|` or
+  `:|:`.
+- **A tie over `|:`** joins the note just before it to the one that opens the section, even in a split
+  bar, after a second ending, or at a new key, clef or time. That note is held the first time and
+  struck after the jump back, and listening plays it so. It counts as struck when parallels are sought.
+  It has an ordinary tie everywhere, except on a spot's staff that shows the jump back.
 - **A tie into a first ending** also holds the second ending's first note, if that opens its bar at
   the same pitch. A half tie is drawn there.
 - **A split bar** is two short bars that are played in a row across a repeat sign, and together fill
@@ -62,10 +66,16 @@ It opens on a sample Ländler. The Part menu starts your own, or saves a review 
   changed.
 - **Every staff, the printout and both downloads** show the repeat signs and numbered brackets, and
   don't write the repeats out. The second bracket covers one bar. Where a line begins with a new key,
-  clef or time, that's announced at the end of the line before, with or without repeats.
+  clef or time, that's announced at the end of the line before, with or without repeats. The naturals
+  that cancel the old key are printed only there.
 
-Where the ticket was silent:
+Where the tickets were silent:
 
+- A note that's tied into a section needs its sign if it's outside the key, since it would otherwise be
+  misread after the jump back. That sign then holds for the rest of the bar, as any struck note's does.
+- A short section's bars are drawn once on a spot's staff, in printed order. That counts as showing the
+  jump back if one of the spot's risks comes through it.
+- A spot's staff that begins at a key change keeps the naturals, since no line before announces them.
 - Both halves of a split bar have the same time. Skipping a first ending never makes a split bar,
   since an ending can't be in mid-bar. A short first bar that its neighbor fills is bar 1, and not an
   upbeat.
@@ -126,11 +136,11 @@ and is only tested: with examples, with up to four generated changes at once in 
 have different verdicts, and with a run of lines added or removed among near twins. The generated
 edits leave out mixes that can fairly be read in two ways, which `several_edits.tests` names.
 
-**Every spot in a set is offered all the others.** It's proved that the repeats of each note in a set
+**Every spot in a set is offered all the others.** It's proved that the parallels of each note in a set
 are just the rest of that set, whichever note you begin with. It's also proved that no set has a note
 that needs its sign, or mixes held notes with struck ones, risky notes with safe ones, or safe notes
 of two pitches. That the sets have just the notes that are parallel is only tested, against a plain
-model, and so is showing the repeats as offers.
+model, and so is showing the parallels as offers.
 
 **Inconsistent choices are listed.** Given the sets of parallel spots, it's proved that a set is listed
 just when two of its notes have different choices, and neither is still waiting in the queue.
@@ -151,6 +161,7 @@ aren't. One rule is checked whenever a part is read, and not proved: no note is 
   A key counts even if the player only rests in it.
 - **A sign holds in its own octave only.** After a note outside the key is tied into a bar, the next
   note on its line always needs a sign. Otherwise a reminder on the tie would change its pitch.
+  A tie over `|:` is the exception, since its note's sign is always printed.
 - **Two notes are parallel** if the music round them has the same rhythm, intervals and bar lines,
   transposed or not, in any of three ways:
   - *The same passage.* Their bars are alike. A bar of under three notes is compared along with up
@@ -162,16 +173,16 @@ aren't. One rule is checked whenever a part is read, and not proved: no note is 
     length, and whatever follows it, don't count.
 - **Spots that are both parallel to a third are one set** with it, for offers and for inconsistent
   choices. A note that needs its sign is in no set. A risky note is matched only with risky ones,
-  and a safe one only at its own pitch. A note that's held by a tie is matched only with other held
-  notes. Apart from that, the kinds of risk may differ within a set.
-- **A verdict is offered to the rest of its set,** and goes nowhere until you extend it. A repeat
+  and a safe one only at its own pitch. A note that's held by a tie whenever it's played is matched
+  only with other such notes. Apart from that, the kinds of risk may differ within a set.
+- **A verdict is offered to the rest of its set,** and goes nowhere until you extend it. A spot
   that already has another verdict is offered, but isn't ticked for you.
 - **Choices are inconsistent** if parallel spots have different verdicts. They're listed, and allowed.
   A note that was never queued counts as left out. Each such set is counted once, as one spot.
 - **An open or reopened spot is printed with no reminder.**
 - **An edit drops a verdict** if its note is deleted, now needs its sign, or has become another note
   that isn't risky. If just the risk has gone, the spot is reopened for you to confirm.
-- **An edit is taken to be the simplest one** that turns the old text into the new. Among repeats,
+- **An edit is taken to be the simplest one** that turns the old text into the new. Among like bars,
   several changes can give the same text as a simpler edit, and a verdict may then go to a twin of its
   note. That's likelier if some 500 bars are added or removed along with another change, since
   what lies between the two is then traced by its pitches alone. To be safe, apply one at a time.
@@ -195,8 +206,8 @@ aren't. One rule is checked whenever a part is read, and not proved: no note is 
   are dropped. The editor counts what's dropped, and Undo brings it back.
 - **An extended verdict doesn't depend on the passage that it came from,** so it stays when that
   passage is edited.
-- **Some ties are refused.** None may cross a repeat sign, whether into a section, out of it, or from
-  its end back to its start. A tie can't lead into a second ending unless it also leads into the first.
+- **Some ties are refused.** None may cross `:|` or `:|:`, so none leads out of a section, or from its
+  end back to its start. A tie can't lead into a second ending unless it also leads into the first.
 - **A section is played just twice.** There are no third passes or endings, da capo or segno.
 - **A crash of the browser may lose the last minute** of your work.
 
