@@ -9,7 +9,7 @@ import ./text/parse { Parsed, parse }
 import ./text/wording
 
 const music: List<Text> = ["f4", "fis4", "fis2", "fis2~", "r4", "|", "|", "|\nkey: G-Dur\n"]
-const signs: List<Text> = ["|:", ":|", ":|:", "| [1", ":| [2", "[1", "[2"]
+const signs: List<Text> = ["|:", ":|", ":|:", "| [1", ":| [2", "[1", "[2", "fis2~ |: fis"]
 
 test "any signs can be drawn, and any that are accepted can be reviewed and played" (seed: u32) {
   var rng = random.new(seed)
@@ -25,6 +25,7 @@ test "any signs can be drawn, and any that are accepted can be reviewed and play
     expect review.queue().size <= parsed.part.notes.size
     if parsed.has_errors() { continue }
     expect_well_formed(parsed)
+    expect parsed.part.notes.count(note => note.starts_tie) == words.count(word => word.has('~'))
     file = lilypond.write(parsed.part, review.printed())
     expect file.bytes.count(byte => byte == '{') == file.bytes.count(byte => byte == '}')
   }
@@ -42,10 +43,17 @@ fn expect_well_formed(parsed: Parsed) {
     }
   }
 
-  // A player who holds a note has always just played the one that it's tied from.
+  // No tie leads out of a section, or back to its start.
+  for bar in parsed.part.bars {
+    if bar.ends_repeat and bar.entries.last()?.note is some(at) { expect not notes[at].starts_tie }
+  }
+
+  // A tied note is played straight after the one that it's tied from, except on going back to it.
   for index, playing in playings {
-    if held_from(notes, playing.note) is some(start) {
-      expect playings.get(index - 1)?.note == start
-    }
+    at = playing.note
+    start = held_from(notes, at) else continue
+    is_played_again = playings[..index].any(earlier => earlier.note == at)
+    expect (playings.get(index - 1)?.note == start)
+      == not (is_played_again and notes[at].opens_section)
   }
 }

@@ -24,6 +24,7 @@ const phrases: List<Text> = [
 ]
 
 const halves: List<Text> = ["f4", "fis4", "r4", "g8 f'", "gis8 fis"]
+const after_tie: List<Text> = ["fis2", "fis2", "fis4", "fis4 f", "fis4 fis"]
 const keys: List<Text> = ["C-Dur", "G-Dur", "e-Moll", "Ces-Dur"]
 
 pub fn dance(seed: u32) -> Dance {
@@ -36,10 +37,13 @@ pub fn dance(seed: u32) -> Dance {
 
   parsed = parse(writer.text)
   expect not parsed.has_errors()
+  expect parsed.part.notes.count(note => note.starts_tie)
+    == writer.text.bytes.count(byte => byte == '~')
   Dance { part: parsed.part, music: parsed.music, played: writer.played }
 }
 
 fn Writer.write_section(edit self, edit rng: Rng) {
+  if rng.chance(0.8) { @tie() }
   if not @is_short.is_empty() or rng.chance(0.5) { @text += "|: " }
   @is_at_repeat_sign = true
   body = @write_bars(edit rng, 1 + rng.below(3))
@@ -72,7 +76,8 @@ fn Writer.write_bars(
     if index > 0 and rng.chance(0.2) { @tie() }
     @text += "| "
     if may_change_key and rng.chance(0.2) { @text += "\nkey: {keys[rng.below(keys.size)]}\n" }
-    phrase = if replace(edit @is_tied, false) { "fis2" } else { @phrases[rng.below(@phrases.size)] }
+    choices = if replace(edit @is_tied, false) { after_tie } else { @phrases }
+    phrase = choices[rng.below(choices.size)]
     @text += phrase
     written.push(@is_short.size)
     @is_short.push(halves.has(phrase))

@@ -126,7 +126,11 @@ const mistakes: List<Text> = [
   "c'2. :| d'2. :|",
   "|: c'2. | [1 d'2. :| e'2. |",
   "|: [1 c'2. :| [2 d'2. |",
-  "c'2.~ |: c'2. :|",
+  "c'2.~ |: d'2. :|",
+  "c'2.~ |: r4 c'2 :|",
+  "|: c'2.~ :| c'2. |",
+  "|: c'2.~ :|: c'2. :|",
+  "c'2.~ |: c'2. | c'2.~ :|",
   "|: c'2. |\nkey: G-Dur\n[1 d'2. :| [2 e'2. |",
 ]
 

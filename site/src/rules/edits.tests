@@ -151,6 +151,19 @@ test "a risk that comes through another jump, or on another pass, is the same ri
     == [(1, kept)]
 }
 
+test "a tie into a section reopens a decision just if it changes the risks" {
+  (tied, untied) = ("g~ |: g | gis :|", "g |: g | gis :|")
+  expect outcome(untied, tied) == [(1, kept)] and outcome(tied, untied) == [(1, kept)]
+  expect outcome(
+    "key: G-Dur\nf |\nkey: C-Dur\n|: f f :|",
+    "key: G-Dur\nf~ |\nkey: C-Dur\n|: f f :|",
+  ) == [(1, reopened), (2, :open)]
+}
+
+test "a |: under a tie drops the verdict of a note that then needs its sign" {
+  expect outcome("fis~ | fis | g", "fis~ |: fis | g :|").is_empty()
+}
+
 test "editing a cause that's printed later reopens the decision before it" {
   expect outcome("f4 | g | fis :|", "f4 | g | fis2 :|") == [(0, reopened)]
 }

@@ -56,6 +56,7 @@ pub fn Music.new(part: Part) -> Music {
         follows: none,
         rest_signatures: replace(edit rest_signatures, []),
         is_in_second_half: false,
+        opens_section: false,
       })
     }
   }

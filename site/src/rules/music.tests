@@ -54,9 +54,13 @@ test "whatever the verdicts, either kind of player reads each note right on both
 
     at = event.note else continue
     step = printed[at].step
-    expect printed[at].held_from == tied_from(piece, events[..index], at)
+    has_jumped_back = events.get(index - 1) is some(last)
+      and last.bar >= event.bar
+      and piece.part.bars[event.bar].entries[0].note == at
+    held_from: Size? = if has_jumped_back { none } else { printed[at].held_from }
+    expect held_from == tied_from(piece, events[..index], at)
     if printed[at].sign is some(sign) { in_mind[step] = sign }
-    if printed[at].held_from is none or printed[at].sign is not none {
+    if held_from is none or printed[at].sign is not none {
       sounding = in_mind.get(step) else in_signature(signature, step)
     }
 

@@ -14,6 +14,8 @@ pub data Note {
   rest_signatures: List<Signature> = [],
   // Whether its bar makes a split bar with the one before it on paper.
   is_in_second_half: Bool = false,
+  // Whether it comes straight after a |:, so that a jump back lands on it.
+  opens_section: Bool = false,
 }
 
 // What the key signature alone would make of this note.
@@ -29,7 +31,7 @@ pub fn Note.follows_first_half(self, earlier: Note) -> Bool {
   @is_in_second_half and @bar == earlier.bar + 1 and @signature == earlier.signature
 }
 
-// The earlier note that this one only continues, through a tie.
+// The earlier note that this one only continues, through a tie. A jump back doesn't follow that tie.
 pub fn held_from(notes: [Note], at: Size) -> Size? {
   require at < notes.size
 
@@ -43,4 +45,11 @@ pub fn is_held(notes: [Note], at: Size) -> Bool {
   require at < notes.size
 
   held_from(notes, at) is not none
+}
+
+// A note that's tied into a section is held only the first time.
+pub fn is_never_struck(notes: [Note], at: Size) -> Bool {
+  require at < notes.size
+
+  is_held(notes, at) and not notes[at].opens_section
 }

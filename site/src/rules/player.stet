@@ -6,14 +6,27 @@
 import ./pitch { Accidental, Step, in_signature }
 import ./signs { Printed }
 
-// A note is what its own sign says. Without one, a tied note keeps sounding, and any other is what
-// the player remembers for its line or space.
-pub spec fn reads(printed: [Printed], at: Size, carries: Bool) -> Accidental {
+// Both kinds of player read the note this way, whichever section they last went back to, if any.
+pub spec fn always_reads(printed: [Printed], at: Size, accidental: Accidental) -> Bool {
+  require at < printed.size
+
+  every carries: Bool {
+    every landing: Size? { reads(printed, at, carries, landing) == accidental }
+  }
+}
+
+// A note is what its own sign says. Without one, a tied note keeps sounding, unless it's the
+// `landing` of a jump back, and any other is what the player remembers for its line or space.
+pub spec fn reads(printed: [Printed], at: Size, carries: Bool, landing: Size?) -> Accidental {
   require at < printed.size
   decreases at
 
   if printed[at].sign is some(sign) { return sign }
-  if printed[at].held_from is some(start) and start < at { return reads(printed, start, carries) }
+  has_jumped = printed[at].opens_section and landing == at
+  if printed[at].held_from is some(start) and start < at and not has_jumped {
+    return reads(printed, start, carries, landing)
+  }
+
   remembers(printed, at, printed[at].step, carries)
 }
 

@@ -102,8 +102,7 @@ pub fn Review.count(self, kind: RiskKind, verdict: Verdict) -> Int {
 pub fn Review.printed(self) -> List<Printed> {
   claim result.size == @music.notes.size
   claim every at, note in @music.notes {
-    result[at].step == note.pitch.step
-      and every carries: Bool { player.reads(result, at, carries) == note.pitch.accidental }
+    result[at].step == note.pitch.step and player.always_reads(result, at, note.pitch.accidental)
   }
 
   claim every at, decision in @decisions {

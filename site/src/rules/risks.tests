@@ -121,3 +121,11 @@ test "a split bar is one bar, and a sign that the paper doesn't need is still a 
 test "going back can be a key change, even from a bar of rests" {
   expect caused("key: G-Dur\n|: g2 | g | fis |\nkey: C-Dur\nr :|") == "2 key_change"
 }
+
+test "a note that's tied into a section has the risks of a struck note, the second time" {
+  expect caused("g2~ |: g | gis :|") == "1 lapsed 2"
+  expect caused("g2~ |: g | gis' :|") == "1 octave 2"
+  expect caused("key: G-Dur\nf2~ |\nkey: C-Dur\n|: f | g :|") == "1 key_change"
+  expect caused("key: G-Dur\nf2~ |\nkey: C-Dur\n|: f | f :|") == "2 key_change"
+  expect caused(each("g2~ |: g | a :|", "fis2~ |: fis | g :|")).is_empty()
+}

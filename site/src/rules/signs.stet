@@ -1,6 +1,6 @@
 // Which signs are printed. The claims on `engrave` are the first two rules of the brief.
 import json { Json }
-import ./note { Note, held_from, is_held }
+import ./note { Note, held_from, is_never_struck }
 import ./pitch { Accidental, Signature, Step, in_signature }
 import ./player
 
@@ -12,6 +12,7 @@ pub data Printed {
   step: Step,
   bar: Size,
   is_in_second_half: Bool,
+  opens_section: Bool,
   signature: Signature,
   held_from: Size?,
   sign: Accidental?,
@@ -41,7 +42,7 @@ pub fn in_force(notes: [Note], at: Size, step: Step, carries: Bool) -> Accidenta
     return in_force(notes, at - 1, step, carries and is_same_bar)
   }
 
-  if is_held(notes, at - 1)
+  if is_never_struck(notes, at - 1)
       and in_force(notes, at - 1, step, carries and is_same_bar) != earlier.pitch.accidental {
     return none
   }
@@ -54,7 +55,7 @@ pub fn needs_sign(notes: [Note], at: Size) -> Bool {
   require at < notes.size
 
   pitch = notes[at].pitch
-  not is_held(notes, at)
+  not is_never_struck(notes, at)
     and (in_force(notes, at, pitch.step, false) != pitch.accidental
       or in_force(notes, at, pitch.step, true) != pitch.accidental)
 }
@@ -68,6 +69,7 @@ fn print_note(notes: [Note], at: Size, verdict: Verdict) -> Printed {
     step: note.pitch.step,
     bar: note.bar,
     is_in_second_half: note.is_in_second_half,
+    opens_section: note.opens_section,
     signature: note.signature,
     held_from: held_from(notes, at),
     sign: if is_needed or verdict != :omit { note.pitch.accidental } else { none },
@@ -79,17 +81,19 @@ pub fn engrave(notes: [Note], verdicts: [Verdict]) -> List<Printed> {
   require verdicts.size == notes.size
   claim result.size == notes.size
 
-  // Whatever the verdicts are, either kind of player reads each note at the pitch that was typed.
+  // Whatever the verdicts are, either kind of player reads each note at the pitch that was typed,
+  // on either pass.
   claim every at in 0..notes.size {
-    result[at].step == notes[at].pitch.step and every carries: Bool {
-      player.reads(result, at, carries) == notes[at].pitch.accidental
-    }
+    result[at].step == notes[at].pitch.step
+      and player.always_reads(result, at, notes[at].pitch.accidental)
   }
 
-  // The player goes by the bars, keys and ties that were typed. A tie joins two notes of one pitch.
+  // The player goes by the bars, sections, keys and ties that were typed. A tie joins two notes of
+  // one pitch.
   claim every at, note in notes {
     result[at].bar == note.bar
       and result[at].is_in_second_half == note.is_in_second_half
+      and result[at].opens_section == note.opens_section
       and result[at].signature == note.signature
       and every start: Size {
         (result[at].held_from == start)
@@ -115,9 +119,7 @@ pub fn engrave(notes: [Note], verdicts: [Verdict]) -> List<Printed> {
 
   printed = List.filled_by(notes.size, at => print_note(notes, at, verdicts[at]))
   prove every at in 0..notes.size {
-    every carries: Bool {
-      player.reads(printed, at, carries) == notes[at].pitch.accidental
-    }
+    player.always_reads(printed, at, notes[at].pitch.accidental)
   } by {
     // The lemma is used once for each kind of player.
     is_read_as_typed(notes, verdicts, printed, at, false)
@@ -167,7 +169,10 @@ proof fn is_read_as_typed(
   carries: Bool,
 ) {
   require is_engraving(notes, verdicts, printed) and at < notes.size
-  claim player.reads(printed, at, carries) == notes[at].pitch.accidental
+  claim every landing: Size? {
+    player.reads(printed, at, carries, landing) == notes[at].pitch.accidental
+  }
+
   decreases at
 
   player_agrees(notes, verdicts, printed, at, notes[at].pitch.step, carries)

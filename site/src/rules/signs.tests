@@ -77,3 +77,16 @@ test "without that tie, a second ending's first note is struck" {
   expect needed("fis1 | [1 fis :| [2 fis") == [0, 1, 2]
   expect needed("fis2~ fis | [1 g1 :| [2 fis") == [0, 3]
 }
+
+test "a note that's tied into a section needs its sign just if it's outside the key" {
+  expect needed("fis1~ |: fis :|") == [0, 1]
+  expect needed("fis2~ |: fis | g1 | a2 :|") == [0, 1]
+  expect needed("key: G-Dur\nfis1~ |\nkey: C-Dur\n|: fis :|") == [1]
+  expect needed("fis1~ |\nkey: G-Dur\n|: fis :|") == [0]
+  expect needed("fis4 f~ |: f2 :|") == [0, 1]
+}
+
+test "that sign holds for the rest of its bar, and for a note that's tied on from it" {
+  expect needed("fis1~ |: fis4 fis f2 :|") == [0, 1, 3]
+  expect needed("fis1~ |: fis~ | fis2 fis :|") == [0, 1, 3]
+}

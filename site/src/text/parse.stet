@@ -179,6 +179,7 @@ fn Parser.add_entry(edit self, sound: Pitch?, span: Span) {
   first_silent = part.notes.last().map(last => min(last.bar + 1, part.bars.size)) else 0
   opens_second_ending = @bar.ending == :second and @bar.entries.is_empty()
   follows = if opens_second_ending { note_before_first_ending(part.bars) } else { none }
+  opens_section = @bar.starts_repeat and @bar.entries.is_empty()
   @bar.entries.push(Entry { length: @length, note: part.notes.size })
   part.notes.push(Note {
     pitch,
@@ -186,6 +187,7 @@ fn Parser.add_entry(edit self, sound: Pitch?, span: Span) {
     bar: part.bars.size,
     signature: @bar.key.signature,
     follows,
+    opens_section,
     rest_signatures: part.bars[first_silent..].map(bar => bar.key.signature),
   })
 
@@ -235,15 +237,8 @@ fn Parser.join_to_first_half(edit self) {
   }
 }
 
-fn Parser.end_bar_at_repeat(edit self) {
-  @end_bar()
-  if @open_tie.take() is some(tie) {
-    @refuse(tie, "A tie can't cross a repeat sign. Remove the ~, or move the sign.")
-  }
-}
-
 fn Parser.start_section(edit self, span: Span) {
-  @end_bar_at_repeat()
+  @end_bar()
   if @section.opening is not none or @section.first_ending is not none {
     return @refuse(span, "A section can't be inside another. End the one before with :| first.")
   }
@@ -252,8 +247,11 @@ fn Parser.start_section(edit self, span: Span) {
   @bar.starts_repeat = true
 }
 
+const tie_at_section_end = "A tie can't cross :| or :|:, out of a section or back to its start. Remove the ~, or move the sign."
+
 fn Parser.end_section(edit self, span: Span) {
-  @end_bar_at_repeat()
+  @end_bar()
+  if @open_tie.take() is some(tie) { @refuse(tie, tie_at_section_end) }
   end = @parsed.part.bars.size
   section = replace(edit @section, Section { first_bar: end })
   (@bar.starts_repeat, @bar.ending) = (false, none)

@@ -106,8 +106,13 @@ test "each mistake in the repeats is one error, on its line, that says what to d
     ("|: c'2. |\nkey: G-Dur\n[1 d'2. :| [2 e'2. |", 3, "Move the change"),
     ("c | [1 d |\nclef: bass\ne :| [2 f", 3, "Move the change"),
     ("c | [1\ntime: 1/4\nd :| [2 e", 3, "Move the change"),
-    ("c'2.~\n|: c'2. :|", 1, "Remove the ~"),
+    ("c'2.~\n|: d'2. :|", 1, "A tie has to lead to the same note"),
+    ("cis~\n|: des :|", 1, "A tie has to lead to the same note"),
+    ("c'2.~\n|: r4 c'2 :|", 1, "A tie has to lead to the same note"),
+    ("|: c~ :|\nc", 1, "A tie can't cross :| or :|:"),
     ("c~ :|: c :|", 1, "Remove the ~"),
+    ("c~ :|\n|: c :|", 1, "Remove the ~"),
+    ("c~ |: c |\nc~ :|", 2, "Remove the ~"),
     ("|: c |\nc~ :|", 2, "Remove the ~"),
     ("c |\n[1 d~ :| [2 d", 2, "Remove the ~"),
     ("c~ |\n[1 d :| [2 c", 1, "A tie has to lead to the same note"),
@@ -115,6 +120,21 @@ test "each mistake in the repeats is one error, on its line, that says what to d
   problems = parse(source).problems
   expect problems.map(problem => (problem.span.line, problem.is_error)) == [(line, true)]
   expect problems[0].message.contains(advice)
+}
+
+test "a tie may cross |:, even in a split bar, after an ending or at a change" {
+  (music, start) = each(
+    ("e'4 f' g'~ |: g'4 a' h' | c''2. :|", 2),
+    ("c''4 h' a' | g'2~ |: g'4 | a'4 h' c'' | d''2 :|", 3),
+    ("|: c'2. | [1 d'2. :| [2 e'2.~ |: e'4 f' g' | c''2. :|", 2),
+    ("c2.~ |\nkey: F-Dur\nclef: bass\ntime: 2/4\n|: c4 d :|", 0),
+    ("c2.~ |:\nkey: F-Dur\nclef: bass\ntime: 2/4\nc4 d :|", 0),
+  )
+  parsed = parse("time: 3/4\n{music}")
+  notes = parsed.part.notes
+  expect parsed.problems.is_empty()
+  expect notes.map(note => note.starts_tie) == List.filled_by(notes.size, at => at == start)
+  expect notes[start + 1].opens_section and not notes[start + 2].opens_section
 }
 
 test "a bar has a limit" {

@@ -1,5 +1,6 @@
 // Says in words where a note is, and why it's risky or needs its sign.
 import ../rules/causes
+import ../rules/note { is_held }
 import ../rules/pitch { Accidental, Pitch }
 import ../rules/review { Decision }
 import ../rules/rhythm { Value, whole_note_ticks }
@@ -91,6 +92,9 @@ fn why_needed(parsed: Parsed, at: Size) -> Text {
       "A sign that's tied into a bar counts only for the tied note, so this {sign} has to stay."
     some(accidental) if accidental == pitch.accidental =>
       "Some players carry a sign over a repeat sign in mid-bar, so this {sign} has to stay."
+    some(misread) if is_held(notes, at) =>
+      "This note is struck after the jump back. Without its {sign} it would then be "
+        + "{misread_name(parsed, at, misread)}, so the sign has to stay."
     some(misread) => "Without its {sign} this note would be {misread_name(parsed, at, misread)}, so the sign has to stay."
   }
 }

@@ -27,6 +27,8 @@ test "a needed sign says what the note would be without it" {
   expect last_reason("fis~ | fis fis").ends_with("so this sharp has to stay.")
   expect last_reason("time: 2/4\nfis :| f")
     == "Some players carry a sign over a repeat sign in mid-bar, so this natural has to stay."
+  expect last_reason("fis~ |: fis :|")
+    == "This note is struck after the jump back. Without its sharp it would then be f, so the sign has to stay."
 }
 
 test "beats count rests, and an upbeat's are counted from the end" {
