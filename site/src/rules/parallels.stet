@@ -1,6 +1,6 @@
 // Finds the same spot in repeated passages, and the verdicts that disagree there.
 import ./music { Music }
-import ./note { Note, is_held }
+import ./note { Note, is_never_struck }
 import ./part { Entry, Part }
 import ./partition { Partition }
 import ./pitch { Pitch }
@@ -73,7 +73,7 @@ spec fn may_share_verdict(music: Music, one: Size, other: Size) -> Bool {
   if one >= notes.size or other >= notes.size { return false }
   is_safe = risks_at(music, one).is_empty()
   not needs_sign(notes, one)
-    and is_held(notes, one) == is_held(notes, other)
+    and is_never_struck(notes, one) == is_never_struck(notes, other)
     and is_safe == risks_at(music, other).is_empty()
     and (not is_safe or notes[one].pitch == notes[other].pitch)
 }
@@ -97,14 +97,14 @@ spec fn keeps_kinds_apart(
 }
 
 // A risk can come back at another pitch, but a safe note only matches an exact repeat.
-data Kind { is_held: Bool, safe_pitch: Pitch? }
+data Kind { is_never_struck: Bool, safe_pitch: Pitch? }
 
 // It's none for a note that needs its sign.
 fn kind_of(music: Music, at: Size) -> Kind? {
   notes = music.notes
   if needs_sign(notes, at) { return none }
   safe_pitch: Pitch? = if risks_at(music, at).is_empty() { notes[at].pitch } else { none }
-  Kind { is_held: is_held(notes, at), safe_pitch }
+  Kind { is_never_struck: is_never_struck(notes, at), safe_pitch }
 }
 
 // A note's place among the notes of a stretch of music, which begins at a bar line.

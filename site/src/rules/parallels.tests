@@ -1,6 +1,7 @@
 import random
 import ../dances { Dance, dance }
 import ../text/parse { parse }
+import ./note { is_held }
 import ./part { Bar }
 import ./rhythm { Length }
 
@@ -69,6 +70,11 @@ test "a held note is parallel only to held notes, whether it's risky or safe" {
   expect parallels_in("g~ g a | g g a | g~ g a", 1) == [7]
 }
 
+test "a note that's tied into a section counts as struck, whether it's risky or safe" {
+  expect parallels_in("e f g~ |: g a h | c' a gis :| g a h", 3) == [9]
+  expect parallels_in("d g~ |: g a h | c' :| e g~ | g a h | e | g a h", 2) == [12]
+}
+
 test "apart from ties, the kinds of risk may differ within a family" {
   expect parallels_in("fis | f g a | r | fis' | f g a", 1) == [5]
 }
@@ -101,7 +107,11 @@ fn are_of_one_kind(music: Music, one: Size, other: Size) -> Bool {
   is_safe = risks_at(music, one).is_empty()
   if is_safe != risks_at(music, other).is_empty() { return false }
   if is_safe and notes[one].pitch != notes[other].pitch { return false }
-  is_held(notes, one) == is_held(notes, other)
+  is_ever_struck(music, one) == is_ever_struck(music, other)
+}
+
+fn is_ever_struck(music: Music, at: Size) -> Bool {
+  music.playings_of[at].any(playing => not is_held(music.played, playing))
 }
 
 fn have_like_music(part: Part, one: Size, other: Size) -> Bool {
