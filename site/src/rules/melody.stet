@@ -1,7 +1,7 @@
 // What the music round a spot sounds like.
 import ./approach
 import ./music { Music }
-import ./note { is_held }
+import ./note { held_from }
 import ./part { Part }
 import ./pitch { Pitch }
 
@@ -11,7 +11,7 @@ pub data Tone { midi_number: Int, start: Int, end: Int }
 // The bars that lead to the note as they're played, on the later pass if each has its own risks.
 pub fn around(part: Part, music: Music, spot: Size, is_misread: Bool) -> List<Tone> {
   heard = approach.all_to(part, music, spot).last() else panic("every note is played")
-  var tones = List<Tone>(), end = 0
+  var tones = List<Tone>(), end = 0, last: Size? = none
   for visit in heard.start..heard.end {
     for entry in part.bars[music.route[visit].bar].entries {
       start = end
@@ -20,11 +20,13 @@ pub fn around(part: Part, music: Music, spot: Size, is_misread: Bool) -> List<To
       written = part.notes[at].pitch
       if is_misread and at == spot and visit == heard.visit and heard.misread is some(accidental) {
         tones.push(Tone { midi_number: Pitch { ..written, accidental }.midi_number(), start, end })
-      } else if is_held(part.notes, at) and not tones.is_empty() {
+      } else if last is not none and held_from(part.notes, at) == last {
         tones[tones.size - 1].end = end
       } else {
         tones.push(Tone { midi_number: written.midi_number(), start, end })
       }
+
+      last = at
     }
   }
 

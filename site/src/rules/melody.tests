@@ -32,3 +32,14 @@ test "in a section of one bar, just the second playing is misread" {
 test "a half tie goes on from the bar before the first ending" {
   expect heard("d' fis'~ | [1 fis' g' :| [2 fis' a'", 4) == ["62 66 69", "62 66 65 69"]
 }
+
+test "a note that's tied into a section is held the first time, and struck after the jump back" {
+  source = "e'4 f' g'~ |: g'4 a' h' | c''4 a' gis' :|"
+  expect heard(source, 4) == ["64 65 67 69 71", "64 65 67 69 71"]
+  expect heard(source, 3) == ["72 69 68 67 69 71", "72 69 68 68 69 71"]
+}
+
+test "it's struck even if the section ends on its pitch, or has no other note" {
+  expect heard("c'~ |: c' d' | dis' c' :|", 2)[0] == "63 60 60 62"
+  expect heard("time: 2/4\nc'2~ |: c'4 :| d'", 2)[0] == "60 60 62"
+}
