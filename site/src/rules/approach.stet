@@ -16,6 +16,8 @@ pub data Approach {
   misread: Accidental?,
   // The printed bars to draw, which are the note's own, the one before, and any that's jumped from.
   bars: List<Size>,
+  // The notes on which the staff shows a jump back landing, so that no tie leads into them.
+  landings: List<Size>,
 }
 
 // There's just one, unless each pass has a risk that the other lacks.
@@ -40,15 +42,32 @@ fn to_playing(part: Part, music: Music, playing: Size) -> Approach {
   jumps = risks.filter_map(risk => causes.jump(part, music, at, risk))
   far = jumps.filter(jump => jump < near).sorted()
   telling = risks.first_where(risk => causes.jump(part, music, at, risk) is not none)
-  bars = far.map(jump => music.route[jump].bar) + music.route[near..end].map(one => one.bar)
+  bars = last_of_each(
+    far.map(jump => music.route[jump].bar) + music.route[near..end].map(one => one.bar)
+  )
+
   Approach {
     start: far.first() else near,
     visit,
     end,
     risks,
     misread: (if telling is none { risks.first() } else { telling })?.misread,
-    bars: last_of_each(bars),
+    bars,
+    landings: landings(part, bars, jumps.map(jump => music.route[jump + 1].bar)),
   }
+}
+
+// A short section is drawn in printed order, and then shows its jump only as the way that a risk
+// comes. `jumped_to` has the bars that such jumps lead to.
+fn landings(part: Part, bars: [Size], jumped_to: [Size]) -> List<Size> {
+  var notes = List<Size>()
+  for place, bar in bars {
+    at = part.bars[bar].entries[0].note else continue
+    follows_later_bar = place > 0 and bars[place - 1] > bar
+    if part.notes[at].opens_section and (follows_later_bar or jumped_to.has(bar)) { notes.push(at) }
+  }
+
+  notes
 }
 
 // A short section's bar may be played twice in so few, but it's drawn once.

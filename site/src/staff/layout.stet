@@ -30,8 +30,8 @@ pub fn Score.lay_out_all(self, width: F64) -> List<System> {
 }
 
 // Lays out these bars, with a gap between any that aren't neighbors on paper. A bar that can't fit
-// makes its line wider.
-pub fn Score.lay_out(self, bars: [Size], width: F64) -> List<System> {
+// makes its line wider. No tie is drawn into the notes in `landings`.
+pub fn Score.lay_out(self, bars: [Size], width: F64, landings: [Size] = []) -> List<System> {
   slots = List.filled_by(bars.size, at => {
     Slot { index: bars[at], previous: if at > 0 { bars[at - 1] } else { Size.of(bars[0] - 1) } }
   })
@@ -49,7 +49,7 @@ pub fn Score.lay_out(self, bars: [Size], width: F64) -> List<System> {
 
     var stretch = max(1.0, (width - room.fixed - @announcement_width(slots[stop..])) / room.elastic)
     if stop == slots.size { stretch = min(stretch, most_stretch) }
-    var line = @draw_line(slots[start..stop], stretch, start == 0)
+    var line = @draw_line(slots[start..stop], stretch, start == 0, landings)
     @announce(edit line, slots[stop..])
     systems.push(line)
     start = stop
@@ -124,7 +124,13 @@ fn room_after(length: Length) -> F64 { glyphs.head_radius(length.value) + 6.0 * 
 
 fn gap_after(length: Length) -> F64 { max(11.0, 0.62 * F64(length.ticks()).pow(0.78)) }
 
-fn Score.draw_line(self, slots: [Slot], stretch: F64, is_first_line: Bool) -> System {
+fn Score.draw_line(
+  self,
+  slots: [Slot],
+  stretch: F64,
+  is_first_line: Bool,
+  landings: [Size],
+) -> System {
   var line = System {}, directions = List<F64>(), extents = List<Extent>()
   for place, slot in slots {
     (index, starts_line) = (slot.index, place == 0)
@@ -147,23 +153,29 @@ fn Score.draw_line(self, slots: [Slot], stretch: F64, is_first_line: Bool) -> Sy
     extents.push(Extent { index, left, right: line.width, is_resumed })
   }
 
-  @draw_ties(edit line, directions, extents)
+  @draw_ties(edit line, directions, extents, landings)
   repeat_signs.draw_endings(edit line, @part.bars, extents)
   line
 }
 
 // A tie that crosses from one line to the next, or a gap, is drawn in two halves.
-fn Score.draw_ties(self, edit line: System, stem_directions: [F64], extents: [Extent]) {
+fn Score.draw_ties(
+  self,
+  edit line: System,
+  stem_directions: [F64],
+  extents: [Extent],
+  landings: [Size],
+) {
   heads = copy line.heads
   for at, head in heads {
     side = -stem_directions[at]
     is_cut_off = heads.get(at - 1)?.note != Size.of(head.note - 1)
-    if has_half_tie(@printed, head.note)
-        or (is_cut_off and @printed[head.note].held_from is not none) {
+    is_held = @printed[head.note].held_from is not none and not landings.has(head.note)
+    if has_half_tie(@printed, head.note) or (is_cut_off and is_held) {
       line.mark(:tie, tie(head.left() - 13.0, head.left(), side), 0.0, head.y)
     }
 
-    if @part.notes[head.note].starts_tie {
+    if @part.notes[head.note].starts_tie and not landings.has(head.note + 1) {
       end = if heads.get(at + 1) is some(next) and next.note == head.note + 1 {
         next.left()
       } else {

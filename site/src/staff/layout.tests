@@ -1,5 +1,6 @@
 import ../composer { compose }
 import ../dances { dance }
+import ../rules/approach
 import ../rules/pitch { Accidental }
 import ../rules/review { Review }
 import ../samples
@@ -211,4 +212,52 @@ test "a tie that's cut off by a gap ends with its own bar" {
   [tied] = line.marks.filter(mark => mark.kind == :tie) else panic("there's one tie")
   [gap] = line.marks.filter(mark => mark.kind == :gap) else panic("there's one gap")
   expect tied.path == tie(line.heads[0].x + 5.0, gap.x - 1.0, 1.0)
+}
+
+test "a tie into a section runs through the repeat sign, and any new key, clef or time" {
+  line = lines_of("c'~ |\n{each("", "key: D-Dur\ntime: 1/4\nclef: alto")}\n|: c' :|")[0]
+  [tied] = line.marks.filter(mark => mark.kind == :tie) else panic("there's one tie")
+  expect tied.path == tie(line.heads[0].x + 5.0, line.heads[1].left() - 1.0, 1.0)
+}
+
+test "at a line break, it's drawn on both sides" {
+  expect lines_of("c'1~ |: c' :|", width: 150.0).map(tie_count) == [1, 1]
+}
+
+fn tie_count(line: System) -> Int { line.marks.count(mark => mark.kind == :tie) }
+
+// How many ties, or halves of one, a spot's staff has.
+fn ties_at_spot(source: Str, at: Size, width: F64 = 2000.0) -> Int {
+  Parsed { part, music, .. } = parse("time: 2/4\n{source}")
+  [shown] = approach.all_to(part, music, at) else panic("there's one staff")
+  score = Score { part, printed: Review(music).printed() }
+  score.lay_out(shown.bars, width, landings: shown.landings).sum(tie_count)
+}
+
+test "no tie leads into a note where a spot's staff shows the jump back to it" {
+  (source, at) = each(
+    ("g2~ |: g | gis :|", 1),
+    ("g2~ |: g4 f | fis2 :|", 2),
+    ("g2~ |: g4 gis :|", 1),
+    ("g4~ |: g8 gis :|", 1),
+    ("g2~ |: g4 | [1 a4 :| [2 c2", 3),
+    ("g2~ |: g4 | f2 | fis4 :|", 2),
+  )
+  expect ties_at_spot(source, at, width: each(2000.0, 100.0)) == 0
+}
+
+test "a spot's staff that doesn't show that jump has the tie" {
+  (source, at) = each(
+    ("g2~ |: g | a :|", 1),
+    ("g2~ |: g | gis :|", 0),
+    ("g2~ |: g | gis :|", 2),
+    ("g2~ |: g4 gis :| g2", 3),
+    ("g4~ |: g :| a2", 2),
+    ("g2~ |: g | [1 a :| [2 h", 3),
+  )
+  expect ties_at_spot(source, at) == 1
+}
+
+test "a tie that leads on from the landing is still drawn" {
+  expect ties_at_spot("g2~ |: g4~ g | gis2 :|", 1) == 1
 }

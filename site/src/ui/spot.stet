@@ -118,6 +118,7 @@ pub view Excerpt(at: Size, line_width: F64, ...div) {
         score={desk.score}
         label="The music at {wording.place(desk.parsed, at).lower_ascii()}"
         bars={one.bars}
+        landings={one.landings}
         line_width={line_width}
         tints={tints_around(at, one.risks)}
         current={at}

@@ -18,11 +18,12 @@ task follow_window {
 pub type Tint = open | reopened | settled | cause | clash
 
 // Draws the bars in `bars`, or all of them if it's empty. The fewer units in `line_width`, the
-// larger they look.
+// larger they look. A jump back leads to each note in `landings`, in place of any tie.
 pub view Staff(
   score: Score,
   label: Str,
   bars: List<Size> = [],
+  landings: List<Size> = [],
   line_width: F64 = 1080.0,
   tints: Map<Size, Tint> = Map(),
   current: Size? = none,
@@ -33,7 +34,7 @@ pub view Staff(
   live systems = if bars.is_empty() {
     score.lay_out_all(@width)
   } else {
-    score.lay_out(bars, @width)
+    score.lay_out(bars, @width, landings: landings)
   }
 
   <div class="staff" role="img" aria-label={label} ...>
