@@ -1,6 +1,7 @@
 // Follows a risk back through what's played before it, to explain it. A visit is named by its index
 // in the route.
 import ./music { Music }
+import ./note { is_held }
 import ./part { Part }
 import ./pitch { in_signature }
 import ./risks { Risk, risks_in_order, risks_of_playing }
@@ -24,6 +25,9 @@ pub fn origin(part: Part, music: Music, at: Size, risk: Risk) -> Size {
 pub fn jump(part: Part, music: Music, at: Size, risk: Risk) -> Size? {
   if risks_in_order(music.notes, at).has(risk) { return none }
   end = music.playings[first_playing_with(music, at, risk)].visit
+
+  // A note that's tied into a section is at risk only once the jump back has it struck.
+  if music.notes[at].opens_section and is_held(music.notes, at) { return end - 1 }
   for visit in origin(part, music, at, risk)..end {
     if music.jumps_after(visit) { return visit }
   }

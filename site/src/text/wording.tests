@@ -83,6 +83,13 @@ test "a key change names the jump that makes it, or that brings the player to th
   ]
 }
 
+test "a note that's tied into a section names the jump back to it, and no earlier one" {
+  expect explained("key: G-Dur\nf~ |\nkey: C-Dur\nf~ | [1 f :| [2 f~ |: f | g :|", 4) == [
+    "Key change after a jump. The change to C-Dur in bar 2 turned fis into f. "
+      + "The risk comes only through the jump from bar 6.",
+  ]
+}
+
 test "a key change that's there without the jump doesn't blame it" {
   source = each("c |\nkey: G-Dur\n|: g | a :| fis", "c | [1 d :|\nkey: G-Dur\n[2 g | fis")
   expect topics(parse(source), 3) == ["Key change"]
