@@ -22,6 +22,14 @@ pub fn open_part(source: Str) -> BrowserTab {
   tab
 }
 
+pub fn in_three_four(notes: Str) -> BrowserTab { open_part("time: 3/4\n{notes}") }
+
+pub fn queue(tab: BrowserTab) -> List<Text> {
+  topics = tab.texts(css(".queue small"))
+  places = tab.texts(css(".queue .place"))
+  List.filled_by(places.size, at => "{places[at]}: {topics[at]}")
+}
+
 pub fn heading(tab: BrowserTab) -> Text { tab.texts(css(".spot h2")).join("") }
 
 pub fn statuses(tab: BrowserTab) -> List<Text> { tab.texts(css(".queue .tag")) }

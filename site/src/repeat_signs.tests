@@ -1,18 +1,10 @@
 // Parts with repeat signs and endings, as the engraver sees them.
 import test_tabs { BrowserTab, css, open_tab }
-import ./helpers { click_note, heading, open_part, sign_at, statuses }
+import ./helpers { click_note, heading, in_three_four, queue, sign_at, statuses }
 
 with test_tabs
 
 const field = "The part's notes"
-
-fn in_three_four(notes: Str) -> BrowserTab { open_part("time: 3/4\n{notes}") }
-
-fn queue(tab: BrowserTab) -> List<Text> {
-  topics = tab.texts(css(".queue small"))
-  places = tab.texts(css(".queue .place"))
-  List.filled_by(places.size, at => "{places[at]}: {topics[at]}")
-}
 
 fn bar_numbers(tab: BrowserTab, staff: Str) -> Text {
   tab.texts(css("{staff} .label-bar_number")).join(" ")
