@@ -24,7 +24,7 @@ const in_review: List<Command<Action>> = [
   Command { id: :decide(:add), label: "Add a reminder", keys: verdict_key(:add) },
   Command { id: :decide(:bracket), label: "Bracket it", keys: verdict_key(:bracket) },
   Command { id: :decide(:omit), label: "Leave it out", keys: verdict_key(:omit) },
-  Command { id: :extend, label: "Extend to the ticked passages", keys: "e" },
+  Command { id: :extend, label: "Extend to the ticked parallel passages", keys: "e" },
   Command { id: :next_open, label: "Next open spot", keys: "n" },
   Command { id: :step_spot(1), label: "Next spot", keys: "j" },
   Command { id: :step_spot(-1), label: "Previous spot", keys: "k" },

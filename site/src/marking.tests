@@ -10,7 +10,9 @@ test "inconsistent choices are listed, and can be made to match" {
     tab.click(step)
   }
 
-  expect tab.is_visible("Every spot has a verdict. 1 spot is marked differently in its repeats.")
+  expect tab.is_visible(
+    "Every spot has a verdict. 1 spot is marked differently in parallel passages."
+  )
   tab.click("See the marked part")
   expect tab.texts(css(".clash h3")) == ["One spot, in bars 2 and 4"]
   expect tab.texts(css(".clash .tag")) == ["added", "bracketed"]

@@ -29,7 +29,9 @@ test "repeats that differ just in an upbeat are listed if they're marked differe
   tab = in_three_four("d''4 cis'' d'' | c''2 r4 | d''4 cis'' d'' | c''2 g'4 |")
   expect queued_bars(tab) == ["Bar 2", "Bar 4"]
   for step in ["Bracket it", "Only here", "Leave it out", "Only here"] { tab.click(step) }
-  expect tab.is_visible("Every spot has a verdict. 1 spot is marked differently in its repeats.")
+  expect tab.is_visible(
+    "Every spot has a verdict. 1 spot is marked differently in parallel passages."
+  )
   tab.click("Marked part")
   expect tab.texts(css(".clash h3")) == ["One spot, in bars 2 and 4"]
   expect tab.texts(css(".clash .tag")) == ["bracketed", "left out"]
@@ -94,7 +96,7 @@ test "two notes of one repeated bar are counted as two spots" {
   }
 
   expect tab.is_visible(
-    "Every spot has a verdict. 2 spots are marked differently in their repeats."
+    "Every spot has a verdict. 2 spots are marked differently in parallel passages."
   )
   tab.click("Marked part")
   expect tab.texts(css(".clash h3")) == ["One spot, in bars 2 and 4", "One spot, in bars 2 and 4"]
@@ -104,9 +106,9 @@ test "two notes of one repeated bar are counted as two spots" {
 
 const counts: List<Text> = [
   "",
-  " 1 spot is marked differently in its repeats.",
-  " 2 spots are marked differently in their repeats.",
-  " 3 spots are marked differently in their repeats.",
+  " 1 spot is marked differently in parallel passages.",
+  " 2 spots are marked differently in parallel passages.",
+  " 3 spots are marked differently in parallel passages.",
 ]
 
 test "each set that differs is counted and listed once, however many bars and verdicts it has" {

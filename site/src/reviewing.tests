@@ -68,7 +68,7 @@ const three_times = "fis | f g a | fis | f g a | cis | c d e"
 
 test "a verdict is offered to the repeats, and goes only to those that are ticked" {
   tab = open_part(three_times)
-  expect tab.is_visible("This passage is also in bars 4 and 6.")
+  expect tab.is_visible("There are parallel passages in bars 4 and 6.")
   tab.click("Bracket it")
   expect statuses(tab) == ["bracketed", "open", "open"] and tab.is_checked("Bar 6, transposed")
   tab.click("Bar 4")

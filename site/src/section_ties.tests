@@ -59,11 +59,14 @@ test "adding the tie keeps the verdict, and a saved file brings back both" {
   expect ties(other, ".overview") == 1
 }
 
-test "the tied note's verdict is offered to a struck one" {
+test "the tied note's verdict is offered to a struck one, as a parallel passage" {
   tab = in_three_four("{lapsing} g'4 a' h' |")
   expect queue(tab) == ["Bar 2, beat 1: Lapsed sign after a jump", "Bar 4, beat 1: Lapsed sign"]
+  expect tab.is_visible("There's a parallel passage in bar 4.")
   tab.click("Bracket it")
   expect tab.texts(css(".offer label")) == ["Bar 4"] and tab.is_checked("Bar 4")
+  expect tab.is_visible("It's bracketed here. The same in the parallel passages?")
+  expect not tab.screen().lower_ascii().contains("repeat")
 }
 
 test "the tie may end in a split bar, or begin in a second ending" {

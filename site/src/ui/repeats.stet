@@ -1,4 +1,4 @@
-// Offers a spot's verdict to the passages that repeat it.
+// Offers a spot's verdict to its parallel passages.
 import icons { Icon }
 import ../desk
 import ../text/wording
@@ -8,7 +8,9 @@ pub view Repeats(at: Size) {
   if desk.current_verdict is some(verdict) and not desk.offers.is_empty() {
     <div class="offer" role="group" aria-label="Parallel passages">
       <header class="row">
-        <h3 role="status">"It's {wording.outcome(verdict)} here. The same in the repeats?"</h3>
+        <h3 role="status">
+          "It's {wording.outcome(verdict)} here. The same in the parallel passages?"
+        </h3>
         <button class="ghost end" on.click={desk.decline_offers()}>"Only here"</button>
         <button class="primary" disabled={desk.ticked.is_empty()} on.click={desk.extend()}>
           "Extend to {desk.ticked.size.with_noun("passage", "passages")}"
@@ -20,8 +22,9 @@ pub view Repeats(at: Size) {
     </div>
   } else if not desk.repeats.is_empty() {
     <p class="muted repeats">
-      <Icon name={icons.repeat}/>
-      "This passage is also in {wording.bar_list(desk.parsed, desk.repeats)}."
+      <Icon name={icons.equal}/>
+      if desk.repeats.size == 1 { "There's a parallel passage" } else { "There are parallel passages" }
+      " in {wording.bar_list(desk.parsed, desk.repeats)}."
     </p>
   }
 }

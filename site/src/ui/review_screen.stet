@@ -47,8 +47,7 @@ view Finished() {
         "Every spot has a verdict."
       }
       if not desk.clashes.is_empty() {
-        whose = if desk.clashes.size == 1 { "its" } else { "their" }
-        " {desk.clashes.size.with_noun("spot is", "spots are")} marked differently in {whose} repeats."
+        " {desk.clashes.size.with_noun("spot is", "spots are")} marked differently in parallel passages."
       }
     </span>
     <button on.click={screens.show(:marked)}>"See the marked part"</button>
