@@ -21,7 +21,7 @@ const most_stretch = 2.2
 pub data Score { part: Part, printed: List<Printed>, spots: Set<Size> = Set() }
 
 // A bar to draw. Its clef, key and time are compared with those of the bar at `previous`.
-type Slot { index: Size, previous: Size? }
+type Slot { index: Size, previous: Size?, opens_staff: Bool }
 
 fn Slot.follows_gap(self) -> Bool { @previous is some(previous) and previous + 1 != @index }
 
@@ -33,7 +33,8 @@ pub fn Score.lay_out_all(self, width: F64) -> List<System> {
 // makes its line wider. No tie is drawn into the notes in `landings`.
 pub fn Score.lay_out(self, bars: [Size], width: F64, landings: [Size] = []) -> List<System> {
   slots = List.filled_by(bars.size, at => {
-    Slot { index: bars[at], previous: if at > 0 { bars[at - 1] } else { Size.of(bars[0] - 1) } }
+    previous: Size? = if at > 0 { bars[at - 1] } else { Size.of(bars[0] - 1) }
+    Slot { index: bars[at], previous, opens_staff: at == 0 }
   })
 
   var systems = List<System>(), start = 0
@@ -49,7 +50,7 @@ pub fn Score.lay_out(self, bars: [Size], width: F64, landings: [Size] = []) -> L
 
     var stretch = max(1.0, (width - room.fixed - @announcement_width(slots[stop..])) / room.elastic)
     if stop == slots.size { stretch = min(stretch, most_stretch) }
-    var line = @draw_line(slots[start..stop], stretch, start == 0, landings)
+    var line = @draw_line(slots[start..stop], stretch, landings)
     @announce(edit line, slots[stop..])
     systems.push(line)
     start = stop
@@ -99,7 +100,15 @@ fn draw_gap(edit line: System, slot: Slot) {
 // All that comes before a bar's first note or rest.
 fn Score.draw_opening(self, edit line: System, slot: Slot, starts_line: Bool) {
   (bar, bar_line_x) = (@part.bars[slot.index], line.width)
-  signatures.draw(edit line, @part.bars, slot.index, slot.previous, starts_line)
+  is_announced = starts_line and not slot.opens_staff
+  signatures.draw(
+    edit line,
+    @part.bars,
+    slot.index,
+    slot.previous,
+    starts_line,
+    is_announced: is_announced,
+  )
   if bar.starts_repeat {
     if line.width > bar_line_x { line.width += bar_padding }
     repeat_signs.draw_start(edit line)
@@ -124,13 +133,7 @@ fn room_after(length: Length) -> F64 { glyphs.head_radius(length.value) + 6.0 * 
 
 fn gap_after(length: Length) -> F64 { max(11.0, 0.62 * F64(length.ticks()).pow(0.78)) }
 
-fn Score.draw_line(
-  self,
-  slots: [Slot],
-  stretch: F64,
-  is_first_line: Bool,
-  landings: [Size],
-) -> System {
+fn Score.draw_line(self, slots: [Slot], stretch: F64, landings: [Size]) -> System {
   var line = System {}, directions = List<F64>(), extents = List<Extent>()
   for place, slot in slots {
     (index, starts_line) = (slot.index, place == 0)
@@ -149,7 +152,7 @@ fn Score.draw_line(
 
     if bar.ends_repeat { repeat_signs.draw_end(edit line) }
     line.mark(:bar_line, bar_line(@part.bars, index), line.width)
-    is_resumed = slot.follows_gap() or (is_first_line and starts_line)
+    is_resumed = slot.follows_gap() or slot.opens_staff
     extents.push(Extent { index, left, right: line.width, is_resumed })
   }
 

@@ -5,7 +5,7 @@ import ../rules/pitch { Accidental }
 import ../rules/review { Review }
 import ../samples
 import ../text/parse { Parsed, parse }
-import ./system { MarkKind }
+import ./system { Mark, MarkKind }
 
 fn lines_of(source: Str, width: F64 = 2000.0) -> List<System> {
   Parsed { part, music, .. } = parse(source)
@@ -87,7 +87,7 @@ test "the key is drawn on every line and at each change, and the time only at a 
   source = "key: D-Dur\ntime: 2/2\nd'1 | d' |\nkey: F-Dur\ntime: 3/4\nd'2."
   expect heights_of(source, :signature) == [-20.0, -5.0, -20.0, -5.0, 0.0]
   lines = lines_of(source, width: 180.0)
-  expect lines.map(line => line.marks.count(mark => mark.kind == :signature)) == [2, 5, 3]
+  expect lines.map(line => line.marks.count(mark => mark.kind == :signature)) == [2, 5, 1]
   meters = lines.flat_map(line => line.labels.filter(label => label.kind == :meter))
   expect meters.map(label => label.text) == ["2", "2", "3", "4", "3", "4"]
 }
@@ -95,12 +95,20 @@ test "the key is drawn on every line and at each change, and the time only at a 
 // What stands after a line's last bar line.
 fn announced(line: System) -> List<Text> {
   end = line.marks.last_where(mark => mark.kind == :bar_line)?.x else panic("a line has a bar")
-  marks = line.marks.filter(mark => mark.x > end).map(mark => {
-    sign = Accidental.all.first_where(one => mark.path == glyphs.sign(one))
-    "{sign?.word else mark.kind.name}"
-  })
-
+  marks = line.marks.filter(mark => mark.x > end).map(name_of)
   marks + line.labels.filter(label => label.x > end).map(label => label.text)
+}
+
+// The clef and the key's signs before a line's first note.
+fn opening(line: System) -> List<Text> {
+  line.marks
+    .filter(mark => mark.kind is :clef | :signature and mark.x < line.heads[0].x)
+    .map(name_of)
+}
+
+fn name_of(mark: Mark) -> Text {
+  sign = Accidental.all.first_where(one => mark.path == glyphs.sign(one))
+  "{sign?.word else mark.kind.name}"
 }
 
 test "a new clef, key or time is announced at the end of the line before, and nothing else is" {
@@ -115,7 +123,17 @@ test "a new clef, key or time is announced at the end of the line before, and no
   expect lines.map(line => announced(line).join(" ")) == [shown, "", ""]
 }
 
-test "wherever the sample's bar 17 begins a line, the line before has room to announce G major" {
+test "a line whose key was announced begins with the new signature alone" {
+  (key, shown) = each(("C-Dur", "clef"), ("G-Dur", "clef sharp"), ("F-Dur", "clef flat"))
+  lines = lines_of("key: D-Dur\nd'1 |\nkey: {key}\nd'1", width: 100.0)
+  expect announced(lines[0]).has("natural") and opening(lines[1]).join(" ") == shown
+}
+
+test "an excerpt that begins at a new key still cancels the old one" {
+  expect opening(excerpt("key: D-Dur\nd' |\nkey: G-Dur\nd'", [1])) == ["clef", "natural", "sharp"]
+}
+
+test "wherever the sample's bar 17 begins a line, just the line before cancels G minor" {
   var breaks = 0
   for width in 440..=1080 by 20 {
     lines = lines_of(samples.laendler, F64(width))
@@ -123,6 +141,7 @@ test "wherever the sample's bar 17 begins a line, the line before has room to an
     for at in 1..lines.size {
       if lines[at].labels.first()?.text != "17" { continue }
       expect announced(lines[at - 1]) == ["natural", "natural", "sharp"]
+      expect opening(lines[at]) == ["clef", "sharp"]
       breaks += 1
     }
   }

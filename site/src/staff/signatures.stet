@@ -10,8 +10,16 @@ table clef_y(clef: Clef) -> F64 {
   :tenor or :bass => -10.0
 }
 
-// Adds whatever the bar needs, after the one at `before`, to the end of the system.
-pub fn draw(edit system: System, bars: [Bar], index: Size, before: Size?, starts_line: Bool) {
+// Adds whatever the bar needs, after the one at `before`, to the end of the system. A key
+// that `is_announced` on the line before has already canceled the old one.
+pub fn draw(
+  edit system: System,
+  bars: [Bar],
+  index: Size,
+  before: Size?,
+  starts_line: Bool,
+  is_announced: Bool = false,
+) {
   (bar, previous) = (bars[index], bars[before else index])
   if starts_line or bar.clef != previous.clef {
     system.mark(:clef, glyphs.clef(bar.clef), system.width + 7.0, clef_y(bar.clef))
@@ -19,7 +27,8 @@ pub fn draw(edit system: System, bars: [Bar], index: Size, before: Size?, starts
   }
 
   if starts_line or bar.key.signature != previous.key.signature {
-    draw_key(edit system, bar.clef, previous.key.signature, bar.key.signature)
+    canceled = if is_announced { 0 } else { previous.key.signature }
+    draw_key(edit system, bar.clef, canceled, bar.key.signature)
   }
 
   if bar.meter is some(meter) and (before is none or bar.meter != previous.meter) {
