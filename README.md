@@ -92,15 +92,20 @@ Where the tickets were silent:
 ## Its rules, and what's proved
 
 The proofs begin with a list of notes, and end with the signs to print. Each note comes with its bar,
-its key, the keys of any bars of rests before it, whether it's in a second half, and, if it opens a
-second ending, the note that's played before it. The proofs' standards are `player.stet`,
-`risky.stet` and `dependence.stet` in site/src/rules, apart from the code they judge.
+its key, the keys of any bars of rests before it, whether it's in a second half, whether it opens a
+section, and, if it opens a second ending, the note that's played before it. The proofs' standards are
+`player.stet`, `risky.stet` and `dependence.stet` in site/src/rules, apart from the code they judge.
 
 **No verdict changes a note's pitch.** It's proved, for any notes and any verdicts, that a player
 who goes by the signature, ties and printed signs reads each note at its pitch, whether or not they
-carry signs on into a second half. Which notes a signature alters, and which notes count as tied, are
-proved too. That player goes by the paper, and so reads the same on both passes. That a tied note is
-always played straight after the one that it's tied from is only tested.
+carry signs on into a second half, and whether they hold a section's first note or strike it after the
+jump back. Which notes a signature alters, and which notes count as tied, are proved too. That a tied
+note is played straight after the one that it's tied from, except on that jump, is only tested.
+
+**No tie is played back through a repeat sign.** It's proved that, in the playing order that risks are
+found in, a note is held just when it follows the one that it's tied from, and never after a jump back.
+That a tie over `:|` is refused, and that one over `|:` reaches the staff and both downloads, are only
+tested.
 
 **A needed sign can't be left out.** It's proved that such a sign is printed, with no brackets, and
 that no review holds a verdict on it, even a saved one. It's also proved that a sign counts as needed
@@ -109,10 +114,10 @@ its verdict says. Which bars are split is only tested.
 
 Reading the text, drawing the staff and writing the downloads are only tested. Generated parts, with
 every accidental, key, clef and length, are typed and given verdicts. Each download is then read back,
-and has to show the same notes, signs, ties, clefs, keys and times, and the staff's layout has to
-have the same heads and signs. Generated dances do the same for repeat signs, endings, split bars and,
-in the downloads, half ties. Those readers are the tests' own: the files haven't been opened in a
-notation program, which may add signs by its own rules.
+and has to show the same notes, signs, ties, clefs, keys and times, and the staff's layout has to have
+the same heads and signs. Generated dances do the same for repeat signs, endings, split bars and, in
+the downloads, half ties and ties into sections. Those readers are the tests' own: the files haven't
+been opened in a notation program, which may add signs by its own rules.
 
 **Every risky note is queued.** Given the notes in playing order, it's proved that the page finds just
 the four risks below, on either pass, and lists each once with its likely misreading. It's proved that
@@ -136,11 +141,11 @@ and is only tested: with examples, with up to four generated changes at once in 
 have different verdicts, and with a run of lines added or removed among near twins. The generated
 edits leave out mixes that can fairly be read in two ways, which `several_edits.tests` names.
 
-**Every spot in a set is offered all the others.** It's proved that the parallels of each note in a set
-are just the rest of that set, whichever note you begin with. It's also proved that no set has a note
-that needs its sign, or mixes held notes with struck ones, risky notes with safe ones, or safe notes
-of two pitches. That the sets have just the notes that are parallel is only tested, against a plain
-model, and so is showing the parallels as offers.
+**Every spot in a set is offered all the others.** It's proved that the parallels of each note in a
+set are just the rest of that set, whichever note you begin with. It's also proved that no set has a
+note that needs its sign, or mixes notes that are always held with ones that are ever struck, risky
+notes with safe ones, or safe notes of two pitches. That the sets have just the notes that are
+parallel is only tested, against a plain model, and so is showing the parallels as offers.
 
 **Inconsistent choices are listed.** Given the sets of parallel spots, it's proved that a set is listed
 just when two of its notes have different choices, and neither is still waiting in the queue.

@@ -1,5 +1,5 @@
 // A part's notes, both as they're printed and as they're played.
-import ./note { Note, held_from }
+import ./note { Note, held_from, is_held }
 import ./part { Part }
 import ./pitch { Signature }
 import ./route { Visit }
@@ -33,6 +33,19 @@ pub type Music {
 
 pub fn Music.new(part: Part) -> Music {
   claim result.notes == part.notes
+
+  // A note is held just when it's played straight after the one that it's tied from.
+  claim every index in 1..result.played.size {
+    (before, at) = (result.playings[index - 1].note, result.playings[index].note)
+    is_held(result.played, index) == (held_from(part.notes, at) == before)
+  }
+
+  // No tie is ever played back through a repeat sign.
+  claim every index in 1..result.played.size {
+    if result.playings[index].note <= result.playings[index - 1].note {
+      not is_held(result.played, index)
+    }
+  }
 
   visits = route.through(part.bars)
   var played = List<Note>(), playings = List<Playing>(), rest_signatures = List<Signature>()

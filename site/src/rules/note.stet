@@ -31,7 +31,7 @@ pub fn Note.follows_first_half(self, earlier: Note) -> Bool {
   @is_in_second_half and @bar == earlier.bar + 1 and @signature == earlier.signature
 }
 
-// The earlier note that this one only continues, through a tie. A jump back doesn't follow that tie.
+// The earlier note that this one only continues, through a tie, when it's first played.
 pub fn held_from(notes: [Note], at: Size) -> Size? {
   require at < notes.size
 

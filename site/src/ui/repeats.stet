@@ -23,7 +23,11 @@ pub view Repeats(at: Size) {
   } else if not desk.repeats.is_empty() {
     <p class="muted repeats">
       <Icon name={icons.equal}/>
-      if desk.repeats.size == 1 { "There's a parallel passage" } else { "There are parallel passages" }
+      if desk.repeats.size == 1 {
+        "There's a parallel passage"
+      } else {
+        "There are parallel passages"
+      }
       " in {wording.bar_list(desk.parsed, desk.repeats)}."
     </p>
   }

@@ -24,7 +24,9 @@ pub view TypingGuide(naming: Naming) {
       <Tip sample="|: c' :|: d' :|">
         "Sections that are played twice. The first can do without its " <code>"|:"</code>
       </Tip>
-      <Tip sample="g'~ |: g'">"A tie into a section, held the first time and struck the second"</Tip>
+      <Tip sample="g'~ |: g'">
+        "A tie into a section, held the first time and struck the second"
+      </Tip>
       <Tip sample="[1 e' :| [2 f' |">"First and second endings, each at the start of a bar"</Tip>
       <Tip sample="time: 6/8">"The time, against which bars are checked"</Tip>
       <Tip sample="clef: bass">"Treble, alto, tenor or bass"</Tip>
