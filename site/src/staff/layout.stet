@@ -114,9 +114,9 @@ fn Score.draw_opening(self, edit line: System, slot: Slot, starts_line: Bool) {
     repeat_signs.draw_start(edit line)
   }
 
-  if bar.entries[0].note is some(at) and has_half_tie(@printed, at) {
-    line.width += half_tie_padding
-  }
+  at = bar.entries[0].note else return
+  resumes_tie = starts_line and bar.starts_repeat and @printed[at].held_from is not none
+  if has_half_tie(@printed, at) or resumes_tie { line.width += half_tie_padding }
 }
 
 fn Score.room_before(self, entry: Entry) -> F64 {

@@ -239,8 +239,11 @@ test "a tie into a section runs through the repeat sign, and any new key, clef o
   expect tied.path == tie(line.heads[0].x + 5.0, line.heads[1].left() - 1.0, 1.0)
 }
 
-test "at a line break, it's drawn on both sides" {
-  expect lines_of("c'1~ |: c' :|", width: 150.0).map(tie_count) == [1, 1]
+test "at a line break, it's drawn on both sides, and clear of the sign's dots" {
+  lines = lines_of("c'1~ |: c' :|", width: 150.0)
+  expect lines.map(tie_count) == [1, 1]
+  [sign] = lines[1].marks.filter(mark => mark.kind == :repeat_start) else panic("there's one sign")
+  expect lines[1].heads[0].left() - 13.0 > sign.x + repeat_signs.dots_width
 }
 
 fn tie_count(line: System) -> Int { line.marks.count(mark => mark.kind == :tie) }
