@@ -129,4 +129,9 @@ test "the sample's marked part announces G major at the end of the line before b
   // Two naturals and a sharp follow the last bar line.
   signature = ".mark-bar_line + .mark-signature + .mark-signature + .mark-signature:last-of-type"
   expect tab.attribute(css("{lines[next - 1]} {signature}"), "d") == glyphs.sign(:sharp)
+
+  // Bar 17's line has the clef and the sharp alone.
+  expect tab.count(css("{lines[next]} .mark-signature")) == 1
+  expect tab.attribute(css("{lines[next]} .mark-clef + .mark-signature"), "d")
+    == glyphs.sign(:sharp)
 }
