@@ -103,9 +103,9 @@ jump back. Which notes a signature alters, and which notes count as tied, are pr
 note is played straight after the one that it's tied from, except on that jump, is only tested.
 
 **No tie is played back through a repeat sign.** It's proved that, in the playing order that risks are
-found in, a note is held just when it follows the one that it's tied from, and never after a jump back.
-That a tie over `:|` is refused, and that one over `|:` reaches the staff and both downloads, are only
-tested.
+found in, a note is held just when it follows the one that it's tied from, and so never where a jump
+back lands. That a tie over `:|` is refused, and that one over `|:` reaches the staff and both
+downloads, are only tested.
 
 **A needed sign can't be left out.** It's proved that such a sign is printed, with no brackets, and
 that no review holds a verdict on it, even a saved one. It's also proved that a sign counts as needed
