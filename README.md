@@ -91,72 +91,69 @@ Where the tickets were silent:
 
 ## Its rules, and what's proved
 
-The proofs begin with a list of notes, and end with the signs to print. Each note comes with its bar,
-its key, the keys of any bars of rests before it, whether it's in a second half, whether it opens a
-section, and, if it opens a second ending, the note that's played before it. The proofs' standards are
-`player.stet`, `risky.stet` and `dependence.stet` in site/src/rules, apart from the code they judge.
+The proofs begin with a list of notes, and end with the signs to print. What they're judged against is
+in `player.stet`, `risky.stet` and `dependence.stet`, in site/src/rules. Two things that they rest on
+are only tested:
 
-**No verdict changes a note's pitch.** It's proved, for any notes and any verdicts, that a player
-who goes by the signature, ties and printed signs reads each note at its pitch, whether or not they
-carry signs on into a second half, and whether they hold a section's first note or strike it after the
-jump back. Which notes a signature alters, and which notes count as tied, are proved too. That a tied
-note is played straight after the one that it's tied from, except on that jump, is only tested.
+- **Reading the text,** which gives each note its pitch, bar, key and tie, and finds the repeat signs,
+  endings and split bars.
+- **Which tied notes count as never struck.** Such a note needs no sign, so its tie can be queued as a
+  risk, and it's parallel only to others like it. The rule on pitch doesn't rest on this.
 
-**No tie is played back through a repeat sign.** It's proved that, in the playing order that risks are
-found in, a note is held just when it follows the one that it's tied from, and so never where a jump
-back lands. That a tie over `:|` is refused, and that one over `|:` reaches the staff and both
-downloads, are only tested.
+**No verdict changes a note's pitch.** It's proved, for any notes and any verdicts, that a player who
+goes by the signature, ties and printed signs reads each note at its pitch. That's so whether or not
+they carry signs across a split bar, and whether they hold a section's first note or strike it after
+the jump back. Which notes a signature alters, and which note a tie leads to, are proved too.
 
 **A needed sign can't be left out.** It's proved that such a sign is printed, with no brackets, and
-that no review holds a verdict on it, even a saved one. It's also proved that a sign counts as needed
-only if one of those players could misread the note without it, and that every other note gets what
-its verdict says. Which bars are split is only tested.
+that no review holds a verdict on it, even a saved one. Every other note gets what its verdict says.
+It's also proved that a struck note needs its sign only if a player could misread it without one.
 
-Reading the text, drawing the staff and writing the downloads are only tested. Generated parts, with
-every accidental, key, clef and length, are typed and given verdicts. Each download is then read back,
-and has to show the same notes, signs, ties, clefs, keys and times, and the staff's layout has to have
-the same heads and signs. Generated dances do the same for repeat signs, endings, split bars and, in
-the downloads, half ties and ties into sections. Those readers are the tests' own: the files haven't
-been opened in a notation program, which may add signs by its own rules.
+**Repeats are followed as they're written.** It's proved that the playing order leaves out no bar, and
+jumps only back from a `:|` or over a first ending. That it takes every repeat, lands on the right bar
+and has the right notes in each bar is only tested, against a player who plays generated dances through.
 
-**Every risky note is queued.** Given the notes in playing order, it's proved that the page finds just
-the four risks below, on either pass, and lists each once with its likely misreading. It's proved that
-any note that's blamed was played before, and that the queue has just the notes with a risk or a
-decision, in printed order.
+**No tie is played back through a repeat sign.** It's proved that, when risks are sought, a note is
+held just when it follows the one that it's tied from, and never where a jump back lands. Refusing a
+tie over `:|` is only tested. So is the rule that a tied note always follows that one, except on the
+jump back.
 
-Of the playing order, it's proved that no bar is left out, and that it jumps only back from a `:|` or
-over a first ending. That it takes every repeat, lands on the right bar and has those bars' notes is
-only tested, against a player who plays generated dances through. So are the words, the staff and the
-tones that explain a jump.
+**Every risky note is queued.** Given the playing order, it's proved that the page finds just the four
+risks below, on either pass, and lists each once with its likely misreading. A note that needs its sign
+has no risk, and one that's being held has only its tie's. It's proved that any note that's blamed was
+played before, and that the queue has just the notes with a risk or a decision, in printed order.
 
 **An edit reopens the decisions that depended on it, and no others.** A decision depends on its
 note's pitch and length, on the kind and likely misreading of each of its risks, and on the pitch and
-length of the notes that cause them. Which pass or jump brings a risk doesn't count. It's proved, for
-a change of repeats too, that a decision is kept if none of those has changed, and is otherwise
-reopened, apart from the cases below where it's dropped. It's also proved that a new note has no
-decision, and that the editor lists just the verdicts that would be reopened.
+length of the notes that cause them. Which pass or jump brings a risk doesn't count. It's proved that a
+decision is kept if none of those has changed, and is otherwise reopened, apart from the cases below
+where it's dropped. It's also proved that a new note has no decision, and that the editor lists just
+the verdicts that would be reopened.
 
 Those proofs take as given which note was which before the edit. That's a guess from the two texts,
-and is only tested: with examples, with up to four generated changes at once in lines that repeat and
-have different verdicts, and with a run of lines added or removed among near twins. The generated
-edits leave out mixes that can fairly be read in two ways, which `several_edits.tests` names.
+and can be wrong (see Limits). It's only tested, with examples and with generated edits of music that
+repeats. Those leave out edits that can fairly be read in two ways, which `several_edits.tests` names.
 
-**Every spot in a set is offered all the others.** It's proved that the parallels of each note in a
-set are just the rest of that set, whichever note you begin with. It's also proved that no set has a
-note that needs its sign, or mixes notes that are always held with ones that are ever struck, risky
-notes with safe ones, or safe notes of two pitches. That the sets have just the notes that are
-parallel is only tested, against a plain model, and so is showing the parallels as offers.
+**A verdict is offered to every parallel passage.** Parallel notes are gathered into sets, and finding
+them is only tested, against a plain model. It's proved that each note's parallels are just the rest of
+its set. It's also proved that no set has a note that needs its sign, or mixes risky notes with safe
+ones, safe notes of two pitches, or notes that are never struck with ones that are.
 
-**Inconsistent choices are listed.** Given the sets of parallel spots, it's proved that a set is listed
-just when two of its notes have different choices, and neither is still waiting in the queue.
+**Inconsistent choices are listed.** Given those sets, it's proved that a set is listed just when two
+of its notes have different choices, and neither is still waiting in the queue.
 
 **A saved file loses neither a verdict nor typed text.** It's proved that the part, its decisions and
 any unapplied text read back from a file as they were written. Handing those to the file, and putting
 them back on the page, are only tested.
 
-What the page shows, its counts, extending a verdict, saving in the browser, undo and the controls are
-only tested. The tones to play are tested, but the sound, the printout and the shapes of the symbols
-aren't. One rule is checked whenever a part is read, and not proved: no note is played more than twice.
+**The staff and the downloads are only tested.** Generated parts and dances are given verdicts, and each
+download is read back. It has to show the same notes, signs, ties, clefs, keys, times, repeat signs and
+endings. The staff has to have the same heads and signs. The readers are the tests' own: the files
+haven't been opened in a notation program, which may add signs by its own rules.
+
+The rest of the page is only tested too: its words and counts, offering and extending a verdict, saving
+in the browser, undo, the controls and the tones to play. The sound, the printout and the shapes of the
+symbols aren't tested. That no note is played more than twice is checked whenever a part is read.
 
 ## Where the brief was silent
 
