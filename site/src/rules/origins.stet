@@ -7,6 +7,13 @@ import ./pitch { Accidental }
 
 // For each note of `after`, its index in `before`, or none if it's new.
 pub fn find(before: Part, after: Part) -> List<Size?> {
+  // Transposing notes where they stand never takes one for another.
+  claim every steps: Int {
+    if is_transposed(before, after, steps) {
+      result.size == after.notes.size and every at, was in result { was == at }
+    }
+  }
+
   var origins: List<Size?> = List.filled(after.notes.size, none)
   var start = Cut { before: 0, after: 0 }
   for end in shared_bar_lines(bars(before), bars(after)) {
@@ -21,6 +28,17 @@ pub fn find(before: Part, after: Part) -> List<Size?> {
   }
 
   origins
+}
+
+// The bars, lengths and rests are the same, and each note has either stayed or moved by `steps`.
+spec fn is_transposed(before: Part, after: Part, steps: Int) -> Bool {
+  before.bars.size == after.bars.size
+    and before.notes.size == after.notes.size
+    and every at, bar in before.bars { after.bars[at].entries == bar.entries }
+    and every at, note in before.notes {
+      after.notes[at].pitch.step == note.pitch.step
+        or after.notes[at].pitch.step == note.pitch.step + steps
+    }
 }
 
 // The bar lines that no note has crossed, up to the final one.

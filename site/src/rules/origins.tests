@@ -1,4 +1,7 @@
+import random { Rng }
+import ../text/names { Naming }
 import ../text/parse { parse }
+import ./pitch { Pitch }
 
 fn origins_of(before: Str, after: Str) -> List<Size?> {
   find(parse(before).part, parse(after).part)
@@ -131,3 +134,57 @@ test "whatever the edit, no two notes swap places or share an origin" (
 }
 
 expect origins_of("", "c") == [none] and origins_of("c", "").is_empty()
+
+// A rest has no step.
+type Place { step: Int?, length: Text }
+
+test "notes that are moved by one interval are the ones that stood in their places" (seed: u32) {
+  var rng = random.new(seed)
+  for _ in 0..20 {
+    // The music is a sequence, so a bar that's moved often equals another that was there before.
+    steps = [-7, -2, -1, 1, 4, 7][rng.below(6)]
+    motif = List.filled_by(1 + rng.below(4), _ => Place {
+      step: if rng.chance(0.85) { some(28 + rng.below(3)) } else { none },
+      length: ["4", "4", "8", "4.", "8t"][rng.below(5)],
+    })
+
+    before = List.filled_by(1 + rng.below(8), _ => moved(motif, steps * rng.below(3), () => true))
+    share = [0.0, 0.5, 1.0, 1.0][rng.below(4)]
+    after = before.map(bar => moved(bar, steps, () => rng.chance(share)))
+    found = origins_of(typed_anyhow(edit rng, before), typed_anyhow(edit rng, after))
+    count = before.sum(bar => bar.count(place => place.step is not none))
+    expect found == List.filled_by(count, at => Size.of(at))
+  }
+}
+
+fn moved(bar: [Place], steps: Int, is_chosen: fn() -> Bool) -> List<Place> {
+  bar.map(place => {
+    if is_chosen() {
+      Place { ..place, step: place.step.map(step => step + steps) }
+    } else {
+      place
+    }
+  })
+}
+
+const settings: List<Text> = ["", "key: D-Dur", "key: g-Moll", "clef: bass", "clef: alto"]
+
+// Draws the accidentals, ties, keys, clefs and line breaks anew each time.
+fn typed_anyhow(edit rng: Rng, music: [List<Place>]) -> Text {
+  var text = "", between = "", last: Pitch? = none
+  for bar in music {
+    if rng.chance(0.3) { between += "\n{settings[rng.below(settings.size)]}\n" }
+    for place in bar {
+      accidental: Accidental = if rng.chance(0.8) { :natural } else { :sharp }
+      sound = place.step.map(step => Pitch { step, accidental })
+      if sound is not none and sound == last and rng.chance(0.3) { text += "~" }
+      text += "{between} {sound.map(pitch => Naming.german.typed(pitch)) else "r"}{place.length}"
+      (between, last) = ("", sound)
+    }
+
+    between = " |"
+  }
+
+  expect not parse(text).has_errors()
+  text
+}
