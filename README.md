@@ -130,9 +130,11 @@ decision is kept if none of those has changed, and is otherwise reopened, apart 
 where it's dropped. It's also proved that a new note has no decision, and that the editor lists just
 the verdicts that would be reopened.
 
-Those proofs take as given which note was which before the edit. That's a guess from the two texts,
-and can be wrong (see Limits). It's only tested, with examples and with generated edits of music that
-repeats. Those leave out edits that can fairly be read in two ways, which `several_edits.tests` names.
+Those proofs take as given which note was which before the edit. **Transposing notes where they stand,
+by one interval, never gives a verdict to another note,** since it's proved that each is then taken for
+the one that stood in its place. After any other edit it's a guess from the two texts, and can be wrong
+(see Limits). That's only tested, with examples and with generated edits of music that repeats. Those
+leave out edits that can fairly be read in two ways, which `several_edits.tests` names.
 
 **A verdict is offered to every parallel passage.** Parallel notes are gathered into sets, and finding
 them is only tested, against a plain model. It's proved that each note's parallels are just the rest of
@@ -184,9 +186,14 @@ symbols aren't tested. That no note is played more than twice is checked wheneve
 - **An open or reopened spot is printed with no reminder.**
 - **An edit drops a verdict** if its note is deleted, now needs its sign, or has become another note
   that isn't risky. If just the risk has gone, the spot is reopened for you to confirm.
-- **An edit is taken to be the simplest one** that turns the old text into the new. Among like bars,
-  several changes can give the same text as a simpler edit, and a verdict may then go to a twin of its
-  note. That's likelier if some 500 bars are added or removed along with another change, since
+- **Transposed notes keep their places.** Suppose that the new text has the same bars, lengths and rests
+  as the old, and every note whose letter or octave has changed has moved the same number of steps in
+  the same direction. Then each note is the one that stood in its place, whatever has happened to
+  accidentals, ties, keys, clefs, line breaks, times or repeat signs. Its decision is kept, reopened or
+  dropped by the usual rules.
+- **Any other edit is taken to be the simplest one** that turns the old text into the new. Among like
+  bars, several changes can give the same text as a simpler edit, and a verdict may then go to a twin of
+  its note. That's likelier if some 500 bars are added or removed along with another change, since
   what lies between the two is then traced by its pitches alone. To be safe, apply one at a time.
 - **Changing a length** also edits the notes that take their length from it. If you delete one of two
   neighboring bars with the same notes, ties, key, clef, time and repeat signs, the first one's
@@ -206,6 +213,10 @@ symbols aren't tested. That no note is played more than twice is checked wheneve
 - **Which note was which is a guess from the two texts.** Delete the first of two identical lines,
   and the second gets the first one's verdicts in place of its own. Move a passage, and its verdicts
   are dropped. The editor counts what's dropped, and Undo brings it back.
+- **Apply a transposition by itself.** If the same edit moves a note by another interval, or changes a
+  length, a rest or a bar line, it's all a guess again, and verdicts may be dropped or go to other notes.
+  And an edit that only looks like a transposition counts as one. Drop the first bar of `c d | d e | e f`
+  and append `f g`, and the verdicts stay in their places, and don't follow their bars.
 - **An extended verdict doesn't depend on the passage that it came from,** so it stays when that
   passage is edited.
 - **Some ties are refused.** None may cross `:|` or `:|:`, so none leads out of a section, or from its

@@ -1,5 +1,6 @@
 // Works out which note of an edited part was which before, so that decisions stay with their notes.
-// It lines up the bars first, and then the notes between the bar lines that it's sure of.
+// Unless they were only transposed, it lines up the bars first, and then the notes between the bar
+// lines that it's sure of.
 import ./effort { Details, Piece, Sound }
 import ./pairing { Cut }
 import ./part { Bar, Entry, Part }
@@ -13,6 +14,8 @@ pub fn find(before: Part, after: Part) -> List<Size?> {
       result.size == after.notes.size and every at, was in result { was == at }
     }
   }
+
+  if are_in_place(before, after) { return List.filled_by(after.notes.size, at => some(at)) }
 
   var origins: List<Size?> = List.filled(after.notes.size, none)
   var start = Cut { before: 0, after: 0 }
@@ -39,6 +42,21 @@ spec fn is_transposed(before: Part, after: Part, steps: Int) -> Bool {
       after.notes[at].pitch.step == note.pitch.step
         or after.notes[at].pitch.step == note.pitch.step + steps
     }
+}
+
+// This overrules the search, to which a transposed bar may look like another that was there before.
+fn are_in_place(before: Part, after: Part) -> Bool {
+  if before.bars.size != after.bars.size or before.notes.size != after.notes.size { return false }
+  for at, bar in before.bars {
+    if after.bars[at].entries != bar.entries { return false }
+  }
+
+  moves = List.filled_by(before.notes.size, at => {
+    after.notes[at].pitch.step - before.notes[at].pitch.step
+  })
+
+  interval = moves.first_where(steps => steps != 0) else return true
+  moves.all(steps => steps == 0 or steps == interval)
 }
 
 // The bar lines that no note has crossed, up to the final one.

@@ -135,6 +135,15 @@ test "whatever the edit, no two notes swap places or share an origin" (
 
 expect origins_of("", "c") == [none] and origins_of("c", "").is_empty()
 
+test "a sequence that loses its first bar and gains a last one counts as transposed" {
+  expect origins_of("c d | d e | e f", "d e | e f | f g") == [0, 1, 2, 3, 4, 5]
+}
+
+test "it's traced as any other edit if an interval, a length, a rest or a bar line differs" {
+  after = each("f a", "f e", "f g2", "f r g", "f | g")
+  expect origins_of("c d | d e | e f", "d e | e f | {after}")[..4] == [2, 3, 4, 5]
+}
+
 // A rest has no step.
 type Place { step: Int?, length: Text }
 
