@@ -1,6 +1,6 @@
 // Saving a review to a file, and opening it again.
 import test_tabs { BrowserTab, css, open_tab }
-import ./helpers { open_part, statuses }
+import ./helpers { open_file, open_part, statuses }
 
 with test_tabs
 
@@ -12,12 +12,6 @@ fn save_and_start_anew(tab: BrowserTab) -> List<u8> {
   }
 
   tab.downloads()[0].body
-}
-
-fn open_file(tab: BrowserTab, content: [u8]) {
-  tab.add_file("kept.json", "application/json", content)
-  for step in ["Part", "Open a saved review"] { tab.click(step) }
-  tab.type("Choose a file", "kept.json")
 }
 
 test "text with a mistake comes back from the file, still unapplied" {

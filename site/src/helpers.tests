@@ -24,6 +24,12 @@ pub fn open_part(source: Str) -> BrowserTab {
 
 pub fn in_three_four(notes: Str) -> BrowserTab { open_part("time: 3/4\n{notes}") }
 
+pub fn open_file(tab: BrowserTab, content: [u8]) {
+  tab.add_file("kept.json", "application/json", content)
+  for step in ["Part", "Open a saved review"] { tab.click(step) }
+  tab.type("Choose a file", "kept.json")
+}
+
 pub fn queue(tab: BrowserTab) -> List<Text> {
   topics = tab.texts(css(".queue small"))
   places = tab.texts(css(".queue .place"))
