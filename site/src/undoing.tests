@@ -1,7 +1,11 @@
 // What Undo and Redo do to the editor's text.
+import json
+import random
 import test_tabs { BrowserTab, css, open_tab }
+import ./desk { Work }
 import ./helpers { open_file, open_part, statuses }
 import ./samples
+import ./text/review_file { ReviewFile }
 
 with test_tabs
 
@@ -45,4 +49,72 @@ test "a sample that replaced only the editor's text can be undone" {
   tab.type(field, "c'1 |")
   for step in ["Part", "Sample: Ländler", "Replace", "Undo", "Notes"] { tab.click(step) }
   expect tab.value(field) == "c'1 |" and is_unapplied(tab)
+}
+
+type Step = typing | applying | deciding | new_part | opening | opening_typed | undo | redo
+
+const likely_steps: List<Step> = Step.all + [:typing, :typing, :undo, :undo, :undo, :redo, :redo]
+
+// What a step left behind. Only one that replaced the part leaves the editor's text.
+type Left { work: Work, text: Text? }
+
+fn saved_work(tab: BrowserTab) -> Work { json.decode<Work>(tab.stored(:local, "work") else "") }
+
+test "in any session, just the steps that replace the part take the editor's text along" {
+  set_time_limit(240s)
+  var rng = random.new(each(0..4))
+  tab = open_part(own)
+  tab.click("Notes")
+  var unapplied: Text? = none, past = List<Left>(), future = List<Left>()
+  for count in 0..30 {
+    work = saved_work(tab)
+    text: Text = unapplied else work.source
+    step = likely_steps[rng.below(likely_steps.size)]
+    (fresh, other) = ("fis | f % {count}", "gis | g % {count}")
+    match step {
+      :typing => {
+        tab.type(field, fresh)
+        unapplied = fresh
+      }
+      :applying | :deciding => {
+        if step == :applying {
+          if unapplied.take() is none { continue }
+          tab.click("Apply and review")
+        } else {
+          tab.click("Review")
+          tab.press(["a", "b", "l"][count % 3])
+        }
+
+        if saved_work(tab) != work { (past, future) = (past + [Left { work, text: none }], []) }
+      }
+      :new_part | :opening | :opening_typed => {
+        unapplied = if step == :opening_typed { other } else { none }
+        if step == :new_part {
+          for label in ["Part", "New part"] { tab.click(label) }
+        } else {
+          open_file(tab, json.encode(ReviewFile { source: fresh, unapplied }))
+        }
+
+        if tab.is_visible("Replace") { tab.click("Replace") }
+        if saved_work(tab) != work or text != work.source {
+          (past, future) = (past + [Left { work, text }], [])
+        }
+      }
+      :undo | :redo => {
+        left = (if step == :undo { past.pop() } else { future.pop() }) else continue
+        here = Left { work, text: if left.text is none { none } else { some(text) } }
+        if step == :undo { future.push(here) } else { past.push(here) }
+        tab.click(if step == :undo { "Undo" } else { "Redo" })
+        expect saved_work(tab) == left.work
+        if left.text is some(typed) {
+          unapplied = if typed == left.work.source { none } else { some(typed) }
+        }
+      }
+    }
+
+    if not tab.is_visible(field) { tab.click("Notes") }
+    expect tab.value(field) == (unapplied else saved_work(tab).source)
+    expect tab.is_disabled("Undo") == past.is_empty()
+    expect tab.is_disabled("Redo") == future.is_empty()
+  }
 }
