@@ -202,8 +202,10 @@ symbols aren't tested. That no note is played more than twice is checked wheneve
   key, clef and time change only at bar lines, and tied notes are spelled alike. A bar of the wrong
   length is only a warning.
 - **A saved file also holds any text that hasn't been applied,** mistakes and all. Opening it restores
-  the review, and shows the Notes screen with that text, still unapplied. Undo then brings back the
-  part that was replaced, but leaves the editor's text as it is.
+  the review, and shows the Notes screen with that text, still unapplied.
+- **Undoing New part, a sample or an opened file** brings back the part, its verdicts and the editor's
+  text as they were just before, even if only the text was replaced. Redo brings back the other part,
+  with the editor's text as it was at the Undo. Undoing anything else leaves unapplied text alone.
 - **Tabs share one part.** A tab that has missed another's save refuses its next change, says so, and
   shows the newer work. If there's no room to save an applied edit, it comes back as a draft after a
   reload.
@@ -222,6 +224,8 @@ symbols aren't tested. That no note is played more than twice is checked wheneve
 - **Some ties are refused.** None may cross `:|` or `:|:`, so none leads out of a section, or from its
   end back to its start. A tie can't lead into a second ending unless it also leads into the first.
 - **A section is played just twice.** There are no third passes or endings, da capo or segno.
+- **Undo goes back 200 steps,** and forgets them at a reload or when another tab changes the part. A
+  verdict or an applied edit after an Undo leaves nothing to redo.
 - **A crash of the browser may lose the last minute** of your work.
 
 ## The code

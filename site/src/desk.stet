@@ -3,6 +3,7 @@ import json { Json }
 import storage
 import extra/undo
 import widgets/toasts
+import ./draft
 import ./rules/parallels
 import ./rules/review { Decision, Review }
 import ./rules/signs { Verdict, needs_sign }
@@ -14,8 +15,12 @@ import ./text/parse { parse }
 pub data Work { source: Text, decisions: List<Decision> = [] }
 Work is Json
 
-// Undo also goes back to the note that was shown.
-data Snapshot { work: Work, current: Size? }
+// Undo also goes back to the note that was shown. It goes back to the editor's text only if it
+// comes to another part.
+data Snapshot { work: Work, current: Size?, text: Text, part_number: Int }
+
+// This goes up whenever the part is replaced, even by one with the same notes.
+var part_number = 0
 
 var history = undo.History<Snapshot>.new(max_steps: 200)
 pub live can_undo = @history.can_undo()
@@ -130,15 +135,25 @@ pub fn record(notes: [Size], decision: Decision) -> ignorable Bool {
   replace_work(Work { source: @source, decisions: changed.decisions }, @current)
 }
 
-// Every change goes through here. `at` is the note to show afterward. Returns false, and changes
-// nothing, if this tab was out of date.
+// Every change to this part goes through here. `at` is the note to show afterward. Returns false,
+// and changes nothing, if this tab was out of date.
 pub fn replace_work(work: Work, at: Size?) -> Bool {
   if not is_up_to_date() { return false }
-  if work != @saved.value {
-    @history.record(Snapshot { work: @saved.value, current: @current })
+  if work != @saved.value { @history.record(take_snapshot()) }
+  show(Snapshot { ..take_snapshot(), work, current: at })
+  true
+}
+
+// Likewise, but it starts on another part, with `text` in the editor.
+pub fn replace_part(work: Work, text: Str) -> Bool {
+  if not draft.is_up_to_date() or not is_up_to_date() { return false }
+  var number = @part_number
+  if work != @saved.value or text != draft.text {
+    @history.record(take_snapshot())
+    number += 1
   }
 
-  show(Snapshot { work, current: at })
+  show(Snapshot { work, current: none, text, part_number: number })
   true
 }
 
@@ -157,17 +172,30 @@ pub fn warn_of_other_tab() {
   toasts.show(message, kind: :warning)
 }
 
+fn take_snapshot() -> Snapshot {
+  Snapshot { work: @saved.value, current: @current, text: draft.text, part_number: @part_number }
+}
+
 fn show(snapshot: Snapshot) {
   pick(snapshot.current)
   @saved.set(snapshot.work)
+  if snapshot.part_number != @part_number { draft.set(snapshot.text) }
+  @part_number = snapshot.part_number
+}
+
+// Another part's text mustn't be saved over a draft that this tab has missed.
+fn can_show(snapshot: Snapshot) -> Bool {
+  snapshot.part_number == @part_number or draft.is_up_to_date()
 }
 
 pub fn undo_step() {
-  var snapshot = Snapshot { work: @saved.value, current: @current }
-  if is_up_to_date() and @history.undo(edit snapshot) { show(snapshot) }
+  var snapshot = take_snapshot()
+  if not is_up_to_date() or not @history.undo(edit snapshot) { return }
+  if can_show(snapshot) { show(snapshot) } else { @history.redo(edit snapshot) }
 }
 
 pub fn redo_step() {
-  var snapshot = Snapshot { work: @saved.value, current: @current }
-  if is_up_to_date() and @history.redo(edit snapshot) { show(snapshot) }
+  var snapshot = take_snapshot()
+  if not is_up_to_date() or not @history.redo(edit snapshot) { return }
+  if can_show(snapshot) { show(snapshot) } else { @history.undo(edit snapshot) }
 }

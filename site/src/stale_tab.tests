@@ -1,6 +1,7 @@
 // A tab that's frozen, or in the back/forward cache, doesn't hear what other tabs save.
 import test_tabs { BrowserTab }
 import ./helpers { open_part, statuses }
+import ./samples
 
 with test_tabs
 
@@ -70,5 +71,23 @@ test "nothing in the editor erases a draft that the tab has missed" {
 
   expect tab.stored(:local, "draft") == newer_draft and tab.is_visible(warning)
   tab.click("Notes")
+  expect tab.value(field) == "c d e"
+}
+
+test "nor does undoing or redoing a new part, which can be tried again" {
+  set_time_limit(120s)
+  (step, back) = each(("Undo", "Redo"), ("Redo", "Undo"))
+  tab = with_draft()
+  for label in ["Part", "New part", "Replace"] { tab.click(label) }
+  if step == "Redo" { tab.click("Undo") }
+  work = tab.stored(:local, "work")
+  tab.store(:local, "draft", newer_draft, is_heard: false)
+  tab.click(step)
+  expect tab.stored(:local, "draft") == newer_draft and tab.is_visible(warning)
+  expect tab.stored(:local, "work") == work and tab.is_disabled(back)
+
+  tab.click(step)
+  expect tab.value(field) == (if step == "Undo" { "fis | f g" } else { samples.blank })
+  tab.click(back)
   expect tab.value(field) == "c d e"
 }

@@ -75,8 +75,7 @@ action begin(work: Work, screen: Screen, unapplied: Text? = none) {
   question = "Replace “{desk.part.title}”?"
   if has_own_work() and not await dialog.confirm(question, detail, accept: "Replace") { return }
 
-  if not draft.is_up_to_date() or not desk.replace_work(work, none) { return }
-  draft.set(unapplied else work.source)
+  if not desk.replace_part(work, unapplied else work.source) { return }
   screens.show(if draft.is_changed { :notes } else { screen })
 }
 
