@@ -1,0 +1,25 @@
+// Where triplets begin and end, on the staff and in both downloads.
+import test_tabs { css }
+import ./helpers { open_part }
+
+test "the staff and each download have the same number of triplets" with test_tabs {
+  (time, notes, count) = each(
+    ("2/4", "c''8.t h'16t c''8t g'4", 1),
+    ("2/4", "c''8t d''16t e''16t f''8t g'4", 1),
+    ("2/4", "r8t d''16t e''16t f''8t g'4", 1),
+    ("2/4", "c''4.t d''8t e''4t", 1),
+    ("2/4", "c''4t d'' e''", 1),
+    ("2/4", "c''16t d'' e'' f'' e'' d'' g'4", 2),
+    ("2/4", "c''4t d''8t c''4t d''8t", 2),
+    ("3/4", "c''8t d'' e'' f'' e'' d'' c'' h' a'", 3),
+    ("6/8", "c''8t d''16t c''8t d''16t e''8 g'4.", 2),
+  )
+  tab = open_part("time: {time}\n{notes} |")
+  for step in ["Marked part", "LilyPond", "MusicXML"] { tab.click(step) }
+  (lilypond, xml) = (tab.downloads()[0].text(), tab.downloads()[1].text())
+  expect tab.count(css(".sheet .label-triplet")) == count
+  expect occurrences(lilypond, `\tuplet 3/2 {`) == count
+  expect ["start", "stop"].all(end => occurrences(xml, "<tuplet type=\"{end}\"") == count)
+}
+
+fn occurrences(text: Str, piece: Str) -> Int { text.split_text(piece).list().size - 1 }
