@@ -17,6 +17,8 @@ pub data Symbol {
   has_half_tie: Bool = false,
   sign: Accidental? = none,
   is_bracketed: Bool = false,
+  starts_triplet: Bool = false,
+  ends_triplet: Bool = false,
 }
 
 pub data Measure {
@@ -40,6 +42,7 @@ const decisions: List<Decision> = [
 pub fn compose(seed: u32) -> Piece {
   var rng = random.new(seed)
   var measures = random_measures(edit rng)
+  for index in 0..measures.size { mark_triplets(edit measures[index], may_be_upbeat: index == 0) }
   parsed = parse(typed(measures, pick(edit rng, Naming.all)))
   expect not parsed.has_errors()
   notes = parsed.part.notes
@@ -98,8 +101,11 @@ fn random_measures(edit rng: Rng) -> List<Measure> {
   for bars_left in reverse 0..8 {
     change_settings(edit rng, edit measure)
     measure.symbols = []
-    for _ in 0..=rng.below(5) {
-      var symbol = Symbol { pitch: held, length: random_length(edit rng) }
+    is_full_of_triplets = rng.chance(0.3)
+    for _ in 0..=rng.below(if is_full_of_triplets { 12 } else { 5 }) {
+      is_in_run = is_full_of_triplets and rng.chance(0.9)
+      length = if is_in_run { pick(edit rng, common_triplets) } else { random_length(edit rng) }
+      var symbol = Symbol { pitch: held, length }
       if held is none and rng.chance(0.85) { symbol.pitch = pick(edit rng, pitches) }
       symbol.starts_tie = symbol.pitch is not none and bars_left > 0 and rng.chance(0.25)
       held = if symbol.starts_tie { symbol.pitch } else { none }
@@ -125,6 +131,35 @@ fn change_settings(edit rng: Rng, edit measure: Measure) {
 fn random_length(edit rng: Rng) -> Length {
   if rng.chance(0.5) { return Length {} }
   Length { value: pick(edit rng, Value.all), dots: rng.below(3), is_triplet: rng.chance(0.4) }
+}
+
+const common_triplets: List<Length> = [
+  Length { value: :quarter, is_triplet: true },
+  Length { value: :eighth, dots: 1, is_triplet: true },
+  Length { value: :eighth, is_triplet: true },
+  Length { value: :eighth, is_triplet: true },
+  Length { value: :sixteenth, is_triplet: true },
+  Length { value: :sixteenth, is_triplet: true },
+]
+
+// A plain model of README.md's rule, which mustn't share code with the page.
+fn mark_triplets(edit measure: Measure, may_be_upbeat: Bool) {
+  beats_in_whole = F64(max(4, measure.meter?.unit.number else 4))
+  full = measure.meter.map(meter => F64(meter.beats) / F64(meter.unit.number)) else 0.0
+  missing = max(0.0, full - measure.symbols.sum(symbol => symbol.wholes()))
+  var wholes = if may_be_upbeat { missing } else { 0.0 }, so_far = List<Length>()
+  for at in 0..measure.symbols.size {
+    is_last = measure.symbols.get(at + 1)?.length.is_triplet != true
+    edit symbol = measure.symbols[at]
+    wholes += symbol.wholes()
+    if not symbol.length.is_triplet { continue }
+    so_far.push(symbol.length)
+    is_third_alike = so_far == [symbol.length, symbol.length, symbol.length]
+    is_on_beat = is_close(wholes * beats_in_whole, (wholes * beats_in_whole).round())
+    symbol.starts_triplet = so_far.size == 1
+    symbol.ends_triplet = is_third_alike or (is_on_beat and not symbol.starts_triplet) or is_last
+    if symbol.ends_triplet { so_far.clear() }
+  }
 }
 
 fn typed(measures: [Measure], naming: Naming) -> Text {

@@ -76,6 +76,22 @@ test "each triplet gets one number" {
   expect labels.count(label => label.kind == :triplet) == 2
 }
 
+test "each triplet of a marked part has one 3, midway between its ends" (seed: u32) {
+  piece = compose(seed)
+  [line] = Score { part: piece.part, printed: piece.printed }.lay_out_all(100000.0)
+    else panic("there's one line")
+  rests = line.marks.filter(mark => mark.kind == :rest)
+  var places = line.heads.map(head => head.x) + rests.map(rest => rest.x)
+  places.sort_with((one, other) => one < other)
+  var middles = List<F64>(), start = 0
+  for at, symbol in piece.measures.flat_map(measure => measure.symbols) {
+    if symbol.starts_triplet { start = at }
+    if symbol.ends_triplet { middles.push((places[start] + places[at]) / 2.0) }
+  }
+
+  expect line.labels.filter(label => label.kind == :triplet).map(label => label.x) == middles
+}
+
 test "a tie is drawn on both sides of a line break" {
   expect count_of("c'1~ | c'", :tie) == 1
   expect lines_of("c'1~ | c'", width: 150.0)

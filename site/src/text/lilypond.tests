@@ -6,7 +6,7 @@ import ../rules/review { Review }
 import ../rules/rhythm { Length, Meter, Value }
 import ./parse { parse }
 
-test "every note, sign, tie, clef, key and time reads back" (seed: u32) {
+test "every note, sign, tie, triplet, clef, key and time reads back" (seed: u32) {
   piece = compose(seed)
   expect read_measures(write(piece.part, piece.printed)) == piece.measures
 }
@@ -140,9 +140,11 @@ fn read_bar(words: [Str]) -> List<Symbol> {
       `}` => {
         expect is_triplet
         is_triplet = false
+        symbols[symbols.size - 1].ends_triplet = true
       }
       else => {
-        symbol = read_symbol(word, is_triplet)
+        var symbol = read_symbol(word, is_triplet)
+        symbol.starts_triplet = words[..at].ends_with([`{`])
         is_omitted = words[..at].ends_with([`\once`, `\omit`, "Accidental"])
         expect is_omitted == (symbol.has_half_tie and symbol.sign is none)
         symbols.push(symbol)

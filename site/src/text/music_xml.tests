@@ -6,7 +6,7 @@ import ../rules/review { Review }
 import ../rules/rhythm { Length, Meter }
 import ./parse { parse }
 
-test "every note, sign, tie, clef, key and time reads back" (seed: u32) {
+test "every note, sign, tie, triplet, clef, key and time reads back" (seed: u32) {
   piece = compose(seed)
   expect read_measures(document(write(piece.part, piece.printed))) == piece.measures
 }
@@ -151,6 +151,10 @@ fn read_note(note: Element, is_held: Bool, opens_second_ending: Bool) -> Symbol 
     expect ratio.number_of("actual-notes") == 3 and ratio.number_of("normal-notes") == 2
     symbol.length.is_triplet = true
   }
+
+  ends = note.all("notations").flat_map(one => one.all("tuplet")).map(end => end.attributes)
+  (symbol.starts_triplet, symbol.ends_triplet) = (ends.has(`type="start"`), ends.has(`type="stop"`))
+  expect ends.size < 2 or ends == [`type="start"`, `type="stop"`]
 
   // One element makes a tie sound, and another draws it.
   ties = note.all("tie").map(tie => tie.attributes)
