@@ -148,10 +148,13 @@ of its notes have different choices, and neither is still waiting in the queue.
 any unapplied text read back from a file as they were written. Handing those to the file, and putting
 them back on the page, are only tested.
 
+**Every triplet note is in just one triplet,** and no plain note is in any. That's proved of the list
+that the staff and both downloads share. Where each triplet ends is only tested, against a plain model.
+
 **The staff and the downloads are only tested.** Generated parts and dances are given verdicts, and each
-download is read back. It has to show the same notes, signs, ties, clefs, keys, times, repeat signs and
-endings. The staff has to have the same heads and signs. The readers are the tests' own: the files
-haven't been opened in a notation program, which may add signs by its own rules.
+download is read back. It has to show the same notes, signs, ties, triplets, clefs, keys, times, repeat
+signs and endings. The staff has to have the same heads, signs and triplets. The readers are the tests'
+own: the files haven't been opened in a notation program, which may add signs by its own rules.
 
 The rest of the page is only tested too: its words and counts, offering and extending a verdict, saving
 in the browser, undo, the controls and the tones to play. The sound, the printout and the shapes of the
@@ -201,6 +204,11 @@ symbols aren't tested. That no note is played more than twice is checked wheneve
 - **A part is one voice,** with no chords or grace notes, and at most 64 notes and rests to a bar. The
   key, clef and time change only at bar lines, and tied notes are spelled alike. A bar of the wrong
   length is only a warning.
+- **A triplet ends at the earliest of these:** its third note, if all three have the same length; a note,
+  other than its first, that ends on a beat; and the last note before a plain length or the bar's end.
+  Rests count as notes. A beat here is a quarter, or the time's unit if that's shorter. Beats count from
+  the bar line, but back from the end of the part's upbeat, and on through halves that share a number.
+  The staff has one 3 for each triplet, and both downloads mark where it begins and ends.
 - **A saved file also holds any text that hasn't been applied,** mistakes and all. Opening it restores
   the review, and shows the Notes screen with that text, still unapplied.
 - **Undoing New part, a sample or an opened file** brings back the part, its verdicts and the editor's
@@ -221,6 +229,9 @@ symbols aren't tested. That no note is played more than twice is checked wheneve
   and append `f g`, and the verdicts stay in their places, and don't follow their bars.
 - **An extended verdict doesn't depend on the passage that it came from,** so it stays when that
   passage is edited.
+- **The typing doesn't show where a triplet ends,** so the rule can't be overruled. It divides
+  `c4t d8t c4t d8t` in two even if one triplet was meant, and may misjudge one of mixed lengths that
+  begins or ends off the beat. No triplet crosses a bar line.
 - **Some ties are refused.** None may cross `:|` or `:|:`, so none leads out of a section, or from its
   end back to its start. A tie can't lead into a second ending unless it also leads into the first.
 - **A section is played just twice.** There are no third passes or endings, da capo or segno.

@@ -42,7 +42,10 @@ const decisions: List<Decision> = [
 pub fn compose(seed: u32) -> Piece {
   var rng = random.new(seed)
   var measures = random_measures(edit rng)
-  for index in 0..measures.size { mark_triplets(edit measures[index], may_be_upbeat: index == 0) }
+  for index in 0..measures.size {
+    mark_triplets(edit measures[index], may_be_upbeat: index == 0)
+  }
+
   parsed = parse(typed(measures, pick(edit rng, Naming.all)))
   expect not parsed.has_errors()
   notes = parsed.part.notes

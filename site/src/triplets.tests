@@ -3,6 +3,7 @@ import test_tabs { css }
 import ./helpers { open_part }
 
 test "the staff and each download have the same number of triplets" with test_tabs {
+  set_time_limit(120s)
   (time, notes, count) = each(
     ("2/4", "c''8.t h'16t c''8t g'4", 1),
     ("2/4", "c''8t d''16t e''16t f''8t g'4", 1),

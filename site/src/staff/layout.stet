@@ -2,6 +2,7 @@
 import ../rules/part { Bar, Entry, Part }
 import ../rules/rhythm { Length }
 import ../rules/signs { Printed, has_half_tie }
+import ../rules/triplets
 import ./glyphs
 import ./pen { disc, slab, stroke, upright }
 import ./repeat_signs { Extent }
@@ -146,7 +147,7 @@ fn Score.draw_line(self, slots: [Slot], stretch: F64, landings: [Size]) -> Syste
     @draw_opening(edit line, slot, starts_line)
     left = if starts_line { line.width } else { bar_line_x }
     placed = @draw_entries(edit line, index, stretch)
-    for at, direction in stems.draw(edit line, bar, placed) {
+    for at, direction in stems.draw(edit line, bar, placed, triplets.in_bar(@part, index)) {
       if not placed[at].is_rest { directions.push(direction) }
     }
 

@@ -1,6 +1,7 @@
 // A bar's stems, with their flags, beams and triplet numbers.
 import ../rules/part { Bar }
 import ../rules/rhythm { Length, whole_note_ticks }
+import ../rules/triplets { Triplet }
 import ./pen { slab, stroke, upright }
 import ./system { System }
 
@@ -16,7 +17,7 @@ fn Placed.flags(self) -> Int {
 }
 
 // Returns which way each entry's stem points: -1 for up, and 1 for down.
-pub fn draw(edit system: System, bar: Bar, entries: [Placed]) -> List<F64> {
+pub fn draw(edit system: System, bar: Bar, entries: [Placed], triplets: [Triplet]) -> List<F64> {
   beat = beam_span(bar)
   var directions = List<F64>(), start = 0
   for end in 1..=entries.size {
@@ -28,7 +29,10 @@ pub fn draw(edit system: System, bar: Bar, entries: [Placed]) -> List<F64> {
     start = end
   }
 
-  draw_triplets(edit system, entries, directions)
+  for triplet in triplets {
+    draw_number(edit system, entries[triplet.first..=triplet.last], -directions[triplet.first])
+  }
+
   directions
 }
 
@@ -96,20 +100,9 @@ fn flag(direction: F64) -> Text {
   stroke(curve.map(((x, y, width)) => (x, -direction * y, width)))
 }
 
-// A triplet ends when its ticks add up to an ordinary length. Its number goes opposite the stems.
-fn draw_triplets(edit system: System, entries: [Placed], directions: [F64]) {
-  var start = 0
-  for at, entry in entries {
-    group = entries[start..=at]
-    goes_on = entries.get(at + 1) is some(next) and next.length.is_triplet
-    if entry.length.is_triplet {
-      if goes_on and group.sum(member => member.length.ticks()) % 3 != 0 { continue }
-      side = -directions[start]
-      y = side * (max(group.map(member => side * member.y).max() else 0.0, 15.0) + 16.0)
-      system.label(:triplet, "3", (group[0].x + entry.x) / 2.0, y + 4.0)
-      system.reach(y, 10.0)
-    }
-
-    start = at + 1
-  }
+// A triplet's number goes on the side that's opposite its first stem.
+fn draw_number(edit system: System, group: [Placed], side: F64) {
+  y = side * (max(group.map(member => side * member.y).max() else 0.0, 15.0) + 16.0)
+  system.label(:triplet, "3", (group[0].x + group[group.size - 1].x) / 2.0, y + 4.0)
+  system.reach(y, 10.0)
 }

@@ -2,6 +2,7 @@
 import ../rules/part { Bar, Entry, Part }
 import ../rules/rhythm { whole_note_ticks }
 import ../rules/signs { Printed, has_half_tie }
+import ../rules/triplets
 import ./names { Naming }
 
 pub fn write(part: Part, printed: [Printed]) -> Text {
@@ -26,7 +27,7 @@ pub fn write(part: Part, printed: [Printed]) -> Text {
 fn bar_lines(part: Part, printed: [Printed], index: Size) -> List<Text> {
   bar = part.bars[index]
   var lines = openings(part.bars, index) + settings(part.bars, index)
-  lines.push(bar_text(part, printed, bar) + (if runs_on(part.bars, index) { "" } else { " |" }))
+  lines.push(bar_text(part, printed, index) + (if runs_on(part.bars, index) { "" } else { " |" }))
   if bar.ends_repeat { lines.push(`}`) }
   if bar.ending == :second { lines += [`}`, `}`] }
   lines
@@ -73,18 +74,13 @@ fn settings(bars: [Bar], index: Size) -> List<Text> {
   found
 }
 
-fn bar_text(part: Part, printed: [Printed], bar: Bar) -> Text {
-  var words = List<Text>(), is_in_triplets = false
-  for entry in bar.entries {
-    if entry.length.is_triplet != is_in_triplets {
-      is_in_triplets = entry.length.is_triplet
-      words.push(if is_in_triplets { `\tuplet 3/2 {` } else { `}` })
-    }
-
-    words.push(entry_text(part, printed, entry))
+fn bar_text(part: Part, printed: [Printed], index: Size) -> Text {
+  var words = part.bars[index].entries.map(entry => entry_text(part, printed, entry))
+  for triplet in triplets.in_bar(part, index) {
+    words[triplet.first] = `\tuplet 3/2 { ` + words[triplet.first]
+    words[triplet.last] += ` }`
   }
 
-  if is_in_triplets { words.push(`}`) }
   words.join(" ")
 }
 

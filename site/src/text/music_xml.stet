@@ -3,6 +3,7 @@ import ../rules/part { Bar, Clef, Entry, Part }
 import ../rules/pitch { Accidental, Pitch }
 import ../rules/rhythm { Value, whole_note_ticks }
 import ../rules/signs { Printed }
+import ../rules/triplets
 
 pub fn write(part: Part, printed: [Printed]) -> Text {
   var lines: List<Text> = [
@@ -19,10 +20,7 @@ pub fn write(part: Part, printed: [Printed]) -> Text {
     lines += bar_line("left", opening_signs(bar, part.bars.get(index - 1)))
     changes = attributes(bar, part.bars.get(index - 1))
     if not changes.is_empty() { lines.push("  <attributes>{changes}</attributes>") }
-    for entry in bar.entries {
-      lines.push("  <note>{note_body(part, printed, entry)}</note>")
-    }
-
+    lines += notes(part, printed, index)
     lines += bar_line("right", closing_signs(bar))
     lines.push("</measure>")
   }
@@ -86,6 +84,16 @@ fn attributes(bar: Bar, previous: read Bar?) -> Text {
   }
 
   xml + only_if(previous?.clef != bar.clef, "<clef>{clef_body(bar.clef)}</clef>")
+}
+
+fn notes(part: Part, printed: [Printed], index: Size) -> List<Text> {
+  var bodies = part.bars[index].entries.map(entry => note_body(part, printed, entry))
+  for triplet in triplets.in_bar(part, index) {
+    bodies[triplet.first] += `<notations><tuplet type="start"/></notations>`
+    bodies[triplet.last] += `<notations><tuplet type="stop"/></notations>`
+  }
+
+  bodies.map(body => "  <note>{body}</note>")
 }
 
 // The format fixes the order of these elements.
