@@ -262,6 +262,39 @@ test "at a line break, it's drawn on both sides, and clear of the sign's dots" {
   expect lines[1].heads[0].left() - 13.0 > sign.x + repeat_signs.dots_width
 }
 
+// The middles of a tie's two ends. Its outline runs out along one edge, and back along the other.
+fn tips(mark: Mark) -> List<(F64, F64)> {
+  numbers = mark.path[1..mark.path.size - 1].words().list().filter_map(word => word.to_float())
+  points = numbers.chunks(2).map(pair => (mark.x + pair[0], mark.y + pair[1]))
+  [0, points.size / 2 - 1].map(at => {
+    (one, other) = (points[at], points[points.size - 1 - at])
+    ((one.0 + other.0) / 2.0, (one.1 + other.1) / 2.0)
+  })
+}
+
+// A tip lies just above or below the head, and beside it or its sign.
+fn touches(tip: (F64, F64), x: F64, head: Head) -> Bool {
+  (tip.0 - x).abs() < 2.0 and 5.0 < (tip.1 - head.y).abs() < 7.0
+}
+
+// The notes that a tie leaves, and the ones that a tie arrives at.
+fn tied_notes(line: System) -> (List<Size>, List<Size>) {
+  ties = line.marks.filter(mark => mark.kind == :tie).map(tips)
+  left = line.heads.filter(head => ties.any(ends => touches(ends[0], head.x + 5.0, head)))
+  reached = line.heads.filter(head => ties.any(ends => touches(ends[1], head.left(), head)))
+  (left.map(head => head.note), reached.map(head => head.note))
+}
+
+test "a tie across a change of clef reaches both notes" {
+  (music, heights) = each(
+    ("clef: bass\ng4 a c'~ |\nclef: treble\n|: c'4 d' e' | f'2. :|", (-30.0, 30.0)),
+    ("e'4 d' c'~ |\nclef: bass\nc'4 h a |", (30.0, -30.0)),
+  )
+  line = lines_of("time: 3/4\n{music}")[0]
+  expect (line.heads[2].y, line.heads[3].y) == heights
+  expect tied_notes(line) == ([2], [3])
+}
+
 fn tie_count(line: System) -> Int { line.marks.count(mark => mark.kind == :tie) }
 
 // How many ties, or halves of one, a spot's staff has.
