@@ -1,4 +1,4 @@
-import ../composer { compose }
+import ../composer { compose, compose_dance }
 import ../dances { dance }
 import ../rules/approach
 import ../rules/pitch { Accidental }
@@ -293,6 +293,23 @@ test "a tie across a change of clef reaches both notes" {
   line = lines_of("time: 3/4\n{music}")[0]
   expect (line.heads[2].y, line.heads[3].y) == heights
   expect tied_notes(line) == ([2], [3])
+}
+
+test "ties reach just the notes that they join, wherever a staff begins and breaks" (seed: u32) {
+  for piece in [compose(seed), compose_dance(seed)] {
+    score = Score { part: piece.part, printed: piece.printed }
+    all: List<Size> = List.filled_by(piece.part.bars.size, index => index)
+    for (bars, width) in [(all, 100.0), (all, 600.0), (all, 9000.0), (all[1..3].list(), 600.0)] {
+      for line in score.lay_out(bars, width) {
+        notes = line.heads.map(head => head.note)
+        expect tied_notes(line)
+          == (
+            notes.filter(at => piece.part.notes[at].starts_tie),
+            notes.filter(at => piece.printed[at].held_from is not none),
+          )
+      }
+    }
+  }
 }
 
 fn tie_count(line: System) -> Int { line.marks.count(mark => mark.kind == :tie) }
