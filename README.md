@@ -153,8 +153,9 @@ that the staff and both downloads share. Where each triplet ends is only tested,
 
 **The staff and the downloads are only tested.** Generated parts and dances are given verdicts, and each
 download is read back. It has to show the same notes, signs, ties, triplets, clefs, keys, times, repeat
-signs and endings. The staff has to have the same heads, signs and triplets. The readers are the tests'
-own: the files haven't been opened in a notation program, which may add signs by its own rules.
+signs and endings. The staff has to have the same heads, signs and triplets, and each tie has to reach
+both of its notes. The readers are the tests' own: the files haven't been opened in a notation program,
+which may add signs by its own rules.
 
 The rest of the page is only tested too: its words and counts, offering and extending a verdict, saving
 in the browser, undo, the controls and the tones to play. The sound, the printout and the shapes of the
@@ -204,6 +205,8 @@ symbols aren't tested. That no note is played more than twice is checked wheneve
 - **A part is one voice,** with no chords or grace notes, and at most 64 notes and rests to a bar. The
   key, clef and time change only at bar lines, and tied notes are spelled alike. A bar of the wrong
   length is only a warning.
+- **A tie across a change of clef is drawn in two halves,** each at its own note's height, as it is at the
+  end of a line.
 - **A triplet ends at the earliest of these:** its third note, if all three have the same length; a note,
   other than its first, that ends on a beat; and the last note before a plain length or the bar's end.
   Rests count as notes. A beat here is a quarter, or the time's unit if that's shorter. Beats count from

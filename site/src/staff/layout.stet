@@ -116,7 +116,8 @@ fn Score.draw_opening(self, edit line: System, slot: Slot, starts_line: Bool) {
   }
 
   at = bar.entries[0].note else return
-  resumes_tie = starts_line and bar.starts_repeat and @printed[at].held_from is not none
+  follows_clef = starts_line or @part.bars.get(slot.index - 1)?.clef != bar.clef
+  resumes_tie = follows_clef and bar.starts_repeat and @printed[at].held_from is not none
   if has_half_tie(@printed, at) or resumes_tie { line.width += half_tie_padding }
 }
 
@@ -162,7 +163,7 @@ fn Score.draw_line(self, slots: [Slot], stretch: F64, landings: [Size]) -> Syste
   line
 }
 
-// A tie that crosses from one line to the next, or a gap, is drawn in two halves.
+// A tie that crosses from one line to the next, a gap or a change of clef is drawn in two halves.
 fn Score.draw_ties(
   self,
   edit line: System,
@@ -173,14 +174,14 @@ fn Score.draw_ties(
   heads = copy line.heads
   for at, head in heads {
     side = -stem_directions[at]
-    is_cut_off = heads.get(at - 1)?.note != Size.of(head.note - 1)
+    is_cut_off = at == 0 or not can_join(heads[at - 1], head)
     is_held = @printed[head.note].held_from is not none and not landings.has(head.note)
     if has_half_tie(@printed, head.note) or (is_cut_off and is_held) {
       line.mark(:tie, tie(head.left() - 13.0, head.left(), side), 0.0, head.y)
     }
 
     if @part.notes[head.note].starts_tie and not landings.has(head.note + 1) {
-      end = if heads.get(at + 1) is some(next) and next.note == head.note + 1 {
+      end = if heads.get(at + 1) is some(next) and can_join(head, next) {
         next.left()
       } else {
         extents.first_where(bar => bar.right > head.x)?.right else line.width
@@ -190,6 +191,9 @@ fn Score.draw_ties(
     }
   }
 }
+
+// Whether one level tie would reach both.
+fn can_join(head: Head, next: Head) -> Bool { next.note == head.note + 1 and next.y == head.y }
 
 fn tie(left: F64, right: F64, side: F64) -> Text {
   height = min(7.0, (right - left) / 5.0)

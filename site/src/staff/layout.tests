@@ -249,8 +249,8 @@ test "a tie that's cut off by a gap ends with its own bar" {
   expect tied.path == tie(line.heads[0].x + 5.0, gap.x - 1.0, 1.0)
 }
 
-test "a tie into a section runs through the repeat sign, and any new key, clef or time" {
-  line = lines_of("c'~ |\n{each("", "key: D-Dur\ntime: 1/4\nclef: alto")}\n|: c' :|")[0]
+test "a tie into a section runs through the repeat sign, and any new key or time" {
+  line = lines_of("c'~ |\n{each("", "key: D-Dur\ntime: 1/4")}\n|: c' :|")[0]
   [tied] = line.marks.filter(mark => mark.kind == :tie) else panic("there's one tie")
   expect tied.path == tie(line.heads[0].x + 5.0, line.heads[1].left() - 1.0, 1.0)
 }
@@ -310,6 +310,15 @@ test "ties reach just the notes that they join, wherever a staff begins and brea
       }
     }
   }
+}
+
+test "at a new clef it's in two halves too, and clear of the dots" {
+  line = lines_of("c'~ |\n{each("", "key: D-Dur\ntime: 1/4")}\nclef: alto\n|: c' :|")[0]
+  [out, back] = line.marks.filter(mark => mark.kind == :tie) else panic("there are two halves")
+  [clef] = line.marks.filter(mark => mark.path == glyphs.clef(:alto)) else panic("there's one")
+  [sign] = line.marks.filter(mark => mark.kind == :repeat_start) else panic("there's one sign")
+  expect tied_notes(line) == ([0], [1])
+  expect tips(out)[1].0 < clef.x and tips(back)[0].0 > sign.x + repeat_signs.dots_width
 }
 
 fn tie_count(line: System) -> Int { line.marks.count(mark => mark.kind == :tie) }
