@@ -94,6 +94,17 @@ test "the MusicXML file has the notes and the verdicts" {
   expect xml.lines().count(line => line.contains("<accidental")) == 3
 }
 
+test "a title with a percent sign is whole in the marked part and both downloads" {
+  title = each("100% Wien", "100 % Wien")
+  tab = open_part("title: {title}\ntime: 3/4 % Walzer\nc'2. | % Trio")
+  for step in ["Marked part", "LilyPond", "MusicXML"] { tab.click(step) }
+  expect tab.texts(css(".sheet h2")) == [title] and tab.count(css(".sheet .mark-bar_line")) == 1
+  expect tab.downloads()[0].text().contains("title = \"{title}\"")
+  expect tab.downloads()[1].text().contains("<work-title>{title}</work-title>")
+  tab.click("Notes")
+  expect tab.count(css(".problems")) == 0
+}
+
 test "the sheet and both downloads leave out a reopened verdict and an unapplied draft" {
   tab = open_part("fisis geses | f g")
   for step in ["Add reminder", "Bracket it", "Notes"] { tab.click(step) }
