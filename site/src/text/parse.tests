@@ -80,6 +80,22 @@ test "a note before :| isn't taken for a setting, and a title may still begin wi
   expect parse("Title:| Trio :|").part.title == "| Trio :|"
 }
 
+// Most of these mean something on any other line.
+const title_pieces: List<Text> = ["%", " ", ":", "|", "~", "[1", "c'4", "title:", "key:", "Wien"]
+type TitlePiece = Int where 0 <= it < 10
+
+test "all that follows title: is the title, and on other lines % begins a comment" (
+  pieces: List<TitlePiece>,
+) {
+  text = pieces.map(at => title_pieces[at]).join("")
+  var due = parse("\ntime: 3/4\nc'2. |").part
+  if not text.is_blank() { due.title = text.trim() }
+  for label in ["title:", " Title : "] {
+    parsed = parse("{label}{text}\ntime: 3/4 %{text}\nc'2. | %{text}\n%{text}\n%title: {text}")
+    expect parsed.problems.is_empty() and parsed.part == due
+  }
+}
+
 test "each mistake in the repeats is one error, on its line, that says what to do" {
   (source, line, advice) = each(
     ("c |\n|: :| d", 2, "Put a bar before the :|"),
