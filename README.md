@@ -22,7 +22,8 @@ It opens on a sample Ländler. The Part menu starts your own, or saves a review 
        d'8 g' h' d'' cis'' d'' | c''4 a' fis'~ | fis'2 r4 |
 
    Middle C is `c'`, and a length holds until the next one. Names are German, so `b` is B flat.
-   Begin with `names: english` to write `f#`, `bb` and `key: G major`.
+   Begin with `names: english` to write `f#`, `bb` and `key: G major`. A `%` begins a comment, except
+   after `title:`, where all the rest of the line is the title.
 2. **Review.** Add the reminder (A), bracket it (B) or leave it out (L), and then extend that to
    parallel passages (E). The note that causes the risk is shown in blue. You can listen to a spot
    as it's written or as it might be misread, and click any other note to give it a reminder.

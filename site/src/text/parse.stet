@@ -63,7 +63,8 @@ fn Parser.refuse(edit self, span: Span, message: Str) {
 }
 
 fn Parser.read_line(edit self, whole_line: Str, number: Size) {
-  line = whole_line.cut('%').0
+  // A title may have a % in it, so its line has no comment.
+  line = if is_title(whole_line.cut(':').0) { whole_line } else { whole_line.cut('%').0 }
   (label, value) = line.cut(':')
   if value is some(text) and label.words().list() is [name] and is_setting(name, text) {
     @read_setting(name, text.trim(), Span { line: number, start: 0, end: line.size })
@@ -89,8 +90,10 @@ fn Parser.read_line(edit self, whole_line: Str, number: Size) {
 
 // The colon may belong to a repeat sign instead, but a title can begin with anything.
 fn is_setting(name: Str, value: Str) -> Bool {
-  name.lower_ascii() == "title" or not (name.has('|') or value.starts_with("|"))
+  is_title(name) or not (name.has('|') or value.starts_with("|"))
 }
+
+fn is_title(label: Str) -> Bool { label.trim().lower_ascii() == "title" }
 
 fn Parser.read_setting(edit self, name: Str, value: Str, span: Span) {
   match name.lower_ascii() {

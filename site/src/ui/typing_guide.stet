@@ -30,7 +30,7 @@ pub view TypingGuide(naming: Naming) {
       <Tip sample="[1 e' :| [2 f' |">"First and second endings, each at the start of a bar"</Tip>
       <Tip sample="time: 6/8">"The time, against which bars are checked"</Tip>
       <Tip sample="clef: bass">"Treble, alto, tenor or bass"</Tip>
-      <Tip sample="% Trio">"A comment"</Tip>
+      <Tip sample="% Trio">"A comment, on any line but the title's"</Tip>
     </dl>
   </section>
 }
