@@ -131,11 +131,14 @@ decision is kept if none of those has changed, and is otherwise reopened, apart 
 where it's dropped. It's also proved that a new note has no decision, and that the editor lists just
 the verdicts that would be reopened.
 
-Those proofs take as given which note was which before the edit. **Transposing notes where they stand,
-by one interval, never gives a verdict to another note,** since it's proved that each is then taken for
-the one that stood in its place. After any other edit it's a guess from the two texts, and can be wrong
-(see Limits). That's only tested, with examples and with generated edits of music that repeats. Those
-leave out edits that can fairly be read in two ways, which `several_edits.tests` names.
+Those proofs take as given which note was which before the edit. In general that's a guess from the two
+texts, and can be wrong (see Limits). It's only tested, with examples and with generated edits of music
+that repeats. Those leave out edits that can fairly be read in two ways, which `several_edits.tests`
+names.
+
+**Transposing notes where they stand, by one interval, never gives a verdict to another note.** It's
+proved that, if the bars, lengths and rests are as they were, each note is taken for the one that stood
+in its place. That the editor goes by that answer is only tested.
 
 **A verdict is offered to every parallel passage.** Parallel notes are gathered into sets, and finding
 them is only tested, against a plain model. It's proved that each note's parallels are just the rest of
