@@ -1,6 +1,6 @@
 import json
-import test_tabs { BrowserTab, css }
-import ./helpers { heading, open_part, sign_at, statuses }
+import test_tabs { BrowserTab, css, open_tab }
+import ./helpers { heading, open_applied, open_part, queue, sign_at, statuses }
 
 with test_tabs
 
@@ -133,4 +133,47 @@ test "work goes on in the tab while nothing can be saved" {
   tab.type(field, "fis gis | f g")
   for step in ["Apply and review", "Add reminder", "Bracket it", "Undo"] { tab.click(step) }
   expect statuses(tab) == ["added", "open"]
+}
+
+test "the editor lists six errors, and counts the rest" {
+  tab = open_tab("/")
+  tab.click("Notes")
+  tab.type(field, List.filled(8, "x").join("\n"))
+  error = "“x” isn't a note. Write a name, its octave marks and then its length, as in fis'4."
+  expect tab.texts(css(".problems li"))
+    == List.filled_by(6, at => "Line {at + 1}: {error}") + ["And 2 more."]
+  expect tab.is_disabled("Apply and review")
+}
+
+test "the guide to typing follows the names in the editor, even before they're applied" {
+  tab = open_tab("/")
+  tab.click("Notes")
+  expect tab.texts(css("dt"))[..2] == ["c cis es fis b h", "key: Es-Dur"]
+  tab.type(field, "names: english\nf#'1 | f' |")
+  expect tab.texts(css("dt"))[..2] == ["c c# eb f# bb b", "key: Eb major"]
+}
+
+const theme = "g'4 a' cis'' | c''4 h' a' |"
+
+test "an extended verdict stays when the passage that it came from is edited" {
+  rest = "d'2. | g'2. |\n{theme}"
+  tab = open_applied("time: 3/4\n{theme}\n{rest}")
+  for step in ["Bracket it", "Extend to 1 passage", "Notes"] { tab.click(step) }
+  tab.type(field, "time: 3/4\ng'4 a' d'' | c''4 h' a' |\n{rest}")
+  expect tab.texts(css(".impact")) == ["This edit keeps 1 verdict and reopens 1, in bar 2."]
+  tab.click("Apply and review")
+  expect queue(tab) == ["Bar 2, beat 1: No risk found", "Bar 6, beat 1: Lapsed sign"]
+  expect statuses(tab) == ["reopened", "bracketed"]
+}
+
+test "a passage that's moved loses its verdict, and Undo brings that back" {
+  other = "d'2 e'4 | d'8 e' f' g' a' h' | e''2. | d''4 h'2 |"
+  tab = open_applied("time: 3/4\n{theme}\n{other}")
+  for step in ["Add reminder", "Notes"] { tab.click(step) }
+  tab.type(field, "time: 3/4\n{other}\n{theme}")
+  expect tab.has_text(css(".impact"), "This edit keeps 0 verdicts and reopens none. It drops 1,")
+  tab.click("Apply and review")
+  expect queue(tab) == ["Bar 6, beat 1: Lapsed sign"] and statuses(tab) == ["open"]
+  tab.click("Undo")
+  expect queue(tab) == ["Bar 2, beat 1: Lapsed sign"] and statuses(tab) == ["added"]
 }

@@ -22,6 +22,15 @@ pub fn open_part(source: Str) -> BrowserTab {
   tab
 }
 
+// Likewise, but the part is typed into the editor and applied.
+pub fn open_applied(source: Str) -> BrowserTab {
+  tab = open_part("")
+  tab.click("Notes")
+  tab.type("The part's notes", source)
+  tab.click("Apply and review")
+  tab
+}
+
 pub fn in_three_four(notes: Str) -> BrowserTab { open_part("time: 3/4\n{notes}") }
 
 pub fn open_file(tab: BrowserTab, content: [u8]) {

@@ -146,3 +146,13 @@ test "the sample's marked part announces G major at the end of the line before b
   expect tab.attribute(css("{lines[next]} .mark-clef + .mark-signature"), "d")
     == glyphs.sign(:sharp)
 }
+
+test "both downloads and a saved review are named after the part" {
+  tab = open_tab("/")
+  for step in ["Marked part", "LilyPond", "MusicXML", "Part", "Save this review to a file"] {
+    tab.click(step)
+  }
+
+  expect tab.downloads().map(file => file.name)
+    == ["Ländler aus Grinzing.ly", "Ländler aus Grinzing.musicxml", "Ländler aus Grinzing.json"]
+}

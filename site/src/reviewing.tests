@@ -1,5 +1,5 @@
 import test_tabs { css, open_tab }
-import ./helpers { click_note, heading, open_part, sign_at, statuses }
+import ./helpers { click_note, heading, open_part, queue, sign_at, statuses }
 
 with test_tabs
 
@@ -123,4 +123,22 @@ test "listening decides nothing, and a double click decides just one spot" {
   for step in ["Listen", "Hear it misread"] { tab.click(step) }
   tab.double_click("Add reminder")
   expect statuses(tab) == ["added", "open"]
+}
+
+test "the Barcarolle has nine spots, in printed order" {
+  tab = open_tab("/")
+  for step in ["Part", "Sample: Barcarolle, in English"] { tab.click(step) }
+  expect queue(tab) == [
+    "Bar 2, beat 1: Lapsed sign",
+    "Bar 3, beat 1: Tie across the bar",
+    "Bar 6, beat 1: Lapsed sign",
+    "Bar 7, beat 1: Tie across the bar",
+    "Bar 7, beat 4: Octave clash",
+    "Bar 9, beat 1: Key change",
+    "Bar 9, beat 5: Key change",
+    "Bar 9, beat 6: Key change",
+    "Bar 11, beat 1: Lapsed sign",
+  ]
+  expect tab.texts(css(".queue i")) == ["g", "c♯", "g", "c♯", "c′", "f♯′", "c♯′", "b", "b"]
+  expect tab.is_visible("There's a parallel passage in bar 6.")
 }

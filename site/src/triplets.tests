@@ -1,6 +1,6 @@
 // Where triplets begin and end, on the staff and in both downloads.
 import test_tabs { css }
-import ./helpers { open_part }
+import ./helpers { open_applied, open_part, queue }
 
 test "the staff and each download have the same number of triplets" with test_tabs {
   set_time_limit(120s)
@@ -24,3 +24,13 @@ test "the staff and each download have the same number of triplets" with test_ta
 }
 
 fn occurrences(text: Str, piece: Str) -> Int { text.split_text(piece).list().size - 1 }
+
+test "in 2/2, places count in halves, but triplets still end on quarters" with test_tabs {
+  tab = open_applied("time: 2/2\nfis'1 | g'4 a'4t h'8t c''4t f'8t g'4 |")
+  expect queue(tab) == ["Bar 2, beat 2: Lapsed sign"]
+  tab.click("Notes")
+  expect tab.count(css(".problems")) == 0
+  for step in ["Marked part", "LilyPond"] { tab.click(step) }
+  expect tab.downloads()[0].text().lines().filter(line => line.ends_with("|"))[1]
+    == `  g'4 \tuplet 3/2 { a'4 h'8 } \tuplet 3/2 { c''4 f'8 } g'4 |`
+}
