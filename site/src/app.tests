@@ -1,5 +1,5 @@
 import test_tabs { css, open_tab }
-import ./helpers { open_part, statuses }
+import ./helpers { open_file, open_part, save_file, statuses }
 import ./samples
 import ./text/parse { parse }
 
@@ -21,21 +21,15 @@ test "work isn't replaced without asking, and comes back from its file" {
   tab = open_part("fis | f")
   for step in ["Bracket it", "Part", "New part", "Cancel"] { tab.click(step) }
   expect statuses(tab) == ["bracketed"]
-  for step in ["Part", "Save this review to a file", "Part", "New part", "Replace"] {
-    tab.click(step)
-  }
-
-  tab.add_file("kept.json", "application/json", tab.downloads()[0].body)
-  for step in ["Part", "Open a saved review"] { tab.click(step) }
-  tab.type("Choose a file", "kept.json")
+  file = save_file(tab)
+  for step in ["Part", "New part", "Replace"] { tab.click(step) }
+  open_file(tab, file)
   expect statuses(tab) == ["bracketed"]
 }
 
 test "a file that isn't a review is refused" {
   tab = open_part("fis | f")
-  tab.add_file("other.json", "application/json", each("[1]", `{"source": "x"}`).bytes)
-  for step in ["Part", "Open a saved review"] { tab.click(step) }
-  tab.type("Choose a file", "other.json")
+  open_file(tab, each("[1]", `{"source": "x"}`).bytes)
   expect tab.is_visible("That file isn't a saved review.") and statuses(tab) == ["open"]
 }
 

@@ -1,10 +1,8 @@
 import json
 import test_tabs { BrowserTab, css, open_tab }
-import ./helpers { heading, open_applied, open_part, queue, sign_at, statuses }
+import ./helpers { field, heading, open_applied, open_part, queue, sign_at, statuses }
 
 with test_tabs
-
-const field = "The part's notes"
 
 fn with_three_verdicts() -> BrowserTab {
   tab = open_part("fis gis ais | f g a")

@@ -1,27 +1,17 @@
 // Saving a review to a file, and opening it again.
 import test_tabs { BrowserTab, css, open_tab }
-import ./helpers { open_file, open_part, statuses }
+import ./helpers { field, open_applied, open_file, open_stored, save_file, statuses }
 
 with test_tabs
 
-const field = "The part's notes"
-
-fn save_and_start_anew(tab: BrowserTab) -> List<u8> {
-  for step in ["Part", "Save this review to a file", "Part", "New part", "Replace"] {
-    tab.click(step)
-  }
-
-  tab.downloads()[0].body
-}
-
 test "text with a mistake comes back from the file, still unapplied" {
   source = "fis'1 | f' | e' | d' | fis' | f' | e' | d' |"
-  tab = open_part("")
-  tab.click("Notes")
-  tab.type(field, source)
-  for step in ["Apply and review", "Bracket it", "Only here", "Notes"] { tab.click(step) }
+  tab = open_applied(source)
+  for step in ["Bracket it", "Only here", "Notes"] { tab.click(step) }
   tab.type(field, "{source} x")
-  open_file(tab, save_and_start_anew(tab))
+  file = save_file(tab)
+  for step in ["Part", "New part", "Replace"] { tab.click(step) }
+  open_file(tab, file)
   expect tab.is_visible(field) and tab.value(field) == "{source} x"
   expect tab.has_text(css(".problems"), "Line 1: “x” isn't a note.")
   for step in ["Discard changes", "Discard"] { tab.click(step) }
@@ -64,14 +54,13 @@ fn with_other_typing() -> BrowserTab {
 test "a file restores each verdict and whatever was in the editor, in place of other work" {
   set_time_limit(120s)
   typed = each(typed_texts)
-  first = open_tab("/")
-  first.store(:local, "work", work)
+  first = open_stored(work)
   first.click("Notes")
   first.type(field, typed)
-  for step in ["Part", "Save this review to a file"] { first.click(step) }
+  file = save_file(first)
 
   second = with_other_typing()
-  open_file(second, first.downloads()[0].body)
+  open_file(second, file)
   second.click("Replace")
   expect second.is_visible(field) == (typed != reviewed)
   if typed != reviewed { expect second.value(field) == typed }
@@ -93,6 +82,6 @@ test "a file from before unapplied text was saved opens on its review, with no c
 test "saving unapplied text brings no warning" {
   tab = with_other_typing()
   shown = tab.screen()
-  for step in ["Part", "Save this review to a file"] { tab.click(step) }
+  _ = save_file(tab)
   expect tab.downloads().size == 1 and tab.screen() == shown
 }

@@ -1,5 +1,5 @@
 import test_tabs { css, open_tab }
-import ./helpers { click_note, heading, open_part, sign_at }
+import ./helpers { click_note, field, heading, open_part, sign_at }
 import ./staff/glyphs
 
 with test_tabs
@@ -108,9 +108,9 @@ test "a title with a percent sign is whole in the marked part and both downloads
 test "the sheet and both downloads leave out a reopened verdict and an unapplied draft" {
   tab = open_part("fisis geses | f g")
   for step in ["Add reminder", "Bracket it", "Notes"] { tab.click(step) }
-  tab.type("The part's notes", "fes geses | f g")
+  tab.type(field, "fes geses | f g")
   for step in ["Apply and review", "Notes"] { tab.click(step) }
-  tab.type("The part's notes", "cis d | e f")
+  tab.type(field, "cis d | e f")
   for step in ["Marked part", "LilyPond", "MusicXML"] { tab.click(step) }
   expect [0, 1, 2, 3].map(note => sign_at(tab, ".sheet", note))
     == ["flat", "double flat", "", "(natural)"]

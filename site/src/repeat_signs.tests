@@ -1,16 +1,15 @@
 // Parts with repeat signs and endings, as the engraver sees them.
-import test_tabs { BrowserTab, css, open_tab }
-import ./helpers { click_note, heading, in_three_four, queue, sign_at, statuses }
+import test_tabs { BrowserTab, css }
+import ./helpers {
+  cause, click_note, field, heading, in_three_four, offered, open_elsewhere, queue, sign_at,
+  statuses,
+}
 
 with test_tabs
-
-const field = "The part's notes"
 
 fn bar_numbers(tab: BrowserTab, staff: Str) -> Text {
   tab.texts(css("{staff} .label-bar_number")).join(" ")
 }
-
-fn cause(tab: BrowserTab) -> Text? { tab.attribute(css(".excerpt .tint-cause"), "data-around") }
 
 test "a sign at the end of a section puts its first bar at risk, with or without the |:" {
   opening = each("|: ", "")
@@ -32,7 +31,7 @@ test "both endings follow the bar before the first, and are offered to each othe
   expect queue(tab) == ["Bar 2, beat 1: Lapsed sign", "Bar 3, beat 1: Lapsed sign after a jump"]
   expect cause(tab) == "2"
   tab.click("Bracket it")
-  expect tab.texts(css(".offer label")) == ["Bar 3"] and tab.is_checked("Bar 3")
+  expect offered(tab) == ["Bar 3"] and tab.is_checked("Bar 3")
   tab.click("Extend to 1 passage")
   click_note(tab, 6)
   expect bar_numbers(tab, ".excerpt") == "1 3" and cause(tab) == "2"
@@ -56,11 +55,7 @@ test "both downloads have the repeat and its endings, and a saved file brings it
   pieces = ["<measure ", "<repeat ", `type="start">`, `<accidental parentheses="yes">natural<`]
   expect pieces.map(piece => xml.lines().count(line => line.contains(piece))) == [3, 2, 2, 2]
 
-  for step in ["Part", "Save this review to a file"] { tab.click(step) }
-  other = open_tab("/", browser: "another")
-  other.add_file("kept.json", "application/json", tab.downloads()[2].body)
-  for step in ["Part", "Open a saved review"] { other.click(step) }
-  other.type("Choose a file", "kept.json")
+  other = open_elsewhere(tab)
   expect statuses(other) == ["bracketed", "bracketed"]
   expect other.texts(css(".overview .label-ending")) == ["1.", "2."]
 }

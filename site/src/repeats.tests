@@ -1,20 +1,14 @@
 // Which repeats are offered and listed, as the engraver sees them.
 import json
-import test_tabs { BrowserTab, css, open_tab }
+import test_tabs { css }
 import ./desk { Work }
-import ./helpers { click_note, open_part, sign_at, statuses }
+import ./helpers {
+  click_note, in_three_four, offered, open_part, open_reviewed, queued_bars, sign_at, statuses,
+}
 import ./rules/review { Decision }
 import ./rules/signs { Verdict }
 
 with test_tabs
-
-fn in_three_four(notes: Str) -> BrowserTab { open_part("time: 3/4\n{notes}") }
-
-fn queued_bars(tab: BrowserTab) -> List<Text> {
-  tab.texts(css(".queue .place")).map(place => "{place.cut(',').0}")
-}
-
-fn offered(tab: BrowserTab) -> List<Text> { tab.texts(css(".offer label")) }
 
 test "a repeat is offered although the bars before it differ" {
   tab = open_part("fis'1 | f' | e' | d' | fis' | f' | e' | d' |")
@@ -66,13 +60,11 @@ test "spots that are parallel to a third are offered to each other, whichever is
 test "a saved part keeps its verdicts, and lists those that disagree anywhere in a set" {
   var decisions = List.filled(14, Decision.open)
   (decisions[3], decisions[13]) = (:settled(:add), :settled(:omit))
-  work = json.encode(Work { source: chain, decisions })
-  tab = open_tab("/")
-  tab.store(:local, "work", work)
+  tab = open_reviewed(chain, decisions)
   expect statuses(tab) == ["added", "open", "left out"]
   tab.click("Marked part")
   expect tab.texts(css(".clash .link")) == ["Bar 2, beat 1", "Bar 6, beat 1"]
-  expect tab.stored(:local, "work") == work
+  expect tab.stored(:local, "work") == json.encode(Work { source: chain, decisions })
 }
 
 test "a note that's held by a tie isn't offered to a struck one, or listed with it" {
@@ -124,9 +116,7 @@ test "each set that differs is counted and listed once, however many bars and ve
     }
   }
 
-  tab = open_tab("/")
-  work = Work { source: "fis gis ais | f g a | ".repeat(3), decisions }
-  tab.store(:local, "work", json.encode(work))
+  tab = open_reviewed("fis gis ais | f g a | ".repeat(3), decisions)
   expect tab.is_visible("Every spot has a verdict.{counts[differing]}")
   tab.click("Marked part")
   expect tab.texts(css(".clash h3")) == List.filled(differing, "One spot, in bars 2, 4 and 6")

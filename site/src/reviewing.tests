@@ -1,5 +1,7 @@
 import test_tabs { css, open_tab }
-import ./helpers { click_note, heading, open_part, queue, sign_at, statuses }
+import ./helpers {
+  cause, click_note, heading, open_part, open_reviewed, queue, queued_bars, sign_at, statuses,
+}
 
 with test_tabs
 
@@ -16,13 +18,12 @@ test "the sample is drawn with just the signs that it needs" {
 test "the sample's queue has each risky spot" {
   tab = open_tab("/")
   bars = [2, 4, 6, 7, 10, 11, 13, 14, 15, 17, 18, 18, 19, 20, 21]
-  expect tab.texts(css(".queue .place")).map(place => "{place.cut(',').0}")
-    == bars.map(bar => "Bar {bar}")
+  expect queued_bars(tab) == bars.map(bar => "Bar {bar}")
   expect tab.texts(css(".queue small"))[..4]
     == ["Lapsed sign", "Tie across the bar", "Lapsed sign", "Octave clash"]
   expect heading(tab) == "Bar 2, beat 1: c\u{2033}"
   expect tab.texts(css(".excerpt .label-bar_number")) == ["1", "2"]
-  expect tab.attribute(css(".excerpt .tint-cause"), "data-around") == "4"
+  expect cause(tab) == "4"
   expect tab.attribute(css(".excerpt .cursor"), "data-around") == "6"
 }
 
@@ -48,12 +49,7 @@ test "a needed sign can't be left out or bracketed" {
 }
 
 test "a saved verdict can't remove a needed sign either" {
-  tab = open_tab("/")
-  tab.store(
-    :local,
-    "work",
-    `{"source": "fis | f", "decisions": [{"settled": "omit"}, {"settled": "add"}]}`,
-  )
+  tab = open_reviewed("fis | f", [:settled(:omit), :settled(:add)])
   expect [0, 1].map(note => sign_at(tab, ".overview", note)) == ["sharp", "natural"]
 }
 

@@ -1,10 +1,12 @@
 // A tie into a repeated section, as the engraver sees it.
-import test_tabs { BrowserTab, css, open_tab }
-import ./helpers { click_note, heading, in_three_four, queue, sign_at, statuses }
+import test_tabs { BrowserTab, css }
+import ./helpers {
+  cause, click_note, field, heading, in_three_four, offered, open_elsewhere, queue, sign_at,
+  statuses,
+}
 
 with test_tabs
 
-const field = "The part's notes"
 const lapsing = "e'4 f' g'~ |: g'4 a' h' | c''4 a' gis' :|"
 
 fn ties(tab: BrowserTab, staff: Str) -> Int { tab.count(css("{staff} .mark-tie")) }
@@ -35,7 +37,7 @@ test "the tied note is queued for what the jump back brings, and its staff has n
   tab = in_three_four(lapsing)
   expect queue(tab) == ["Bar 2, beat 1: Lapsed sign after a jump"]
   expect tab.has_text(css(".reasons"), "only through the jump from bar 3.")
-  expect tab.attribute(css(".excerpt .tint-cause"), "data-around") == "8"
+  expect cause(tab) == "8"
   expect ties(tab, ".excerpt") == 0 and ties(tab, ".overview") == 1
   for step in ["Listen", "Bracket it", "Marked part"] { tab.click(step) }
   expect ties(tab, ".sheet") == 1 and sign_at(tab, ".sheet", 3) == "(natural)"
@@ -50,11 +52,7 @@ test "adding the tie keeps the verdict, and a saved file brings back both" {
   tab.click("Apply and review")
   expect statuses(tab) == ["bracketed"] and sign_at(tab, ".overview", 3) == "(natural)"
 
-  for step in ["Part", "Save this review to a file"] { tab.click(step) }
-  other = open_tab("/", browser: "another")
-  other.add_file("kept.json", "application/json", tab.downloads()[0].body)
-  for step in ["Part", "Open a saved review"] { other.click(step) }
-  other.type("Choose a file", "kept.json")
+  other = open_elsewhere(tab)
   expect statuses(other) == ["bracketed"] and sign_at(other, ".overview", 3) == "(natural)"
   expect ties(other, ".overview") == 1
 }
@@ -64,7 +62,7 @@ test "the tied note's verdict is offered to a struck one, as a parallel passage"
   expect queue(tab) == ["Bar 2, beat 1: Lapsed sign after a jump", "Bar 4, beat 1: Lapsed sign"]
   expect tab.is_visible("There's a parallel passage in bar 4.")
   tab.click("Bracket it")
-  expect tab.texts(css(".offer label")) == ["Bar 4"] and tab.is_checked("Bar 4")
+  expect offered(tab) == ["Bar 4"] and tab.is_checked("Bar 4")
   expect tab.is_visible("It's bracketed here. The same in the parallel passages?")
   expect not tab.screen().lower_ascii().contains("repeat")
 }

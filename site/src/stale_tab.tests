@@ -1,6 +1,6 @@
 // A tab that's frozen, or in the back/forward cache, doesn't hear what other tabs save.
 import test_tabs { BrowserTab }
-import ./helpers { open_part, statuses }
+import ./helpers { field, open_part, statuses }
 import ./samples
 
 with test_tabs
@@ -10,7 +10,6 @@ const newer_work =
 
 const newer_draft = `{"text": "c d e"}`
 const warning = "Another tab had changed this part, so that wasn't done. Here it is as it stands."
-const field = "The part's notes"
 
 test "a verdict in a tab that has missed a save doesn't erase that work" {
   tab = open_part("fis | f")

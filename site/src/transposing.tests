@@ -1,19 +1,16 @@
 // Transposing notes where they stand, and what that does to their verdicts.
-import json
-import test_tabs { css, open_tab }
-import ./desk { Work }
-import ./helpers { heading, in_three_four, queue, sign_at, statuses }
+import test_tabs { css }
+import ./helpers {
+  field, heading, in_three_four, open_reviewed, queue, sign_at, statuses, stored_work,
+}
 import ./rules/pitch { Accidental, Pitch }
 import ./rules/review { Decision, Review }
 import ./rules/signs { Verdict }
 import ./samples
 import ./text/names { Naming }
 import ./text/parse { parse }
-import ./text/wording
 
 with test_tabs
-
-const field = "The part's notes"
 
 test "a passage that's put up a tone has each spot reopened with its own verdict" {
   tab = in_three_four("e'4 fis' g' | f'4 gis' a' | g'2. |")
@@ -61,16 +58,14 @@ fn reopened_in_laendler(text: Str, counts: Str) -> List<Text> {
   var review = Review(parse(samples.laendler).music)
   spots = review.queue()
   for index, at in spots { review.decide(at, :settled(Verdict.all[index % 3])) }
-  tab = open_tab("/")
-  work = Work { source: samples.laendler, decisions: review.decisions }
-  tab.store(:local, "work", json.encode(work))
+  tab = open_reviewed(samples.laendler, review.decisions)
   tab.click("Notes")
   tab.type(field, text)
   expect tab.has_text(css(".impact"), counts) and not tab.has_text(css(".impact"), "drops")
   tab.click("Apply and review")
   expect spots.size == 15 and statuses(tab).size == 15
 
-  decisions = json.decode<Work>(tab.stored(:local, "work") else "").decisions
+  decisions = stored_work(tab).decisions
   part = parse(text).part
   var reopened = List<Text>()
   for at in spots {

@@ -3,13 +3,12 @@ import json
 import random
 import test_tabs { BrowserTab, css, open_tab }
 import ./desk { Work }
-import ./helpers { open_file, open_part, statuses }
+import ./helpers { field, open_file, open_part, statuses, stored_work }
 import ./samples
 import ./text/review_file { ReviewFile }
 
 with test_tabs
 
-const field = "The part's notes"
 const own = "time: 3/4\ng'4 a' cis'' | c''4 h' a' |"
 
 fn is_unapplied(tab: BrowserTab) -> Bool { tab.is_visible("Discard changes") }
@@ -58,8 +57,6 @@ const likely_steps: List<Step> = Step.all + [:typing, :typing, :undo, :undo, :un
 // What a step left behind. Only one that replaced the part leaves the editor's text.
 type Left { work: Work, text: Text? }
 
-fn saved_work(tab: BrowserTab) -> Work { json.decode<Work>(tab.stored(:local, "work") else "") }
-
 test "in any session, just the steps that replace the part take the editor's text along" {
   set_time_limit(240s)
   var rng = random.new(each(0..4))
@@ -67,7 +64,7 @@ test "in any session, just the steps that replace the part take the editor's tex
   tab.click("Notes")
   var unapplied: Text? = none, past = List<Left>(), future = List<Left>()
   for count in 0..30 {
-    work = saved_work(tab)
+    work = stored_work(tab)
     text: Text = unapplied else work.source
     step = likely_steps[rng.below(likely_steps.size)]
     (fresh, other) = ("fis | f % {count}", "gis | g % {count}")
@@ -85,7 +82,7 @@ test "in any session, just the steps that replace the part take the editor's tex
           tab.press(["a", "b", "l"][count % 3])
         }
 
-        if saved_work(tab) != work { (past, future) = (past + [Left { work, text: none }], []) }
+        if stored_work(tab) != work { (past, future) = (past + [Left { work, text: none }], []) }
       }
       :new_part | :opening | :opening_typed => {
         unapplied = if step == :opening_typed { other } else { none }
@@ -96,7 +93,7 @@ test "in any session, just the steps that replace the part take the editor's tex
         }
 
         if tab.is_visible("Replace") { tab.click("Replace") }
-        if saved_work(tab) != work or text != work.source {
+        if stored_work(tab) != work or text != work.source {
           (past, future) = (past + [Left { work, text }], [])
         }
       }
@@ -105,7 +102,7 @@ test "in any session, just the steps that replace the part take the editor's tex
         here = Left { work, text: if left.text is none { none } else { some(text) } }
         if step == :undo { future.push(here) } else { past.push(here) }
         tab.click(if step == :undo { "Undo" } else { "Redo" })
-        expect saved_work(tab) == left.work
+        expect stored_work(tab) == left.work
         if left.text is some(typed) {
           unapplied = if typed == left.work.source { none } else { some(typed) }
         }
@@ -113,7 +110,7 @@ test "in any session, just the steps that replace the part take the editor's tex
     }
 
     if not tab.is_visible(field) { tab.click("Notes") }
-    expect tab.value(field) == (unapplied else saved_work(tab).source)
+    expect tab.value(field) == (unapplied else stored_work(tab).source)
     expect tab.is_disabled("Undo") == past.is_empty()
     expect tab.is_disabled("Redo") == future.is_empty()
   }
