@@ -1,5 +1,5 @@
 import test_tabs { css, open_tab }
-import ./helpers { open_file, open_part, save_file, statuses }
+import ./page_tests/helpers { open_file, open_part, save_file, statuses }
 import ./samples
 import ./text/parse { parse }
 

@@ -2,10 +2,10 @@
 import json
 import random
 import test_tabs { BrowserTab, css, open_tab }
-import ./desk { Work }
+import ../desk { Work }
+import ../samples
+import ../text/review_file { ReviewFile }
 import ./helpers { field, open_file, open_part, statuses, stored_work }
-import ./samples
-import ./text/review_file { ReviewFile }
 
 with test_tabs
 

@@ -1,12 +1,12 @@
 // Which repeats are offered and listed, as the engraver sees them.
 import json
 import test_tabs { css }
-import ./desk { Work }
+import ../desk { Work }
+import ../rules/review { Decision }
+import ../rules/signs { Verdict }
 import ./helpers {
   click_note, in_three_four, offered, open_part, open_reviewed, queued_bars, sign_at, statuses,
 }
-import ./rules/review { Decision }
-import ./rules/signs { Verdict }
 
 with test_tabs
 

@@ -1,7 +1,7 @@
 // A tab that's frozen, or in the back/forward cache, doesn't hear what other tabs save.
 import test_tabs { BrowserTab }
+import ../samples
 import ./helpers { field, open_part, statuses }
-import ./samples
 
 with test_tabs
 

@@ -1,6 +1,6 @@
 import test_tabs { css, open_tab }
+import ../staff/glyphs
 import ./helpers { click_note, field, heading, open_part, sign_at }
-import ./staff/glyphs
 
 with test_tabs
 

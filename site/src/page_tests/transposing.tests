@@ -1,14 +1,14 @@
 // Transposing notes where they stand, and what that does to their verdicts.
 import test_tabs { css }
+import ../rules/pitch { Accidental, Pitch }
+import ../rules/review { Decision, Review }
+import ../rules/signs { Verdict }
+import ../samples
+import ../text/names { Naming }
+import ../text/parse { parse }
 import ./helpers {
   field, heading, in_three_four, open_reviewed, queue, sign_at, statuses, stored_work,
 }
-import ./rules/pitch { Accidental, Pitch }
-import ./rules/review { Decision, Review }
-import ./rules/signs { Verdict }
-import ./samples
-import ./text/names { Naming }
-import ./text/parse { parse }
 
 with test_tabs
 
