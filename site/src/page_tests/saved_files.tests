@@ -1,6 +1,6 @@
 // Saving a review to a file, and opening it again.
 import test_tabs { BrowserTab, css, open_tab }
-import ./helpers { field, open_applied, open_file, open_stored, save_file, statuses }
+import ./helpers { field, open_applied, open_file, open_part, open_stored, save_file, statuses }
 
 with test_tabs
 
@@ -84,4 +84,20 @@ test "saving unapplied text brings no warning" {
   shown = tab.screen()
   _ = save_file(tab)
   expect tab.downloads().size == 1 and tab.screen() == shown
+}
+
+test "work isn't replaced without asking, and comes back from its file" {
+  tab = open_part("fis | f")
+  for step in ["Bracket it", "Part", "New part", "Cancel"] { tab.click(step) }
+  expect statuses(tab) == ["bracketed"]
+  file = save_file(tab)
+  for step in ["Part", "New part", "Replace"] { tab.click(step) }
+  open_file(tab, file)
+  expect statuses(tab) == ["bracketed"]
+}
+
+test "a file that isn't a review is refused" {
+  tab = open_part("fis | f")
+  open_file(tab, each("[1]", `{"source": "x"}`).bytes)
+  expect tab.is_visible("That file isn't a saved review.") and statuses(tab) == ["open"]
 }
