@@ -9,6 +9,10 @@ import ../staff/glyphs
 // The label of the editor's text field.
 pub const field = "The part's notes"
 
+// In 3/4, bars 2 and 4 have the same approach, and bars 4 and 6 the same surroundings.
+pub const chain =
+  "d''4 cis'' d'' | c''2 r4 | d''4 cis'' d'' | c''4 h' a' | a'4 cis'' e'' | c''4 h' a' |"
+
 // Opens the page on this saved text, as some version of the page might have left it.
 pub fn open_stored(work: Str) -> BrowserTab {
   tab = open_tab("/")

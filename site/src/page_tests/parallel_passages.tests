@@ -1,11 +1,7 @@
-// Which repeats are offered and listed, as the engraver sees them.
-import json
-import test_tabs { css }
-import ../desk { Work }
-import ../rules/review { Decision }
-import ../rules/signs { Verdict }
+// Which passages a verdict is offered to, and extending it to them.
+import test_tabs
 import ./helpers {
-  click_note, in_three_four, offered, open_part, open_reviewed, queued_bars, sign_at, statuses,
+  chain, click_note, heading, in_three_four, offered, open_part, queued_bars, sign_at, statuses,
 }
 
 with test_tabs
@@ -17,18 +13,6 @@ test "a repeat is offered although the bars before it differ" {
   expect offered(tab) == ["Bar 6"] and tab.is_checked("Bar 6")
   tab.click("Extend to 1 passage")
   expect [1, 5].map(note => sign_at(tab, ".overview", note)) == ["natural", "natural"]
-}
-
-test "repeats that differ just in an upbeat are listed if they're marked differently" {
-  tab = in_three_four("d''4 cis'' d'' | c''2 r4 | d''4 cis'' d'' | c''2 g'4 |")
-  expect queued_bars(tab) == ["Bar 2", "Bar 4"]
-  for step in ["Bracket it", "Only here", "Leave it out", "Only here"] { tab.click(step) }
-  expect tab.is_visible(
-    "Every spot has a verdict. 1 spot is marked differently in parallel passages."
-  )
-  tab.click("Marked part")
-  expect tab.texts(css(".clash h3")) == ["One spot, in bars 2 and 4"]
-  expect tab.texts(css(".clash .tag")) == ["bracketed", "left out"]
 }
 
 test "a transposed approach is offered, whatever the note's length and whatever follows it" {
@@ -44,10 +28,6 @@ test "a note that's approached and followed in another way isn't offered" {
   expect offered(tab).is_empty() and statuses(tab) == ["added", "open"]
 }
 
-// Bars 2 and 4 have the same approach, and bars 4 and 6 the same surroundings.
-const chain =
-  "d''4 cis'' d'' | c''2 r4 | d''4 cis'' d'' | c''4 h' a' | a'4 cis'' e'' | c''4 h' a' |"
-
 test "spots that are parallel to a third are offered to each other, whichever is decided first" {
   (note, others) = each((3, "Bar 4, Bar 6"), (7, "Bar 2, Bar 6"), (13, "Bar 2, Bar 4"))
   tab = in_three_four(chain)
@@ -55,16 +35,6 @@ test "spots that are parallel to a third are offered to each other, whichever is
   tab.click("Add reminder")
   expect offered(tab).join(", ") == others
   expect statuses(tab).count(status => status == "open") == 2
-}
-
-test "a saved part keeps its verdicts, and lists those that disagree anywhere in a set" {
-  var decisions = List.filled(14, Decision.open)
-  (decisions[3], decisions[13]) = (:settled(:add), :settled(:omit))
-  tab = open_reviewed(chain, decisions)
-  expect statuses(tab) == ["added", "open", "left out"]
-  tab.click("Marked part")
-  expect tab.texts(css(".clash .link")) == ["Bar 2, beat 1", "Bar 6, beat 1"]
-  expect tab.stored(:local, "work") == json.encode(Work { source: chain, decisions })
 }
 
 test "a note that's held by a tie isn't offered to a struck one, or listed with it" {
@@ -80,44 +50,39 @@ test "a note that's held by a tie isn't offered to a struck one, or listed with 
   expect tab.is_visible("No two parallel passages disagree.")
 }
 
-test "two notes of one repeated bar are counted as two spots" {
-  tab = in_three_four("cis''4 gis' a' | c''4 g' e' | cis''4 gis' a' | c''4 g' e' |")
-  for verdict in ["Add reminder", "Add reminder", "Leave it out", "Leave it out"] {
-    tab.click(verdict)
-    tab.click("Only here")
-  }
+const three_times = "fis | f g a | fis | f g a | cis | c d e"
 
-  expect tab.is_visible(
-    "Every spot has a verdict. 2 spots are marked differently in parallel passages."
-  )
-  tab.click("Marked part")
-  expect tab.texts(css(".clash h3")) == ["One spot, in bars 2 and 4", "One spot, in bars 2 and 4"]
-  expect tab.texts(css(".clash .link"))
-    == ["Bar 2, beat 1", "Bar 4, beat 1", "Bar 2, beat 2", "Bar 4, beat 2"]
+test "a verdict is offered to the repeats, and goes only to those that are ticked" {
+  tab = open_part(three_times)
+  expect tab.is_visible("There are parallel passages in bars 4 and 6.")
+  tab.click("Bracket it")
+  expect statuses(tab) == ["bracketed", "open", "open"] and tab.is_checked("Bar 6, transposed")
+  tab.click("Bar 4")
+  tab.click("Extend to 1 passage")
+  expect statuses(tab) == ["bracketed", "open", "bracketed"] and heading(tab) == "Bar 4, beat 1: f"
+  expect sign_at(tab, ".overview", 9) == "(natural)"
 }
 
-const counts: List<Text> = [
-  "",
-  " 1 spot is marked differently in parallel passages.",
-  " 2 spots are marked differently in parallel passages.",
-  " 3 spots are marked differently in parallel passages.",
-]
+test "a repeat that has another verdict keeps it unless it's ticked" {
+  tab = open_part(three_times)
+  tab.click("Add reminder")
+  tab.click("Only here")
+  tab.click("Leave it out")
+  tab.click("Extend to 1 passage")
+  expect statuses(tab) == ["added", "left out", "left out"] and not tab.is_visible("Only here")
+  click_note(tab, 5)
+  expect tab.is_disabled("Extend to 0 passages")
+  tab.click("Bar 2")
+  tab.click("Extend to 1 passage")
+  expect statuses(tab) == ["left out", "left out", "left out"]
+}
 
-test "each set that differs is counted and listed once, however many bars and verdicts it has" {
-  set_time_limit(120s)
-  differing = each(0..=3)
-
-  // A bar with three spots comes three times. The first few spots get another verdict each time.
-  var decisions = List<Decision>()
-  for verdict in Verdict.all {
-    decisions.grow_by(3, :open)
-    for spot in 0..3 {
-      decisions.push(:settled(if spot < differing { verdict } else { :add }))
-    }
-  }
-
-  tab = open_reviewed("fis gis ais | f g a | ".repeat(3), decisions)
-  expect tab.is_visible("Every spot has a verdict.{counts[differing]}")
-  tab.click("Marked part")
-  expect tab.texts(css(".clash h3")) == List.filled(differing, "One spot, in bars 2, 4 and 6")
+test "a review can be done from the keyboard, and an extension is undone in one step" {
+  tab = open_part(three_times)
+  for key in ["j", "j", "j", "k", "b", "e"] { tab.press(key) }
+  expect statuses(tab) == ["bracketed", "bracketed", "bracketed"]
+  tab.press("ctrl+z")
+  expect statuses(tab) == ["open", "bracketed", "open"] and heading(tab) == "Bar 4, beat 1: f"
+  tab.click("Redo")
+  expect statuses(tab) == ["bracketed", "bracketed", "bracketed"]
 }

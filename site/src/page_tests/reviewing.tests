@@ -37,43 +37,6 @@ test "a note that isn't risky can be given a reminder" {
   expect sign_at(tab, ".overview", 0) == "(flat)" and statuses(tab) == ["bracketed"]
 }
 
-const three_times = "fis | f g a | fis | f g a | cis | c d e"
-
-test "a verdict is offered to the repeats, and goes only to those that are ticked" {
-  tab = open_part(three_times)
-  expect tab.is_visible("There are parallel passages in bars 4 and 6.")
-  tab.click("Bracket it")
-  expect statuses(tab) == ["bracketed", "open", "open"] and tab.is_checked("Bar 6, transposed")
-  tab.click("Bar 4")
-  tab.click("Extend to 1 passage")
-  expect statuses(tab) == ["bracketed", "open", "bracketed"] and heading(tab) == "Bar 4, beat 1: f"
-  expect sign_at(tab, ".overview", 9) == "(natural)"
-}
-
-test "a repeat that has another verdict keeps it unless it's ticked" {
-  tab = open_part(three_times)
-  tab.click("Add reminder")
-  tab.click("Only here")
-  tab.click("Leave it out")
-  tab.click("Extend to 1 passage")
-  expect statuses(tab) == ["added", "left out", "left out"] and not tab.is_visible("Only here")
-  click_note(tab, 5)
-  expect tab.is_disabled("Extend to 0 passages")
-  tab.click("Bar 2")
-  tab.click("Extend to 1 passage")
-  expect statuses(tab) == ["left out", "left out", "left out"]
-}
-
-test "a review can be done from the keyboard, and an extension is undone in one step" {
-  tab = open_part(three_times)
-  for key in ["j", "j", "j", "k", "b", "e"] { tab.press(key) }
-  expect statuses(tab) == ["bracketed", "bracketed", "bracketed"]
-  tab.press("ctrl+z")
-  expect statuses(tab) == ["open", "bracketed", "open"] and heading(tab) == "Bar 4, beat 1: f"
-  tab.click("Redo")
-  expect statuses(tab) == ["bracketed", "bracketed", "bracketed"]
-}
-
 test "keys give no verdict to a needed sign, behind the help, or on another screen" {
   tab = open_part("fis | f")
   for key in ["shift+k", "l", "shift+j", "?", "a", "escape"] { tab.press(key) }
