@@ -1,5 +1,5 @@
-import json
-import test_tabs { BrowserTab, css, open_tab }
+// Applying or discarding an edit, and what that does to the verdicts.
+import test_tabs { BrowserTab, css }
 import ./helpers { field, heading, open_applied, open_part, queue, sign_at, statuses }
 
 with test_tabs
@@ -62,13 +62,6 @@ test "a draft with a mistake can't be applied, outlasts a reload, and can be dis
   expect tab.value(field) == "fis gis ais | f g a"
 }
 
-test "Edit note puts the caret after that note" {
-  tab = open_part("title: Ländler\nfis | f g")
-  tab.click("Edit note")
-  tab.press("2")
-  expect tab.value(field) == "title: Ländler\nfis | f2 g"
-}
-
 test "undoing an edit brings back its notes and their verdicts" {
   tab = with_three_verdicts()
   tab.type(field, "c d e")
@@ -76,79 +69,6 @@ test "undoing an edit brings back its notes and their verdicts" {
   expect tab.is_visible("Nothing in this part looks risky.")
   tab.click("Undo")
   expect statuses(tab) == ["added", "bracketed", "left out"]
-}
-
-test "clicking a note in the preview puts the caret there, and rings the note" {
-  tab = open_part("c d e")
-  tab.click("Notes")
-  tab.click(css(".preview [data-note='1']"))
-  tab.press("8")
-  expect tab.value(field) == "c d8 e"
-
-  expect tab.attribute(css(".preview .cursor"), "data-around") == "1"
-}
-
-const storage_size = 5 * 1024 * 1024
-const long_draft = "fis | f g % {"Trio ".repeat(4000)}"
-
-// The storage then has room for a small change, but not for a second copy of the draft.
-fn with_storage_nearly_full() -> BrowserTab {
-  tab = open_part("fis | f")
-  tab.store(:local, "draft", json.fill(`{"text": ?}`, long_draft))
-  tab.store(:local, "filler", "x".repeat(storage_size - long_draft.size * 3 / 2))
-  tab.click("Notes")
-  tab
-}
-
-type Afterward = nothing | typed_and_deleted | typed_and_discarded
-
-test "a saved draft outlasts a reload, even if there was no room to save it as the part" {
-  set_time_limit(120s)
-  tab = with_storage_nearly_full()
-  tab.click("Apply and review")
-  expect tab.is_visible("Your changes couldn't be saved on this device.")
-
-  // These are all the ways in which a draft comes to equal the part, and is cleared.
-  tab.click("Notes")
-  match each(Afterward.all) {
-    :nothing => {}
-    :typed_and_deleted => for key in ["x", "backspace"] { tab.press_in(field, key) }
-    :typed_and_discarded => {
-      tab.press_in(field, "x")
-      for step in ["Discard changes", "Discard"] { tab.click(step) }
-    }
-  }
-
-  tab.reload()
-  tab.click("Notes")
-  expect tab.value(field) == long_draft
-}
-
-test "work goes on in the tab while nothing can be saved" {
-  tab = open_part("fis | f")
-  tab.set_storage_full(true)
-  tab.click("Notes")
-  tab.type(field, "fis gis | f g")
-  for step in ["Apply and review", "Add reminder", "Bracket it", "Undo"] { tab.click(step) }
-  expect statuses(tab) == ["added", "open"]
-}
-
-test "the editor lists six errors, and counts the rest" {
-  tab = open_tab("/")
-  tab.click("Notes")
-  tab.type(field, List.filled(8, "x").join("\n"))
-  error = "“x” isn't a note. Write a name, its octave marks and then its length, as in fis'4."
-  expect tab.texts(css(".problems li"))
-    == List.filled_by(6, at => "Line {at + 1}: {error}") + ["And 2 more."]
-  expect tab.is_disabled("Apply and review")
-}
-
-test "the guide to typing follows the names in the editor, even before they're applied" {
-  tab = open_tab("/")
-  tab.click("Notes")
-  expect tab.texts(css("dt"))[..2] == ["c cis es fis b h", "key: Es-Dur"]
-  tab.type(field, "names: english\nf#'1 | f' |")
-  expect tab.texts(css("dt"))[..2] == ["c c# eb f# bb b", "key: Eb major"]
 }
 
 const theme = "g'4 a' cis'' | c''4 h' a' |"

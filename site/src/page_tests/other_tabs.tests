@@ -1,9 +1,18 @@
-// A tab that's frozen, or in the back/forward cache, doesn't hear what other tabs save.
-import test_tabs { BrowserTab }
+// Several tabs on one part. One that's frozen, or in the back/forward cache, doesn't hear what the
+// others save.
+import test_tabs { BrowserTab, open_tab }
 import ../samples
 import ./helpers { field, open_part, statuses }
 
 with test_tabs
+
+test "two tabs share their verdicts, and neither can undo the other's" {
+  first = open_part("fis gis | f g")
+  second = open_tab("/")
+  first.click("Add reminder")
+  second.click("Leave it out")
+  expect statuses(first) == ["added", "left out"] and first.is_disabled("Undo")
+}
 
 const newer_work =
   `{"source": "fis gis ais | f g a", "decisions": ["open", "open", "open", {"settled": "bracket"}]}`

@@ -1,5 +1,5 @@
 // Giving verdicts, with the mouse and the keyboard.
-import test_tabs { css, open_tab }
+import test_tabs { css }
 import ./helpers { click_note, heading, open_part, open_reviewed, sign_at, statuses }
 
 with test_tabs
@@ -44,14 +44,6 @@ test "keys give no verdict to a needed sign, behind the help, or on another scre
   tab.press("a")
   expect tab.is_disabled("Undo")
     and [0, 1].map(note => sign_at(tab, ".sheet", note)) == ["sharp", ""]
-}
-
-test "two tabs share their verdicts, and neither can undo the other's" {
-  first = open_part("fis gis | f g")
-  second = open_tab("/")
-  first.click("Add reminder")
-  second.click("Leave it out")
-  expect statuses(first) == ["added", "left out"] and first.is_disabled("Undo")
 }
 
 test "listening decides nothing, and a double click decides just one spot" {
