@@ -61,7 +61,7 @@ pub live current_verdict: Verdict? = if @current is some(at) {
   none
 }
 
-pub live repeats: List<Size> = if @current is some(at) {
+pub live parallels: List<Size> = if @current is some(at) {
   parallels.parallels_of(@families, at)
 } else {
   []
@@ -69,8 +69,8 @@ pub live repeats: List<Size> = if @current is some(at) {
 
 var has_answered_offers = false
 
-// The repeats that the current verdict could be extended to.
-pub live offers = @repeats.filter(
+// The parallels that the current verdict could be extended to.
+pub live offers = @parallels.filter(
   at => not @has_answered_offers
     and @current_verdict is some(verdict)
     and @review.decisions[at] != :settled(verdict)

@@ -22,7 +22,7 @@ test "an edit says what it will reopen, and then reopens just that" {
   expect [4, 5].map(note => sign_at(tab, ".overview", note)) == ["natural", ""]
 }
 
-test "a new line and a corrected note leave each repeat with its own verdict" {
+test "a new line and a corrected note leave each parallel passage with its own verdict" {
   line = "fis | f g a |\n"
   tab = open_part(line + line)
   for step in ["Add reminder", "Only here", "Bracket it", "Notes"] { tab.click(step) }

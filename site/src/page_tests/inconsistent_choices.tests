@@ -41,7 +41,7 @@ test "open spots are counted, and aren't called inconsistent" {
   expect heading(tab) == "Bar 4, beat 1: f"
 }
 
-test "a reminder on a safe note is inconsistent with a repeat that was never queued" {
+test "a reminder on a safe note is inconsistent with a parallel one that was never queued" {
   tab = open_part("key: F-Dur\nb c d | b c d")
   click_note(tab, 0)
   for step in ["Bracket it", "Only here", "Marked part"] { tab.click(step) }
@@ -53,7 +53,7 @@ test "a reminder on a safe note is inconsistent with a repeat that was never que
   expect [0, 3].all(note => sign_at(tab, ".sheet", note) == choice.1)
 }
 
-test "repeats that differ just in an upbeat are listed if they're marked differently" {
+test "passages that differ just in an upbeat are listed if they're marked differently" {
   tab = in_three_four("d''4 cis'' d'' | c''2 r4 | d''4 cis'' d'' | c''2 g'4 |")
   expect queued_bars(tab) == ["Bar 2", "Bar 4"]
   for step in ["Bracket it", "Only here", "Leave it out", "Only here"] { tab.click(step) }
@@ -75,7 +75,7 @@ test "a saved part keeps its verdicts, and lists those that disagree anywhere in
   expect tab.stored(:local, "work") == json.encode(Work { source: chain, decisions })
 }
 
-test "two notes of one repeated bar are counted as two spots" {
+test "two notes of a bar that has a parallel are counted as two spots" {
   tab = in_three_four("cis''4 gis' a' | c''4 g' e' | cis''4 gis' a' | c''4 g' e' |")
   for verdict in ["Add reminder", "Add reminder", "Leave it out", "Leave it out"] {
     tab.click(verdict)

@@ -6,7 +6,7 @@ import ./helpers {
 
 with test_tabs
 
-test "a repeat is offered although the bars before it differ" {
+test "a parallel passage is offered although the bars before it differ" {
   tab = open_part("fis'1 | f' | e' | d' | fis' | f' | e' | d' |")
   expect queued_bars(tab) == ["Bar 2", "Bar 6"]
   tab.click("Add reminder")
@@ -52,7 +52,7 @@ test "a note that's held by a tie isn't offered to a struck one, or listed with 
 
 const three_times = "fis | f g a | fis | f g a | cis | c d e"
 
-test "a verdict is offered to the repeats, and goes only to those that are ticked" {
+test "a verdict is offered to the parallel passages, and goes only to those that are ticked" {
   tab = open_part(three_times)
   expect tab.is_visible("There are parallel passages in bars 4 and 6.")
   tab.click("Bracket it")
@@ -63,7 +63,7 @@ test "a verdict is offered to the repeats, and goes only to those that are ticke
   expect sign_at(tab, ".overview", 9) == "(natural)"
 }
 
-test "a repeat that has another verdict keeps it unless it's ticked" {
+test "a parallel passage that has another verdict keeps it unless it's ticked" {
   tab = open_part(three_times)
   tab.click("Add reminder")
   tab.click("Only here")

@@ -121,7 +121,7 @@ const mistakes: List<Text> = [
   "|: c'2. |\nkey: G-Dur\n[1 d'2. :| [2 e'2. |",
 ]
 
-test "repeats that can't be played are errors, and can't be applied" {
+test "repeat signs that can't be played are errors, and can't be applied" {
   set_time_limit(120s)
   tab = in_three_four("c'2.")
   tab.click("Notes")

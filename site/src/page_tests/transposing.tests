@@ -25,7 +25,7 @@ test "a passage that's put up a tone has each spot reopened with its own verdict
   expect tab.has_text(css(".reasons"), "The reminder was bracketed")
 }
 
-test "lowering a theme and its repeat at the octave doesn't move a bracket to the repeat" {
+test "lowering a theme and its parallel an octave up doesn't move a bracket to the parallel" {
   theme = "g'4 a' cis'' | c''4 h' a' |"
   tab = in_three_four("{theme}\ng''4 a'' cis''' | c'''4 h'' a'' |")
   for step in ["Bracket it", "Only here", "Notes"] { tab.click(step) }

@@ -79,7 +79,7 @@ test "a decision that's already reopened keeps its old verdict, and isn't counte
   expect change.impact(decisions) == Impact { kept: 0, reopened: [], dropped: 0 }
 }
 
-// With so few names, most bars repeat and most notes affect each other.
+// With so few names, most bars are alike and most notes affect each other.
 const names: List<Text> = ["f", "fis", "f'", "fis'", "g", "gis"]
 type Name = Int where 0 <= it < 6
 
@@ -139,7 +139,7 @@ test "removing or adding one note touches no decision beyond its bar and the nex
   }
 }
 
-test "changing the repeats reopens just the decisions whose risks have changed" {
+test "changing the repeat signs reopens just the decisions whose risks have changed" {
   expect outcome("fis | f gis | g fis", "fis |: f gis | g fis :|") == [(1, reopened), (3, kept)]
   expect outcome("f gis | g | fis :| d", "f gis | g | fis | d :|") == [(0, reopened), (2, kept)]
   expect outcome("cis | c gis | g", "cis | [1 c gis :| [2 g") == [(1, kept), (3, reopened)]

@@ -31,11 +31,11 @@ const straddle_cost = correction_cost + 1
 pub data Sound { pitch: Int, length: Int }
 
 // What else can tell two pieces with the same sounds apart. `ties` has the places where one starts,
-// and `repeats` says whether a section starts, whether one ends, and which ending this is.
+// and `repeat_signs` says whether a section starts, whether one ends, and which ending this is.
 pub data Details {
   setting: (Clef, Tonality, Meter?)? = none,
   ties: List<Size> = [],
-  repeats: (Bool, Bool, Ending?)? = none,
+  repeat_signs: (Bool, Bool, Ending?)? = none,
 }
 
 // A bar, which may be first in its line, or a note, which may be first in its bar.

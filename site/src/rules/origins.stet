@@ -111,7 +111,7 @@ fn bars(part: Part) -> List<Piece> {
     details = Details {
       setting: (bar.clef, bar.key, bar.meter),
       ties: ties(part, bar.entries),
-      repeats: (bar.starts_repeat, bar.ends_repeat, bar.ending),
+      repeat_signs: (bar.starts_repeat, bar.ends_repeat, bar.ending),
     }
 
     Piece { sounds: bar.entries.map(entry => sound(part, entry)), is_bar: true, is_first, details }

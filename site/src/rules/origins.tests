@@ -7,7 +7,7 @@ fn origins_of(before: Str, after: Str) -> List<Size?> {
   find(parse(before).part, parse(after).part)
 }
 
-test "changed notes keep their places among repeats" {
+test "changed notes keep their places among like bars" {
   expect origins_of("c | c | c | d", "e | c | c | f") == [0, 1, 2, 3]
   expect origins_of("c c c", "r c c") == [1, 2]
 }
@@ -31,7 +31,7 @@ test "several edits at once are told apart" {
 
 const line = "fis | f c |\n"
 
-test "a new line and a corrected note don't shift the lines that repeat" {
+test "a new line and a corrected note don't shift the lines that are alike" {
   expect origins_of(line + line, "a | h |\n{line}fis | f d") == [none, none, 0, 1, 2, 3, 4, 5]
 }
 
@@ -73,7 +73,7 @@ test "of two lines with the same notes, the one with the right repeat signs or e
   expect origins_of("c | [1 f |\nf :| [2 g", "c | [1\nf :| [2 g") == [0, 2, 3]
 }
 
-test "adding, moving or removing repeats keeps every note, with or without a correction" {
+test "adding, moving or removing repeat signs keeps every note, with or without a correction" {
   texts = ["c d | c d | c d | e", "c :|: d | c d :| c d | e", "c d | [1 c d :| [2 c d | e"]
   (before, after, last) = (each(texts), each(texts), each("e", "f"))
   expect origins_of(before, after.replace("e", last)) == [0, 1, 2, 3, 4, 5, 6]

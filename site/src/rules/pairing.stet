@@ -1,6 +1,6 @@
 // Lines up two versions of some music by the cheapest edit from one to the other. An ordinary diff
-// only knows whether two bars are equal, so in music that repeats it can take a corrected bar for a
-// new one, and hand its verdicts to a twin.
+// only knows whether two bars are equal, so among bars that are alike it can take a corrected bar
+// for a new one, and hand its verdicts to a twin.
 import diff
 import ./effort { Kind, Piece, Sound, break_cost, cost_to_split, detail_cost, edit_cost, skip }
 

@@ -1,4 +1,4 @@
-// Finds the same spot in repeated passages, and the verdicts that disagree there.
+// Finds the same spot in parallel passages, and the verdicts that disagree there.
 import ./music { Music }
 import ./note { Note, is_never_struck }
 import ./part { Entry, Part }
@@ -96,7 +96,7 @@ spec fn keeps_kinds_apart(
     }
 }
 
-// A risk can come back at another pitch, but a safe note only matches an exact repeat.
+// A risk can come back at another pitch, but a safe note is only matched at its own pitch.
 data Kind { is_never_struck: Bool, safe_pitch: Pitch? }
 
 // It's none for a note that needs its sign.

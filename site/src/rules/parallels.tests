@@ -12,16 +12,16 @@ fn families_in(source: Str) -> List<List<Size>> {
 
 fn parallels_in(source: Str, at: Size) -> List<Size> { parallels_of(families_in(source), at) }
 
-test "exact and transposed repeats are parallel" {
+test "the same passage is parallel, transposed or not" {
   expect parallels_in("fis | f g a | fis | f g a | cis | c d e", 1) == [5, 9]
 }
 
 test "another rhythm, other intervals or a rest make another passage" {
-  repeat = each("f8 g4 a", "f g as", "f g r a", "f g gisis")
-  expect parallels_in("fis | f g a | fis | {repeat}", 1).is_empty()
+  other = each("f8 g4 a", "f g as", "f g r a", "f g gisis")
+  expect parallels_in("fis | f g a | fis | {other}", 1).is_empty()
 }
 
-test "a repeat isn't offered where its sign is needed, or where there's no risk" {
+test "a like passage isn't offered where its sign is needed, or where there's no risk" {
   expect parallels_in("fis | f g a | f g a | fis gis ais", 1).is_empty()
 }
 
@@ -44,7 +44,7 @@ test "the same tune with its bar lines elsewhere is another passage" {
   expect parallels_in("g fis | f | gis | g fis f", 2).is_empty()
 }
 
-test "a safe note matches only an exact repeat" {
+test "a safe note is matched only at its own pitch" {
   expect parallels_in("c d e | f g a | c d e", 1) == [7]
 }
 

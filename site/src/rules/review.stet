@@ -78,7 +78,7 @@ pub fn Review.queue(self) -> List<Size> {
   spots
 }
 
-// A note's decision, as it counts against its repeats. One that isn't queued will never be asked
+// A note's decision, as it counts against its parallels. One that isn't queued will never be asked
 // about, so it stands as left out.
 pub fn Review.standing(self, at: Size) -> Decision {
   require at < @music.notes.size

@@ -1,4 +1,4 @@
-// Makes several changes at once in music that repeats, knowing all along which note is which.
+// Makes several changes at once among like bars, knowing all along which note is which.
 import random { Rng }
 import ../text/parse { parse }
 import ./edits { Edit }
@@ -79,7 +79,7 @@ fn edited(edit rng: Rng, changes: [Change]) -> (List<Line>, List<Line>) {
     if change != :add_variation or not chosen.has(change) { chosen.push(change) }
   }
 
-  // Among repeats, losing a bar here and gaining one there can give the very text that retyping a
+  // Among like bars, losing a bar here and gaining one there can give the very text that retyping a
   // bar would. So bars are only added or only removed, unless they come in wholly new lines.
   is_one_way = chosen.any(change => change is :add_bar | :add_variation)
   is_shrinking = rng.chance(0.5)

@@ -199,7 +199,7 @@ test "a bracket covers each bar of a first ending and one of a second, above eve
   expect brackets.all(mark => line.top < mark.y < line.heads[1].y - 22.0)
 }
 
-test "a split bar's number is repeated only where its second half begins a line" {
+test "a split bar's number is shown again only where its second half begins a line" {
   (width, shown) = each((2000.0, "1 2 3"), (100.0, "1 2 2 3"))
   labels = lines_of("time: 2/4\nc2 | d4 :| e | f2", width).flat_map(line => line.labels)
   expect labels.filter(label => label.kind == :bar_number).map(label => label.text).join(" ")

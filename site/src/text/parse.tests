@@ -96,7 +96,7 @@ test "all that follows title: is the title, and on other lines % begins a commen
   }
 }
 
-test "each mistake in the repeats is one error, on its line, that says what to do" {
+test "each mistake in the repeat signs is one error, on its line, that says what to do" {
   (source, line, advice) = each(
     ("c |\n|: :| d", 2, "Put a bar before the :|"),
     (":| c", 1, "Put a bar before the :|"),

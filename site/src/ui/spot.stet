@@ -12,7 +12,7 @@ import ../sound
 import ../staff/system { Head }
 import ../text/wording
 import ./notes_screen { edit_note }
-import ./repeats { Repeats }
+import ./parallel_passages { ParallelPassages }
 import ./staff { NoteHead, Staff, Tint }
 
 pub table verdict_label(verdict: Verdict) -> Str {
@@ -34,7 +34,7 @@ pub view SpotCard(at: Size) {
     <Reasons at={at}/>
     <Excerpt at={at} line_width={660.0} class="excerpt"/>
     <Verdicts sign={desk.part.notes[at].pitch.accidental}/>
-    <Repeats at={at}/>
+    <ParallelPassages at={at}/>
   </section>
 }
 

@@ -4,7 +4,7 @@ import ../desk
 import ../text/wording
 import ./spot { Excerpt, Status }
 
-pub view Repeats(at: Size) {
+pub view ParallelPassages(at: Size) {
   if desk.current_verdict is some(verdict) and not desk.offers.is_empty() {
     <div class="offer" role="group" aria-label="Parallel passages">
       <header class="row">
@@ -20,15 +20,15 @@ pub view Repeats(at: Size) {
         for other in desk.offers key other { <Offer at={other} original={at}/> }
       </div>
     </div>
-  } else if not desk.repeats.is_empty() {
-    <p class="muted repeats">
+  } else if not desk.parallels.is_empty() {
+    <p class="muted parallels">
       <Icon name={icons.equal}/>
-      if desk.repeats.size == 1 {
+      if desk.parallels.size == 1 {
         "There's a parallel passage"
       } else {
         "There are parallel passages"
       }
-      " in {wording.bar_list(desk.parsed, desk.repeats)}."
+      " in {wording.bar_list(desk.parsed, desk.parallels)}."
     </p>
   }
 }
