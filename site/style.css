@@ -17,7 +17,7 @@ h2, h3 { font-family: var(--font-heading) }
 .tint-reopened { --tint: light-dark(#9455d6, #b384ea) }
 .tint-settled { --tint: light-dark(#3d9c68, #4fb57e) }
 .tint-cause { --tint: light-dark(#3f8fd6, #5aa5e6) }
-.tint-clash { --tint: light-dark(#e0403a, #f0665f) }
+.tint-inconsistent { --tint: light-dark(#e0403a, #f0665f) }
 
 .paper {
   padding: clamp(1rem, 2vw, 1.5rem);
@@ -75,8 +75,8 @@ h2, h3 { font-family: var(--font-heading) }
 
 .marked { display: grid; grid-template-columns: minmax(0, 1fr); align-items: start; gap: 1rem }
 .findings h2 { font-size: 1.25rem }
-.clash { display: grid; gap: 0.5rem }
-.clash h3 { font-size: 1.05rem; color: var(--primary-text) }
+.inconsistency { display: grid; gap: 0.5rem }
+.inconsistency h3 { font-size: 1.05rem; color: var(--primary-text) }
 .habits { margin: 0; padding: 0; list-style: none }
 .sheet { padding: 1rem clamp(1rem, 3vw, 2.5rem) 3rem }
 .sheet h2 { margin: 1.25rem 0 1.5rem; font-size: 2rem; text-align: center; overflow-wrap: anywhere }

@@ -39,8 +39,8 @@ pub live queue = @review.queue()
 pub live score = Score { part: @part, printed: @review.printed(), spots: Set.of(@queue) }
 pub live open_count = @queue.count(at => @review.decisions[at] is not :settled(_))
 
-live families = parallels.families(@part, @music)
-pub live clashes = parallels.clashes(@families, @review)
+live parallel_sets = parallels.sets(@part, @music)
+pub live inconsistencies = parallels.inconsistencies(@parallel_sets, @review)
 
 var picked: Size? = none
 
@@ -62,7 +62,7 @@ pub live current_verdict: Verdict? = if @current is some(at) {
 }
 
 pub live parallels: List<Size> = if @current is some(at) {
-  parallels.parallels_of(@families, at)
+  parallels.parallels_of(@parallel_sets, at)
 } else {
   []
 }

@@ -21,8 +21,8 @@ test "inconsistent choices are listed, and can be made to match" {
     "Every spot has a verdict. 1 spot is marked differently in parallel passages."
   )
   tab.click("See the marked part")
-  expect tab.texts(css(".clash h3")) == ["One spot, in bars 2 and 4"]
-  expect tab.texts(css(".clash .tag")) == ["added", "bracketed"]
+  expect tab.texts(css(".inconsistency h3")) == ["One spot, in bars 2 and 4"]
+  expect tab.texts(css(".inconsistency .tag")) == ["added", "bracketed"]
   expect tab.texts(css(".habits li"))
     == ["Lapsed sign: 1 added, 1 bracketed", "Octave clash: 1 left out"]
   tab.click("Match this: Bar 4, beat 1")
@@ -46,7 +46,7 @@ test "a reminder on a safe note is inconsistent with a parallel one that was nev
   click_note(tab, 0)
   for step in ["Bracket it", "Only here", "Marked part"] { tab.click(step) }
   expect [0, 3].map(note => sign_at(tab, ".sheet", note)) == ["(flat)", ""]
-  expect tab.texts(css(".clash .tag")) == ["bracketed", "left out"]
+  expect tab.texts(css(".inconsistency .tag")) == ["bracketed", "left out"]
   choice = each(("Bar 1", "(flat)"), ("Bar 2", ""))
   tab.click("Match this: {choice.0}, beat 1")
   expect tab.is_visible("No two parallel passages disagree.")
@@ -61,8 +61,8 @@ test "passages that differ just in an upbeat are listed if they're marked differ
     "Every spot has a verdict. 1 spot is marked differently in parallel passages."
   )
   tab.click("Marked part")
-  expect tab.texts(css(".clash h3")) == ["One spot, in bars 2 and 4"]
-  expect tab.texts(css(".clash .tag")) == ["bracketed", "left out"]
+  expect tab.texts(css(".inconsistency h3")) == ["One spot, in bars 2 and 4"]
+  expect tab.texts(css(".inconsistency .tag")) == ["bracketed", "left out"]
 }
 
 test "a saved part keeps its verdicts, and lists those that disagree anywhere in a set" {
@@ -71,7 +71,7 @@ test "a saved part keeps its verdicts, and lists those that disagree anywhere in
   tab = open_reviewed(chain, decisions)
   expect statuses(tab) == ["added", "open", "left out"]
   tab.click("Marked part")
-  expect tab.texts(css(".clash .link")) == ["Bar 2, beat 1", "Bar 6, beat 1"]
+  expect tab.texts(css(".inconsistency .link")) == ["Bar 2, beat 1", "Bar 6, beat 1"]
   expect tab.stored(:local, "work") == json.encode(Work { source: chain, decisions })
 }
 
@@ -86,8 +86,9 @@ test "two notes of a bar that has a parallel are counted as two spots" {
     "Every spot has a verdict. 2 spots are marked differently in parallel passages."
   )
   tab.click("Marked part")
-  expect tab.texts(css(".clash h3")) == ["One spot, in bars 2 and 4", "One spot, in bars 2 and 4"]
-  expect tab.texts(css(".clash .link"))
+  expect tab.texts(css(".inconsistency h3"))
+    == ["One spot, in bars 2 and 4", "One spot, in bars 2 and 4"]
+  expect tab.texts(css(".inconsistency .link"))
     == ["Bar 2, beat 1", "Bar 4, beat 1", "Bar 2, beat 2", "Bar 4, beat 2"]
 }
 
@@ -114,5 +115,6 @@ test "each set that differs is counted and listed once, however many bars and ve
   tab = open_reviewed("fis gis ais | f g a | ".repeat(3), decisions)
   expect tab.is_visible("Every spot has a verdict.{counts[differing]}")
   tab.click("Marked part")
-  expect tab.texts(css(".clash h3")) == List.filled(differing, "One spot, in bars 2, 4 and 6")
+  expect tab.texts(css(".inconsistency h3"))
+    == List.filled(differing, "One spot, in bars 2, 4 and 6")
 }

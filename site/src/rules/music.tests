@@ -94,7 +94,7 @@ test "a note has just the risks that either of its playings would have, written 
     }
 
     recent = events[..index].filter(one => one.count >= event.count - 1).filter_map(one => one.note)
-    due[at] += clashes(notes, recent, notes[at].pitch)
+    due[at] += lapsed_and_octave_risks(notes, recent, notes[at].pitch)
     if is_in_key and former[notes[at].pitch.letter()].take() is some(misread) {
       due[at].push(Risk { kind: :key_change, source: none, misread })
     }
@@ -111,7 +111,7 @@ test "a note has just the risks that either of its playings would have, written 
   }
 }
 
-fn clashes(notes: [Note], recent: [Size], pitch: Pitch) -> List<Risk> {
+fn lapsed_and_octave_risks(notes: [Note], recent: [Size], pitch: Pitch) -> List<Risk> {
   var risks = List<Risk>()
   if recent.last_where(one => notes[one].pitch.step == pitch.step) is some(source) {
     risks.push(Risk { kind: :lapsed, source, misread: notes[source].pitch.accidental })

@@ -13,56 +13,58 @@ import ./signs { needs_sign }
 const least_notes_in_passage = 3
 const most_bars_in_passage = 3
 
-// Each family is two or more notes that a chain of parallels connects. Notes are parallel if they
+// Each set is two or more notes that a chain of parallels connects. Notes are parallel if they
 // are of one kind, and have a role in common.
-pub fn families(part: Part, music: Music) -> List<List<Size>> {
-  // Each note of a family is offered just the rest of it, so it doesn't matter which comes first.
-  claim every family in result {
-    every one in family {
+pub fn sets(part: Part, music: Music) -> List<List<Size>> {
+  // Each note of a set is offered just the rest of it, so it doesn't matter which comes first.
+  claim every set in result {
+    every one in set {
       every other: Size {
-        parallels_of(result, one).has(other) == (family.has(other) and other != one)
+        parallels_of(result, one).has(other) == (set.has(other) and other != one)
       }
     }
   }
 
-  // However long the chain, a family never mixes notes that call for different treatment.
-  claim every family in result {
-    every one in family {
-      every other in family { may_share_verdict(music, one, other) }
+  // However long the chain, a set never mixes notes that call for different treatment.
+  claim every set in result {
+    every one in set {
+      every other in set { may_share_verdict(music, one, other) }
     }
   }
 
-  var sets = Partition(music.notes.size), first_with = Map<(Kind, Role), Size>()
+  var partition = Partition(music.notes.size), first_with = Map<(Kind, Role), Size>()
   for at, roles in roles_of_notes(music.notes, written_out(part, music.route)) {
-    invariant keeps_kinds_apart(music, sets, first_with)
+    invariant keeps_kinds_apart(music, partition, first_with)
 
     kind = kind_of(music, at) else continue
-    for role in roles { sets.join(first_with.get_or_insert((kind, role), at), at) }
+    for role in roles {
+      partition.join(first_with.get_or_insert((kind, role), at), at)
+    }
   }
 
-  found = sets.shared_sets()
-  proof sets_give_the_rest(sets, found)
+  found = partition.shared_sets()
+  proof sets_give_the_rest(partition, found)
 
-  // The invariant is about two different notes, which every family has.
-  prove every family in found {
-    family[0] != family[1] and every one in family { kind_of(music, one) is not none }
+  // The invariant is about two different notes, which every set has.
+  prove every set in found {
+    set[0] != set[1] and every one in set { kind_of(music, one) is not none }
   }
 
   found
 }
 
 // A note is in just one set, so the first that has it is its own.
-proof fn sets_give_the_rest(sets: Partition, all: [List<Size>]) {
-  require every family in all {
-    every one in family {
-      every other: Size { family.has(other) == sets.are_together(one, other) }
+proof fn sets_give_the_rest(partition: Partition, all: [List<Size>]) {
+  require every set in all {
+    every one in set {
+      every other: Size { set.has(other) == partition.are_together(one, other) }
     }
   }
 
-  claim every family in all {
-    every one in family {
+  claim every set in all {
+    every one in set {
       every other: Size {
-        parallels_of(all, one).has(other) == (family.has(other) and other != one)
+        parallels_of(all, one).has(other) == (set.has(other) and other != one)
       }
     }
   }
@@ -80,16 +82,16 @@ spec fn may_share_verdict(music: Music, one: Size, other: Size) -> Bool {
 
 spec fn keeps_kinds_apart(
   music: Music,
-  sets: Partition,
+  partition: Partition,
   first_with: Map<(Kind, Role), Size>,
 ) -> Bool {
-  sets.size() == music.notes.size
+  partition.size() == music.notes.size
     and every key, first in first_with {
       first < music.notes.size and kind_of(music, first) == key.0
     }
     and every one in 0..music.notes.size {
       every other in 0..music.notes.size {
-        if one != other and sets.are_together(one, other) {
+        if one != other and partition.are_together(one, other) {
           kind_of(music, one) is not none and kind_of(music, one) == kind_of(music, other)
         }
       }
@@ -180,46 +182,46 @@ fn Shapes.after(edit self, shape: Shape, next: Feature) -> Shape {
 }
 
 pub fn parallels_of(all: [List<Size>], at: Size) -> List<Size> {
-  family = all.first_where(members => members.has(at)) else return []
-  family.filter(other => other != at)
+  set = all.first_where(members => members.has(at)) else return []
+  set.filter(other => other != at)
 }
 
-pub fn is_inconsistent(family: [Size], decisions: [Decision]) -> Bool {
-  require every at in family { at < decisions.size }
+pub fn is_inconsistent(set: [Size], decisions: [Decision]) -> Bool {
+  require every at in set { at < decisions.size }
 
   // Two verdicts have to differ. A spot that has none yet disagrees with nothing.
-  claim result == any one in family {
-    any other in family {
+  claim result == any one in set {
+    any other in set {
       decisions[one] is :settled(first) and decisions[other] is :settled(second) and first != second
     }
   }
 
-  lead = family.first_where(at => decisions[at] is :settled(_)) else return false
-  family.any(at => decisions[at] is :settled(_) and decisions[at] != decisions[lead])
+  lead = set.first_where(at => decisions[at] is :settled(_)) else return false
+  set.any(at => decisions[at] is :settled(_) and decisions[at] != decisions[lead])
 }
 
-// Each family whose choices differ, without any notes that are still waiting for a verdict.
-pub fn clashes(all: [List<Size>], review: Review) -> List<List<Size>> {
-  require every family in all {
-    every at in family { at < review.music.notes.size }
+// Each set whose choices differ, without any notes that are still waiting for a verdict.
+pub fn inconsistencies(all: [List<Size>], review: Review) -> List<List<Size>> {
+  require every set in all {
+    every at in set { at < review.music.notes.size }
   }
 
   // Parallel notes that are printed differently are listed together, unless one is still waiting in
   // the queue.
-  claim every family in all {
-    every one in family {
-      every other in family {
+  claim every set in all {
+    every one in set {
+      every other in set {
         if are_left_different(review, one, other) {
-          any clash in result { clash.has(one) and clash.has(other) }
+          any listed in result { listed.has(one) and listed.has(other) }
         }
       }
     }
   }
 
   // Nothing is listed without such a pair.
-  claim every clash in result {
-    any one in clash {
-      any other in clash { are_left_different(review, one, other) }
+  claim every listed in result {
+    any one in listed {
+      any other in listed { are_left_different(review, one, other) }
     }
   }
 
@@ -235,25 +237,25 @@ spec fn are_left_different(review: Review, one: Size, other: Size) -> Bool {
 }
 
 fn differing(all: [List<Size>], decisions: [Decision]) -> List<List<Size>> {
-  require every family in all {
-    every at in family { at < decisions.size }
+  require every set in all {
+    every at in set { at < decisions.size }
   }
 
-  // Each inconsistent family is listed, with just its notes that have verdicts, and nothing else
+  // Each inconsistent set is listed, with just its notes that have verdicts, and nothing else
   // is.
-  claim result.size == all.count(family => is_inconsistent(family, decisions))
-  claim every family in all {
-    if is_inconsistent(family, decisions) {
-      any clash in result { clash == family.filter(at => decisions[at] is :settled(_)) }
+  claim result.size == all.count(set => is_inconsistent(set, decisions))
+  claim every set in all {
+    if is_inconsistent(set, decisions) {
+      any listed in result { listed == set.filter(at => decisions[at] is :settled(_)) }
     }
   }
 
-  claim every clash in result {
-    any one in clash {
-      any other in clash { decisions.get(one) != decisions.get(other) }
+  claim every listed in result {
+    any one in listed {
+      any other in listed { decisions.get(one) != decisions.get(other) }
     }
   }
 
-  inconsistent = all.filter(family => is_inconsistent(family, decisions))
-  inconsistent.map(family => family.filter(at => decisions[at] is :settled(_)))
+  inconsistent = all.filter(set => is_inconsistent(set, decisions))
+  inconsistent.map(set => set.filter(at => decisions[at] is :settled(_)))
 }

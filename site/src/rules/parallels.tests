@@ -5,12 +5,12 @@ import ./note { is_held }
 import ./part { Bar }
 import ./rhythm { Length }
 
-fn families_in(source: Str) -> List<List<Size>> {
+fn sets_in(source: Str) -> List<List<Size>> {
   parsed = parse(source)
-  families(parsed.part, parsed.music)
+  sets(parsed.part, parsed.music)
 }
 
-fn parallels_in(source: Str, at: Size) -> List<Size> { parallels_of(families_in(source), at) }
+fn parallels_in(source: Str, at: Size) -> List<Size> { parallels_of(sets_in(source), at) }
 
 test "the same passage is parallel, transposed or not" {
   expect parallels_in("fis | f g a | fis | f g a | cis | c d e", 1) == [5, 9]
@@ -75,17 +75,17 @@ test "a note that's tied into a section counts as struck, whether it's risky or 
   expect parallels_in("d g~ |: g a h | c' :| e g~ | g a h | e | g a h", 2) == [12]
 }
 
-test "apart from ties, the kinds of risk may differ within a family" {
+test "apart from ties, the kinds of risk may differ within a set" {
   expect parallels_in("fis | f g a | r | fis' | f g a", 1) == [5]
 }
 
-test "families come in the order of their first notes" {
-  expect families_in("cis gis a | c g e | cis gis a | c g e") == [[2, 8], [3, 9], [4, 10], [5, 11]]
+test "sets come in the order of their first notes" {
+  expect sets_in("cis gis a | c g e | cis gis a | c g e") == [[2, 8], [3, 9], [4, 10], [5, 11]]
 }
 
 test "two endings are parallel by their approach, and no note is parallel to itself" {
   expect parallels_in("|: e d cis | [1 c h gis :| [2 c2 g4", 3) == [6]
-  expect families_in("|: c d e | f g cis :|").is_empty()
+  expect sets_in("|: c d e | f g cis :|").is_empty()
 }
 
 test "a passage that runs through a jump is parallel to one that's written out" {
@@ -226,7 +226,7 @@ test "the parallels are those that a plain model finds" (seed: u32) {
   few = rng.sample(phrases, rng.between(2, 6))
   part = parse(List.filled_by(14, _ => few[rng.below(few.size)]).join(" | ")).part
   music = Music(part)
-  all = families(part, music)
+  all = sets(part, music)
   indexes: List<Size> = List.filled_by(part.notes.size, at => at)
   direct = indexes.map(at => indexes.filter(other => are_parallel(part, music, at, other)))
   for at in indexes { expect parallels_of(all, at) == model_parallels(direct, at) }
@@ -262,7 +262,7 @@ test "two notes of a dance are parallel if any of their playings are" (seed: u32
     }
   }
 
-  all = families(piece.part, piece.music)
+  all = sets(piece.part, piece.music)
   for at in 0..direct.size { expect parallels_of(all, at) == model_parallels(direct, at) }
 }
 

@@ -12,7 +12,7 @@ import ./staff { Staff, Tint }
 
 pub view MarkedScreen() {
   live score = Score { part: desk.part, printed: desk.score.printed }
-  live tints = Map.of(desk.clashes.flat_map(clash => clash), at => (at, Tint.clash))
+  live tints = Map.of(desk.inconsistencies.flat_map(notes => notes), at => (at, Tint.inconsistent))
 
   <div class="marked">
     <section class="paper sheet">
@@ -63,17 +63,17 @@ view Findings() {
 view Inconsistencies() {
   <section class="paper stack">
     <h2>"Inconsistent choices"</h2>
-    if desk.clashes.is_empty() { <p class="muted">"No two parallel passages disagree."</p> }
-    for clash in desk.clashes key clash[0] {
-      <div class="clash">
-        <h3>"One spot, in {wording.bar_list(desk.parsed, clash)}"</h3>
-        for at in clash key at { <Choice at={at} clash={clash}/> }
+    if desk.inconsistencies.is_empty() { <p class="muted">"No two parallel passages disagree."</p> }
+    for inconsistency in desk.inconsistencies key inconsistency[0] {
+      <div class="inconsistency">
+        <h3>"One spot, in {wording.bar_list(desk.parsed, inconsistency)}"</h3>
+        for at in inconsistency key at { <Choice at={at} inconsistency={inconsistency}/> }
       </div>
     }
   </section>
 }
 
-view Choice(at: Size, clash: List<Size>) {
+view Choice(at: Size, inconsistency: List<Size>) {
   if at >= desk.part.notes.size { return }
 
   verdict = desk.review.standing(at).verdict() else return
@@ -86,7 +86,7 @@ view Choice(at: Size, clash: List<Size>) {
       <button
         class="small"
         aria-label="Match this: {place}"
-        on.click={desk.record(clash, :settled(verdict))}
+        on.click={desk.record(inconsistency, :settled(verdict))}
       >
         "Match this"
       </button>

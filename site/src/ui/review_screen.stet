@@ -46,8 +46,8 @@ view Finished() {
       } else {
         "Every spot has a verdict."
       }
-      if not desk.clashes.is_empty() {
-        " {desk.clashes.size.with_noun("spot is", "spots are")} marked differently in parallel passages."
+      if not desk.inconsistencies.is_empty() {
+        " {desk.inconsistencies.size.with_noun("spot is", "spots are")} marked differently in parallel passages."
       }
     </span>
     <button on.click={screens.show(:marked)}>"See the marked part"</button>

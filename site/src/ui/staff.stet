@@ -15,7 +15,7 @@ task follow_window {
 }
 
 // The color of the ring behind a note.
-pub type Tint = open | reopened | settled | cause | clash
+pub type Tint = open | reopened | settled | cause | inconsistent
 
 // Draws the bars in `bars`, or all of them if it's empty. The fewer units in `line_width`, the
 // larger they look. A jump back leads to each note in `landings`, in place of any tie.
