@@ -4,6 +4,7 @@ import storage
 import extra/undo
 import widgets/toasts
 import ./draft
+import ./rules/inconsistencies
 import ./rules/parallels
 import ./rules/review { Decision, Review }
 import ./rules/signs { Verdict, needs_sign }
@@ -40,7 +41,7 @@ pub live score = Score { part: @part, printed: @review.printed(), spots: Set.of(
 pub live open_count = @queue.count(at => @review.decisions[at] is not :settled(_))
 
 live parallel_sets = parallels.sets(@part, @music)
-pub live inconsistencies = parallels.inconsistencies(@parallel_sets, @review)
+pub live inconsistencies = inconsistencies.find(@parallel_sets, @review)
 
 var picked: Size? = none
 

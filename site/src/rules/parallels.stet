@@ -1,10 +1,9 @@
-// Finds the same spot in parallel passages, and the verdicts that disagree there.
+// Finds the same spot in parallel passages.
 import ./music { Music }
 import ./note { Note, is_never_struck }
 import ./part { Entry, Part }
 import ./partition { Partition }
 import ./pitch { Pitch }
-import ./review { Decision, Review }
 import ./risks { risks_at }
 import ./route { Visit }
 import ./signs { needs_sign }
@@ -184,78 +183,4 @@ fn Shapes.after(edit self, shape: Shape, next: Feature) -> Shape {
 pub fn parallels_of(all: [List<Size>], at: Size) -> List<Size> {
   set = all.first_where(members => members.has(at)) else return []
   set.filter(other => other != at)
-}
-
-pub fn is_inconsistent(set: [Size], decisions: [Decision]) -> Bool {
-  require every at in set { at < decisions.size }
-
-  // Two verdicts have to differ. A spot that has none yet disagrees with nothing.
-  claim result == any one in set {
-    any other in set {
-      decisions[one] is :settled(first) and decisions[other] is :settled(second) and first != second
-    }
-  }
-
-  lead = set.first_where(at => decisions[at] is :settled(_)) else return false
-  set.any(at => decisions[at] is :settled(_) and decisions[at] != decisions[lead])
-}
-
-// Each set whose choices differ, without any notes that are still waiting for a verdict.
-pub fn inconsistencies(all: [List<Size>], review: Review) -> List<List<Size>> {
-  require every set in all {
-    every at in set { at < review.music.notes.size }
-  }
-
-  // Parallel notes that are printed differently are listed together, unless one is still waiting in
-  // the queue.
-  claim every set in all {
-    every one in set {
-      every other in set {
-        if are_left_different(review, one, other) {
-          any listed in result { listed.has(one) and listed.has(other) }
-        }
-      }
-    }
-  }
-
-  // Nothing is listed without such a pair.
-  claim every listed in result {
-    any one in listed {
-      any other in listed { are_left_different(review, one, other) }
-    }
-  }
-
-  differing(all, List.filled_by(review.music.notes.size, at => review.standing(at)))
-}
-
-spec fn are_left_different(review: Review, one: Size, other: Size) -> Bool {
-  if one >= review.music.notes.size or other >= review.music.notes.size { return false }
-  (first, second) = (review.decisions[one], review.decisions[other])
-  (first is :settled(_) or not review.queue().has(one))
-    and (second is :settled(_) or not review.queue().has(other))
-    and (first.verdict() else :omit) != (second.verdict() else :omit)
-}
-
-fn differing(all: [List<Size>], decisions: [Decision]) -> List<List<Size>> {
-  require every set in all {
-    every at in set { at < decisions.size }
-  }
-
-  // Each inconsistent set is listed, with just its notes that have verdicts, and nothing else
-  // is.
-  claim result.size == all.count(set => is_inconsistent(set, decisions))
-  claim every set in all {
-    if is_inconsistent(set, decisions) {
-      any listed in result { listed == set.filter(at => decisions[at] is :settled(_)) }
-    }
-  }
-
-  claim every listed in result {
-    any one in listed {
-      any other in listed { decisions.get(one) != decisions.get(other) }
-    }
-  }
-
-  inconsistent = all.filter(set => is_inconsistent(set, decisions))
-  inconsistent.map(set => set.filter(at => decisions[at] is :settled(_)))
 }

@@ -265,6 +265,3 @@ test "two notes of a dance are parallel if any of their playings are" (seed: u32
   all = sets(piece.part, piece.music)
   for at in 0..direct.size { expect parallels_of(all, at) == model_parallels(direct, at) }
 }
-
-expect not is_inconsistent([0, 1, 2], [:settled(:add), :open, :reopened(:omit)])
-expect is_inconsistent([0, 1, 2], [:open, :settled(:add), :settled(:bracket)])
