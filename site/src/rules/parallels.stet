@@ -1,16 +1,12 @@
-// Finds the same spot in parallel passages.
+// Gathers parallel notes into sets. roles.stet says when the music round two notes is alike.
 import ./music { Music }
-import ./note { Note, is_never_struck }
-import ./part { Entry, Part }
+import ./note { is_never_struck }
+import ./part { Part }
 import ./partition { Partition }
 import ./pitch { Pitch }
 import ./risks { risks_at }
-import ./route { Visit }
+import ./roles { Role }
 import ./signs { needs_sign }
-
-// Fewer notes than this would match too much.
-const least_notes_in_passage = 3
-const most_bars_in_passage = 3
 
 // Each set is two or more notes that a chain of parallels connects. Notes are parallel if they
 // are of one kind, and have a role in common.
@@ -32,11 +28,11 @@ pub fn sets(part: Part, music: Music) -> List<List<Size>> {
   }
 
   var partition = Partition(music.notes.size), first_with = Map<(Kind, Role), Size>()
-  for at, roles in roles_of_notes(music.notes, written_out(part, music.route)) {
+  for at, own_roles in roles.of_notes(part, music.notes, music.route) {
     invariant keeps_kinds_apart(music, partition, first_with)
 
     kind = kind_of(music, at) else continue
-    for role in roles {
+    for role in own_roles {
       partition.join(first_with.get_or_insert((kind, role), at), at)
     }
   }
@@ -106,78 +102,6 @@ fn kind_of(music: Music, at: Size) -> Kind? {
   if needs_sign(notes, at) { return none }
   safe_pitch: Pitch? = if risks_at(music, at).is_empty() { notes[at].pitch } else { none }
   Kind { is_never_struck: is_never_struck(notes, at), safe_pitch }
-}
-
-// A note's place among the notes of a stretch of music, which begins at a bar line.
-data Role { shape: Shape, place: Size }
-
-// The entries of each bar in playing order, with a split bar as one.
-fn written_out(part: Part, visits: [Visit]) -> List<List<Entry>> {
-  var bars = List<List<Entry>>()
-  for visit in visits {
-    if visit.played_bar == bars.size { bars.push([]) }
-    bars[visit.played_bar].extend(part.bars[visit.bar].entries)
-  }
-
-  bars
-}
-
-// A note has the roles of all its playings.
-fn roles_of_notes(all: [Note], bars: [List<Entry>]) -> List<List<Role>> {
-  claim result.size == all.size
-
-  var roles = List.filled_by(all.size, _ => List<Role>()), shapes = Shapes {}
-  for first in 0..bars.size {
-    var shape = empty_shape, notes = List<Size>()
-    for last in first..min(first + most_bars_in_passage, bars.size) {
-      shape = shapes.after(shape, :bar_line)
-      in_earlier_bars = notes.size
-      for entry in bars[last] {
-        if entry.note is some(at) {
-          shape = shapes.after(shape, interval(all, notes.last() else at, at))
-          notes.push(at)
-
-          // The note's approach stops short of its length.
-          if last > first and notes.size >= least_notes_in_passage {
-            roles[at].push(Role { shape, place: notes.size - 1 })
-          }
-        }
-
-        shape = shapes.after(shape, :length(entry.length.ticks()))
-      }
-
-      // A run of whole bars surrounds each of its notes. With too few, it counts just for those in
-      // its last bar, and only if it can't begin any earlier.
-      is_longest = first == max(0, last + 1 - most_bars_in_passage)
-      for place, at in notes {
-        if notes.size >= least_notes_in_passage or (is_longest and place >= in_earlier_bars) {
-          roles[at].push(Role { shape, place })
-        }
-      }
-    }
-  }
-
-  roles
-}
-
-// What stays the same when music is transposed. A note is an interval and then a length, and a rest
-// is just a length.
-type Feature = bar_line | interval(steps: Int, semitones: Int) | length(ticks: Int)
-
-fn interval(notes: [Note], from: Size, to: Size) -> Feature {
-  (start, end) = (notes[from].pitch, notes[to].pitch)
-  :interval(end.step - start.step, end.midi_number() - start.midi_number())
-}
-
-// Each series of features gets a number, so that long stretches are as quick to compare as short.
-type Shape = Int
-type Shapes { numbers: Map<(Shape, Feature), Shape> = Map() }
-
-const empty_shape: Shape = 0
-
-fn Shapes.after(edit self, shape: Shape, next: Feature) -> Shape {
-  unused = @numbers.size + 1
-  @numbers.get_or_insert((shape, next), unused)
 }
 
 pub fn parallels_of(all: [List<Size>], at: Size) -> List<Size> {

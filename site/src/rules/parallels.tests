@@ -1,8 +1,8 @@
 import random
 import ../dances { Dance, dance }
 import ../text/parse { parse }
-import ./note { is_held }
-import ./part { Bar }
+import ./note { Note, is_held }
+import ./part { Bar, Entry }
 import ./rhythm { Length }
 
 fn sets_in(source: Str) -> List<List<Size>> {
@@ -121,7 +121,7 @@ fn have_like_music(part: Part, one: Size, other: Size) -> Bool {
 }
 
 // The entries of some bars in a row, bar by bar.
-type Stretch = List<List<part.Entry>>
+type Stretch = List<List<Entry>>
 
 fn note_count(stretch: Stretch) -> Int {
   stretch.sum(bar => bar.count(entry => entry.note is not none))
