@@ -38,13 +38,6 @@ pub fn Bar.ticks(self) -> Int { @entries.sum(entry => entry.length.ticks()) }
 
 pub fn Bar.is_short(self) -> Bool { @meter is some(meter) and @ticks() < meter.ticks() }
 
-// Whether two bars make one split bar when they're played in a row.
-pub fn are_halves(first: Bar, second: Bar) -> Bool {
-  (first.ends_repeat or second.starts_repeat)
-    and first.meter == second.meter
-    and first.meter?.ticks() == first.ticks() + second.ticks()
-}
-
 pub data Part { title: Text = "Untitled part", notes: List<Note> = [], bars: List<Bar> = [] }
 
 // An upbeat isn't counted, so it's bar 0.

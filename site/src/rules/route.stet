@@ -1,21 +1,17 @@
 // The order in which a part's bars are played.
-import ./part { Bar, are_halves }
+import ./part { Bar }
+import ./split_bars
 
 // One playing of the bar at index `bar`. `played_bar` counts the bars as if the part were written
 // out, so the halves of a split bar have the same one.
 pub data Visit { bar: Size, played_bar: Size }
 
 pub fn through(bars: [Bar]) -> List<Visit> {
-  var route = List<Visit>(), played_bar = 0, lone_bar: Size? = none
-  for bar in playing_order(bars) {
-    if lone_bar.take() is some(before) and are_halves(bars[before], bars[bar]) {
-      route.push(Visit { bar, played_bar })
-      continue
-    }
-
-    if not route.is_empty() { played_bar += 1 }
-    lone_bar = bar
-    route.push(Visit { bar, played_bar })
+  order = playing_order(bars)
+  var route = List<Visit>(), played_bar = 0
+  for at, is_second_half in split_bars.played_second_halves(bars, order) {
+    if at > 0 and not is_second_half { played_bar += 1 }
+    route.push(Visit { bar: order[at], played_bar })
   }
 
   route

@@ -1,10 +1,11 @@
 // Reads a typed part. It carries on past a mistake, so that the editor can show them all at once.
 import ../rules/music { Music }
 import ../rules/note { Note }
-import ../rules/part { Bar, Clef, Ending, Entry, Part, are_halves }
+import ../rules/part { Bar, Clef, Ending, Entry, Part }
 import ../rules/pitch { Pitch }
 import ../rules/rhythm { Beats, Dots, Length, Meter, Value }
 import ../rules/route
+import ../rules/split_bars
 import ./names { Naming }
 import ./words { Span, Word }
 
@@ -52,6 +53,7 @@ pub fn parse(source: Str) -> Parsed {
   parser.end_bar()
   parser.end_tie(none)
   parser.check_last_section()
+  split_bars.mark_on_paper(edit parser.parsed.part)
   parser.check_bar_lengths()
   parser.parsed.problems.sort_by(problem => problem.span.line)
   parser.parsed.music = Music(parser.parsed.part)
@@ -221,23 +223,10 @@ fn Parser.end_tie(edit self, next: Pitch?) {
 fn Parser.end_bar(edit self) {
   if @bar.entries.is_empty() { return }
   @check_ending(@bar_starts[@parsed.part.bars.size])
-  @join_to_first_half()
   @parsed.part.bars.push(@bar)
   @bar.entries = []
   @bar.starts_repeat = false
   if @bar.ending == :second { @bar.ending = none }
-}
-
-fn Parser.join_to_first_half(edit self) {
-  previous = @parsed.part.bars.last() else return
-
-  // Nobody plays on from a first ending to the bar that's printed after it.
-  @bar.is_second_half = previous.ending != :first and are_halves(previous, @bar)
-  if not @bar.is_second_half { return }
-  @bar.second_halves += 1
-  for at in @bar.entries.filter_map(entry => entry.note) {
-    @parsed.part.notes[at].is_in_second_half = true
-  }
 }
 
 fn Parser.start_section(edit self, span: Span) {
@@ -327,7 +316,7 @@ fn Parser.check_last_section(edit self) {
 fn Parser.check_bar_lengths(edit self) {
   // A note that was refused leaves its bar short, which needs no second message.
   if @parsed.has_errors() { return }
-  halves = halves_of_split_bars(@parsed.part.bars)
+  halves = split_bars.ever_filled(@parsed.part.bars, route.playing_order(@parsed.part.bars))
   for index, bar in @parsed.part.bars {
     meter = bar.meter else continue
     if halves.has(index) { continue }
@@ -337,16 +326,4 @@ fn Parser.check_bar_lengths(edit self) {
     message = "Bar {@parsed.part.bar_number(index)} is too {fault} for {meter.label()}."
     @parsed.problems.push(Problem { span: @bar_starts[index], message, is_error: false })
   }
-}
-
-fn halves_of_split_bars(bars: [Bar]) -> Set<Size> {
-  var halves = Set<Size>()
-  order = route.playing_order(bars)
-  for at in 1..order.size {
-    if not are_halves(bars[order[at - 1]], bars[order[at]]) { continue }
-    halves.add(order[at - 1])
-    halves.add(order[at])
-  }
-
-  halves
 }
