@@ -3,17 +3,18 @@ import ../rules/music { Music }
 import ../rules/note { Note }
 import ../rules/part { Bar, Clef, Ending, Entry, Part }
 import ../rules/pitch { Pitch }
-import ../rules/rhythm { Beats, Dots, Length, Meter, Value }
+import ../rules/rhythm { Length }
 import ../rules/route
 import ../rules/split_bars
+import ./entries
+import ./lines { Setting }
 import ./names { Naming }
+import ./problem { Problem }
+import ./settings { Settings }
 import ./words { Span, Word }
 
 // A bar has to fit on one line of the staff.
 const max_entries_in_bar = 64
-
-// A part with a warning can still be reviewed, and one with an error can't.
-pub data Problem { span: Span, message: Text, is_error: Bool = true }
 
 pub data Parsed {
   part: Part = Part {},
@@ -35,6 +36,7 @@ pub fn Parsed.note_ending(self, prefix: Str) -> Size? {
 
 type Parser {
   parsed: Parsed = Parsed {},
+  settings: Settings = Settings {},
   bar: Bar = Bar {},
   bar_starts: List<Span> = [],
   length: Length = Length {},
@@ -56,6 +58,7 @@ pub fn parse(source: Str) -> Parsed {
   split_bars.mark_on_paper(edit parser.parsed.part)
   parser.check_bar_lengths()
   parser.parsed.problems.sort_by(problem => problem.span.line)
+  parser.parsed.naming = parser.settings.naming
   parser.parsed.music = Music(parser.parsed.part)
   parser.parsed
 }
@@ -64,112 +67,46 @@ fn Parser.refuse(edit self, span: Span, message: Str) {
   @parsed.problems.push(Problem { span, message })
 }
 
-fn Parser.read_line(edit self, whole_line: Str, number: Size) {
-  // A title may have a % in it, so its line has no comment.
-  line = if is_title(whole_line.cut(':').0) { whole_line } else { whole_line.cut('%').0 }
-  (label, value) = line.cut(':')
-  if value is some(text) and label.words().list() is [name] and is_setting(name, text) {
-    @read_setting(name, text.trim(), Span { line: number, start: 0, end: line.size })
-    return
-  }
-
-  for word in words.split(line, number) {
-    match word.text {
-      "|" => @end_bar()
-      "|:" => @start_section(word.span)
-      ":|" => @end_section(word.span)
-      ":|:" => {
-        @end_section(word.span)
-        @start_section(word.span)
-      }
-      "[1" => @start_ending(:first, word.span)
-      "[2" => @start_ending(:second, word.span)
-      "~" => @start_tie(word.span)
-      else => @read_entry(word)
+fn Parser.read_line(edit self, text: Str, number: Size) {
+  match lines.read(text, number) {
+    :title(title) => if not title.is_empty() { @parsed.part.title = title }
+    :setting(setting) => @read_setting(setting) catch problem { @parsed.problems.push(problem) }
+    :music(words) => for word in words {
+      @read_word(word) catch problem { @parsed.problems.push(problem) }
     }
   }
 }
 
-// The colon may belong to a repeat sign instead, but a title can begin with anything.
-fn is_setting(name: Str, value: Str) -> Bool {
-  is_title(name) or not (name.has('|') or value.starts_with("|"))
+fn Parser.read_setting(edit self, setting: Setting) {
+  @settings.change(setting, not @bar.entries.is_empty(), not @parsed.part.notes.is_empty())
+  (@bar.clef, @bar.key, @bar.meter) = (@settings.clef, @settings.key, @settings.meter)
 }
 
-fn is_title(label: Str) -> Bool { label.trim().lower_ascii() == "title" }
-
-fn Parser.read_setting(edit self, name: Str, value: Str, span: Span) {
-  match name.lower_ascii() {
-    "title" => if not value.is_empty() { @parsed.part.title = value }
-    "key" | "time" | "clef" if not @bar.entries.is_empty() =>
-      @refuse(span, "End the bar with | before you change the {name}.")
-    "key" => @bar.key = @parsed.naming.read_key(value)
-      else return @refuse(span, "Write a key such as {key_examples(@parsed.naming)}.")
-    "time" =>
-      @bar.meter = read_meter(value) else return @refuse(span, "Write a time such as 3/4 or 6/8.")
-    "clef" => @bar.clef = Clef.from_name(value.lower_ascii())
-      else return @refuse(span, "The clefs are treble, alto, tenor and bass.")
-    "names" if not @parsed.part.notes.is_empty() or @bar.key.signature != 0 =>
-      @refuse(span, "Choose the names before the key and the first note.")
-    "names" => @parsed.naming = Naming.from_name(value.lower_ascii())
-      else return @refuse(span, "The names can be german or english.")
-    else => @refuse(span, "The settings are title, names, clef, key and time.")
+fn Parser.read_word(edit self, word: Word) {
+  match word.text {
+    "|" => @end_bar()
+    "|:" => @start_section(word.span)
+    ":|" => @end_section(word.span)
+    ":|:" => {
+      @end_section(word.span)
+      @start_section(word.span)
+    }
+    "[1" => @start_ending(:first, word.span)
+    "[2" => @start_ending(:second, word.span)
+    "~" => @start_tie(word.span)
+    else => @read_entry(word)
   }
-}
-
-table key_examples(naming: Naming) -> Str {
-  :german  => "Es-Dur or fis-Moll, with at most seven signs"
-  :english => "Eb major or F# minor, with at most seven signs"
-}
-
-fn read_value(text: Str) -> Value? { Value.all.first_where(value => "{value.number}" == text) }
-
-fn read_meter(text: Str) -> Meter? {
-  (beats, unit) = text.cut('/')
-  Meter { beats: try Beats.of(try beats.trim().to_int()), unit: try read_value((try unit).trim()) }
-}
-
-fn read_length(text: Str) -> Length? {
-  plain = text.strip_suffix("t") else text
-  digits = plain.cut('.').0
-  dots = try Dots.of(plain.size - digits.size)
-  if plain != digits + ".".repeat(dots) { return none }
-  Length { value: try read_value(digits), dots, is_triplet: plain.size < text.size }
 }
 
 fn Parser.read_entry(edit self, word: Word) {
-  name_size = word.text.bytes.find_where(byte => byte.is_digit() or byte == '.') else word.text.size
-  (name, length) = (word.text[..name_size], word.text[name_size..])
-  pitch = @parsed.naming.read_pitch(name)
-  if pitch is none and name != "r" {
-    return @refuse(word.span, "“{word.text}” isn't a note. {naming_hint(@parsed.naming, name)}")
-  }
-
-  if not length.is_empty() {
-    @length = read_length(length) else return @refuse(
-      word.span,
-      "“{length}” isn't a length. Write 1, 2, 4, 8, 16 or 32, after any octave marks.",
-    )
-  }
-
+  (pitch, length) = entries.read(word, @settings.naming, @length)
+  @length = length
   if @bar.entries.size == max_entries_in_bar {
     @refuse(word.span, "A bar holds {max_entries_in_bar} notes and rests at most. Is a | missing?")
     @end_bar()
   }
 
   @add_entry(pitch, word.span)
-}
-
-fn naming_hint(naming: Naming, name: Str) -> Text {
-  if name.starts_with("[") { return "The endings are [1 and [2." }
-  if name.size > 1 and name.ends_with(":") { return "A setting goes on a line of its own." }
-  if naming.read_pitch(name.lower_ascii()) is not none { return "Write names in small letters." }
-  other: Naming = if naming == :german { :english } else { :german }
-  if other.read_pitch(name) is some(pitch) {
-    return "Write {naming.typed(pitch)}, or begin the part with “names: {other.name}”."
-  }
-
-  example = if naming == :german { "fis'4" } else { "f#'4" }
-  "Write a name, its octave marks and then its length, as in {example}."
 }
 
 fn Parser.add_entry(edit self, sound: Pitch?, span: Span) {
