@@ -1,18 +1,18 @@
 // Breaks bars into lines, and spaces their notes.
 import ../rules/part { Bar, Entry, Part }
 import ../rules/rhythm { Length }
-import ../rules/signs { Printed, has_half_tie }
+import ../rules/signs { Printed }
 import ../rules/triplets
 import ./glyphs
-import ./pen { disc, slab, stroke, upright }
+import ./pen { disc, slab, upright }
 import ./repeat_signs { Extent }
 import ./signatures
 import ./stems { Placed }
 import ./system { Head, System, sign_room }
+import ./ties
 
 const bar_padding = 12.0
 const announcement_padding = 4.0
-const half_tie_padding = 6.0
 const gap_width = 22.0
 
 // A last line that would be stretched by more than this is left short.
@@ -115,10 +115,7 @@ fn Score.draw_opening(self, edit line: System, slot: Slot, starts_line: Bool) {
     repeat_signs.draw_start(edit line)
   }
 
-  at = bar.entries[0].note else return
-  follows_clef = starts_line or @part.bars.get(slot.index - 1)?.clef != bar.clef
-  resumes_tie = follows_clef and bar.starts_repeat and @printed[at].held_from is not none
-  if has_half_tie(@printed, at) or resumes_tie { line.width += half_tie_padding }
+  line.width += ties.room_before(@part, @printed, slot.index, starts_line)
 }
 
 fn Score.room_before(self, entry: Entry) -> F64 {
@@ -158,49 +155,9 @@ fn Score.draw_line(self, slots: [Slot], stretch: F64, landings: [Size]) -> Syste
     extents.push(Extent { index, left, right: line.width, is_resumed })
   }
 
-  @draw_ties(edit line, directions, extents, landings)
+  ties.draw(edit line, @part, @printed, directions, extents, landings)
   repeat_signs.draw_endings(edit line, @part.bars, extents)
   line
-}
-
-// A tie that crosses from one line to the next, a gap or a change of clef is drawn in two halves.
-fn Score.draw_ties(
-  self,
-  edit line: System,
-  stem_directions: [F64],
-  extents: [Extent],
-  landings: [Size],
-) {
-  heads = copy line.heads
-  for at, head in heads {
-    side = -stem_directions[at]
-    is_cut_off = at == 0 or not can_join(heads[at - 1], head)
-    is_held = @printed[head.note].held_from is not none and not landings.has(head.note)
-    if has_half_tie(@printed, head.note) or (is_cut_off and is_held) {
-      line.mark(:tie, tie(head.left() - 13.0, head.left(), side), 0.0, head.y)
-    }
-
-    if @part.notes[head.note].starts_tie and not landings.has(head.note + 1) {
-      end = if heads.get(at + 1) is some(next) and can_join(head, next) {
-        next.left()
-      } else {
-        extents.first_where(bar => bar.right > head.x)?.right else line.width
-      }
-
-      line.mark(:tie, tie(head.x + 5.0, end - 1.0, side), 0.0, head.y)
-    }
-  }
-}
-
-// Whether one level tie would reach both.
-fn can_join(head: Head, next: Head) -> Bool { next.note == head.note + 1 and next.y == head.y }
-
-fn tie(left: F64, right: F64, side: F64) -> Text {
-  height = min(7.0, (right - left) / 5.0)
-  stroke([0.0, 0.2, 0.5, 0.8, 1.0].map(share => {
-    bulge = 4.0 * share * (1.0 - share)
-    (left + share * (right - left), side * (6.0 + height * bulge), 0.5 + 1.7 * bulge)
-  }))
 }
 
 fn Score.draw_entries(self, edit line: System, index: Size, stretch: F64) -> List<Placed> {
