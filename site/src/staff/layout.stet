@@ -1,19 +1,20 @@
-// Breaks bars into lines, and spaces their notes.
-import ../rules/part { Bar, Entry, Part }
+// Breaks bars into lines, and spaces their notes. It says where each thing goes, and the files
+// beside it draw them.
+import ../rules/part { Entry, Part }
 import ../rules/rhythm { Length }
 import ../rules/signs { Printed }
 import ../rules/triplets
+import ./bar_lines
 import ./glyphs
-import ./pen { disc, slab, upright }
+import ./notes
 import ./repeat_signs { Extent }
 import ./signatures
 import ./stems { Placed }
-import ./system { Head, System, sign_room }
+import ./system { System, sign_room }
 import ./ties
 
 const bar_padding = 12.0
 const announcement_padding = 4.0
-const gap_width = 22.0
 
 // A last line that would be stretched by more than this is left short.
 const most_stretch = 2.2
@@ -79,7 +80,7 @@ type Room { fixed: F64, elastic: F64 }
 
 fn Score.measure(self, slot: Slot, starts_line: Bool) -> Room {
   var opening = System {}
-  if not starts_line { draw_gap(edit opening, slot) }
+  if not starts_line and slot.follows_gap() { bar_lines.draw_gap(edit opening) }
   @draw_opening(edit opening, slot, starts_line)
   var room = Room { fixed: opening.width + bar_padding, elastic: 0.0 }
   if @part.bars[slot.index].ends_repeat { room.fixed += repeat_signs.dots_width }
@@ -89,13 +90,6 @@ fn Score.measure(self, slot: Slot, starts_line: Bool) -> Room {
   }
 
   room
-}
-
-// It hides the staff's lines.
-fn draw_gap(edit line: System, slot: Slot) {
-  if not slot.follows_gap() { return }
-  line.mark(:gap, slab(0.0, 0.0, gap_width, 0.0, 44.0), line.width)
-  line.width += gap_width
 }
 
 // All that comes before a bar's first note or rest.
@@ -136,10 +130,10 @@ fn Score.draw_line(self, slots: [Slot], stretch: F64, landings: [Size]) -> Syste
   var line = System {}, directions = List<F64>(), extents = List<Extent>()
   for place, slot in slots {
     (index, starts_line) = (slot.index, place == 0)
-    if not starts_line { draw_gap(edit line, slot) }
-    (bar, number, bar_line_x) = (@part.bars[index], @part.bar_number(index), line.width)
-    if number > 0 and (starts_line or slot.follows_gap() or not bar.is_second_half) {
-      line.label(:bar_number, "{number}", line.width, -36.0)
+    if not starts_line and slot.follows_gap() { bar_lines.draw_gap(edit line) }
+    (bar, bar_line_x) = (@part.bars[index], line.width)
+    if starts_line or slot.follows_gap() or not bar.is_second_half {
+      bar_lines.draw_number(edit line, @part.bar_number(index))
     }
 
     @draw_opening(edit line, slot, starts_line)
@@ -150,7 +144,7 @@ fn Score.draw_line(self, slots: [Slot], stretch: F64, landings: [Size]) -> Syste
     }
 
     if bar.ends_repeat { repeat_signs.draw_end(edit line) }
-    line.mark(:bar_line, bar_line(@part.bars, index), line.width)
+    bar_lines.draw(edit line, @part.bars, index)
     is_resumed = slot.follows_gap() or slot.opens_staff
     extents.push(Extent { index, left, right: line.width, is_resumed })
   }
@@ -165,61 +159,12 @@ fn Score.draw_entries(self, edit line: System, index: Size, stretch: F64) -> Lis
   var placed = List<Placed>(), tick = @part.first_tick(index)
   line.width += bar_padding
   for entry in bar.entries {
-    (x, value) = (line.width + @room_before(entry), entry.length.value)
-    y = entry.note.map(at => F64(5 * (bar.clef.middle - @printed[at].step))) else 0.0
-    if entry.note is some(note) {
-      shown = @printed[note]
-      draw_head(edit line, Head {
-        note,
-        x,
-        y,
-        value,
-        sign: shown.sign,
-        is_bracketed: shown.is_bracketed,
-      })
-    } else {
-      line.mark(:rest, glyphs.rest(value), x)
-    }
-
-    draw_dots(edit line, entry.length, x, y)
+    x = line.width + @room_before(entry)
+    y = notes.draw(edit line, entry, @printed, bar.clef, x)
     line.width = x + room_after(entry.length) + stretch * gap_after(entry.length)
     placed.push(Placed { x, y, length: entry.length, tick, is_rest: entry.note is none })
     tick += entry.length.ticks()
   }
 
   placed
-}
-
-fn draw_head(edit line: System, head: Head) {
-  radius = glyphs.head_radius(head.value) + 3.2
-  for space in 3..=(head.y.abs() / 10.0).floor().to_int_clamped(0, 99) {
-    y = F64(if head.y < 0.0 { -10 * space } else { 10 * space })
-    line.mark(:ledger, slab(-radius, 0.0, radius, 0.0, 1.4), head.x, y)
-  }
-
-  line.reach(head.y, 22.0)
-  line.heads.push(head)
-}
-
-fn draw_dots(edit line: System, length: Length, x: F64, y: F64) {
-  // A dot goes in the note's space, or in the one above its line.
-  space_y = (y / 10.0).ceil() * 10.0 - 5.0
-  for dot in 1..=length.dots {
-    line.mark(
-      :dot,
-      disc(0.0, 0.0, 1.9),
-      x + glyphs.head_radius(length.value) + 5.5 * F64(dot),
-      space_y,
-    )
-  }
-}
-
-fn bar_line(bars: [Bar], index: Size) -> Text {
-  if index + 1 == bars.size or bars[index].ends_repeat {
-    return upright(-2.2, -20.5, 20.5, 4.4) + upright(-8.0, -20.0, 20.0, 1.2)
-  }
-
-  single = upright(-0.6, -20.5, 20.5, 1.2)
-  if bars[index + 1].key.signature == bars[index].key.signature { return single }
-  single + upright(-5.0, -20.0, 20.0, 1.2)
 }
