@@ -2,8 +2,8 @@
 import json { Json }
 import storage
 import extra/undo
-import widgets/toasts
 import ./draft
+import ./other_tabs
 import ./rules/inconsistencies
 import ./rules/parallels
 import ./rules/review { Decision, Review }
@@ -158,19 +158,8 @@ pub fn replace_part(work: Work, text: Str) -> Bool {
   true
 }
 
-// A tab that was frozen hasn't heard what other tabs saved, and mustn't save its old copy over
-// that.
 fn is_up_to_date() -> Bool {
-  shown = copy @saved.value
-  @saved.read_again()
-  if @saved.value == shown { return true }
-  warn_of_other_tab()
-  false
-}
-
-pub fn warn_of_other_tab() {
-  message = "Another tab had changed this part, so that wasn't done. Here it is as it stands."
-  toasts.show(message, kind: :warning)
+  other_tabs.is_up_to_date(() => @saved.value, () => @saved.read_again())
 }
 
 fn take_snapshot() -> Snapshot {

@@ -3,6 +3,7 @@
 import json { Json }
 import storage
 import ./desk { Work }
+import ./other_tabs
 import ./rules/edits { Edit }
 import ./rules/origins
 import ./text/parse { parse }
@@ -28,13 +29,8 @@ live change = Edit {
 pub live review = @change.apply(desk.review.decisions)
 pub live impact = @change.impact(desk.review.decisions)
 
-// Catches up with any draft that another tab has saved, and returns false if there was one.
 pub fn is_up_to_date() -> Bool {
-  shown = copy @text
-  @saved.read_again()
-  if @text == shown { return true }
-  desk.warn_of_other_tab()
-  false
+  other_tabs.is_up_to_date(() => @text, () => @saved.read_again())
 }
 
 pub fn set(typed: Str) {
