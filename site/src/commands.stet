@@ -1,5 +1,6 @@
 // The keyboard's shortcuts.
 import widgets/shortcuts { Command }
+import ./changes
 import ./desk
 import ./rules/signs { Verdict }
 import ./screens
@@ -47,13 +48,13 @@ pub fn press(event: KeyEvent) {
     @listener.press(event, if screens.shown == :review { all } else { everywhere }) else return
   match chosen {
     // A key that's held down mustn't decide spots that nobody has seen.
-    :decide(verdict) => if not event.repeat { desk.decide(verdict) }
-    :extend => desk.extend()
+    :decide(verdict) => if not event.repeat { changes.decide(verdict) }
+    :extend => changes.extend()
     :next_open => desk.decline_offers()
     :step_spot(direction) => desk.step_spot(direction)
     :step_note(direction) => desk.step_note(direction)
-    :undo => desk.undo_step()
-    :redo => desk.redo_step()
+    :undo => changes.undo()
+    :redo => changes.redo()
     :help => screens.set_help_open(true)
   }
 }

@@ -2,7 +2,7 @@
 // never reopens a decision.
 import json { Json }
 import storage
-import ./desk { Work }
+import ./desk
 import ./other_tabs
 import ./rules/edits { Edit }
 import ./rules/origins
@@ -41,10 +41,3 @@ pub fn set(typed: Str) {
 }
 
 pub fn discard() { set(desk.source) }
-
-pub fn apply() {
-  if not @can_apply or not is_up_to_date() { return }
-  first_reopened = @impact.reopened.first()
-  work = Work { source: @text, decisions: @review.decisions }
-  if desk.replace_work(work, first_reopened) { discard() }
-}

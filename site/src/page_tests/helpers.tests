@@ -1,10 +1,10 @@
 // What the page's tests share: ways to set the page up, and to read it back.
 import json
 import test_tabs { BrowserTab, css, open_tab }
-import ../desk { Work }
 import ../rules/pitch { Accidental }
 import ../rules/review { Decision }
 import ../staff/glyphs
+import ../work { Work }
 
 // The label of the editor's text field.
 pub const field = "The part's notes"

@@ -1,9 +1,9 @@
 // Parallel passages that are marked differently, and how they're listed.
 import json
 import test_tabs { css }
-import ../desk { Work }
 import ../rules/review { Decision }
 import ../rules/signs { Verdict }
+import ../work { Work }
 import ./helpers {
   chain, click_note, heading, in_three_four, open_part, open_reviewed, queued_bars, sign_at,
   statuses,

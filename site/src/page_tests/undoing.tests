@@ -2,9 +2,9 @@
 import json
 import random
 import test_tabs { BrowserTab, css, open_tab }
-import ../desk { Work }
 import ../samples
 import ../text/review_file { ReviewFile }
+import ../work { Work }
 import ./helpers { field, open_file, open_part, statuses, stored_work }
 
 with test_tabs

@@ -1,5 +1,6 @@
 // The result: the marked part, and the choices in it that disagree.
 import icons { Icon }
+import ../changes
 import ../desk
 import ../downloads
 import ../rules/risks { RiskKind }
@@ -86,7 +87,7 @@ view Choice(at: Size, inconsistency: List<Size>) {
       <button
         class="small"
         aria-label="Match this: {place}"
-        on.click={desk.record(inconsistency, :settled(verdict))}
+        on.click={changes.record(inconsistency, :settled(verdict))}
       >
         "Match this"
       </button>

@@ -1,6 +1,7 @@
 // The screen on which a part is typed.
 import extra/code_view
 import widgets/dialog
+import ../changes
 import ../desk
 import ../draft
 import ../screens
@@ -58,7 +59,7 @@ view SourceField() {
 }
 
 fn apply() {
-  draft.apply()
+  changes.apply_draft()
   screens.show(:review)
 }
 

@@ -1,5 +1,6 @@
 // Offers a spot's verdict to its parallel passages.
 import icons { Icon }
+import ../changes
 import ../desk
 import ../text/wording
 import ./spot { Excerpt, Status }
@@ -12,7 +13,7 @@ pub view ParallelPassages(at: Size) {
           "It's {wording.outcome(verdict)} here. The same in the parallel passages?"
         </h3>
         <button class="ghost end" on.click={desk.decline_offers()}>"Only here"</button>
-        <button class="primary" disabled={desk.ticked.is_empty()} on.click={desk.extend()}>
+        <button class="primary" disabled={desk.ticked.is_empty()} on.click={changes.extend()}>
           "Extend to {desk.ticked.size.with_noun("passage", "passages")}"
         </button>
       </header>

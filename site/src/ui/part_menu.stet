@@ -4,13 +4,15 @@ import uploads
 import widgets/dialog
 import widgets/menus
 import widgets/toasts
-import ../desk { Work }
+import ../changes
+import ../desk
 import ../downloads
 import ../draft
 import ../samples
 import ../screens { Screen }
 import ../text/parse { parse }
 import ../text/review_file
+import ../work { Work }
 
 pub view PartMenu() {
   var is_choosing_file = false
@@ -75,7 +77,7 @@ action begin(work: Work, screen: Screen, unapplied: Text? = none) {
   question = "Replace “{desk.part.title}”?"
   if has_own_work() and not await dialog.confirm(question, detail, accept: "Replace") { return }
 
-  if not desk.replace_part(work, unapplied else work.source) { return }
+  if not changes.replace_part(work, unapplied else work.source) { return }
   screens.show(if draft.is_changed { :notes } else { screen })
 }
 

@@ -1,5 +1,6 @@
 // The card on which one note gets its verdict.
 import icons { Icon }
+import ../changes
 import ../commands { verdict_key }
 import ../desk
 import ../rules/approach
@@ -44,7 +45,7 @@ view Heading(at: Size) {
       "{wording.place(desk.parsed, at)}: " <i>{wording.note_name(desk.parsed, at)}</i>
     </h2>
     if desk.review.decisions[at] != :open {
-      <button class="ghost small" on.click={desk.clear_verdict()}>
+      <button class="ghost small" on.click={changes.clear_verdict()}>
         <Icon name={icons.eraser}/>"Clear verdict"
       </button>
     }
@@ -91,7 +92,7 @@ view Verdicts(sign: Accidental) {
         aria-pressed={desk.current_verdict == verdict}
         disabled={not desk.can_decide}
         // The second half of a double click would land on the next spot.
-        on.click={if event.click_count < 2 { desk.decide(verdict) }}
+        on.click={if event.click_count < 2 { changes.decide(verdict) }}
       >
         <Specimen sign={sign} verdict={verdict}/>
         {verdict_label(verdict)}

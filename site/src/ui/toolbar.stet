@@ -1,5 +1,6 @@
 import icons { Icon }
-import ../desk
+import ../changes
+import ../history
 import ../screens
 import ./part_menu { PartMenu }
 
@@ -9,8 +10,8 @@ pub view Toolbar() {
       class="ghost icon"
       aria-label="Undo"
       data-tip="Undo"
-      disabled={not desk.can_undo}
-      on.click={desk.undo_step()}
+      disabled={not history.can_go(:back)}
+      on.click={changes.undo()}
     >
       <Icon name={icons.undo_2}/>
     </button>
@@ -18,8 +19,8 @@ pub view Toolbar() {
       class="ghost icon"
       aria-label="Redo"
       data-tip="Redo"
-      disabled={not desk.can_redo}
-      on.click={desk.redo_step()}
+      disabled={not history.can_go(:forward)}
+      on.click={changes.redo()}
     >
       <Icon name={icons.redo_2}/>
     </button>
