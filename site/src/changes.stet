@@ -1,5 +1,6 @@
 // Every change to the work goes through here. Each can be undone, and none is made in a tab that
 // has missed another's save.
+import ./cursor
 import ./desk
 import ./draft
 import ./history { Direction, Snapshot }
@@ -8,25 +9,25 @@ import ./rules/signs { Verdict }
 import ./work { Work }
 
 pub fn decide(verdict: Verdict) {
-  at = desk.current else return
-  if not desk.can_decide or not record([at], :settled(verdict)) { return }
-  if desk.offers.is_empty() { desk.go_to_next_open() }
+  at = cursor.current else return
+  if not cursor.can_decide or not record([at], :settled(verdict)) { return }
+  if cursor.offered.is_empty() { cursor.go_to_next_open() }
 }
 
 pub fn extend() {
-  verdict = desk.current_verdict else return
-  if desk.ticked.is_empty() or not record(desk.ticked, :settled(verdict)) { return }
-  desk.decline_offers()
+  verdict = cursor.verdict else return
+  if cursor.ticked.is_empty() or not record(cursor.ticked, :settled(verdict)) { return }
+  cursor.move_on()
 }
 
 pub fn clear_verdict() {
-  if desk.current is some(at) { record([at], :open) }
+  if cursor.current is some(at) { record([at], :open) }
 }
 
 pub fn record(notes: [Size], decision: Decision) -> ignorable Bool {
   var changed = copy desk.review
   for at in notes { changed.decide(at, decision) }
-  replace_work(Work { source: desk.source, decisions: changed.decisions }, desk.current)
+  replace_work(Work { source: desk.source, decisions: changed.decisions }, cursor.current)
 }
 
 pub fn apply_draft() {
@@ -70,10 +71,10 @@ fn retrace(direction: Direction) {
 }
 
 fn take_snapshot() -> Snapshot {
-  Snapshot { work: desk.work, current: desk.current, text: draft.text }
+  Snapshot { work: desk.work, current: cursor.current, text: draft.text }
 }
 
 fn show(work: Work, at: Size?) {
-  desk.pick(at)
+  cursor.pick(at)
   desk.save(work)
 }

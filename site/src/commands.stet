@@ -1,7 +1,7 @@
 // The keyboard's shortcuts.
 import widgets/shortcuts { Command }
 import ./changes
-import ./desk
+import ./cursor
 import ./rules/signs { Verdict }
 import ./screens
 
@@ -50,9 +50,9 @@ pub fn press(event: KeyEvent) {
     // A key that's held down mustn't decide spots that nobody has seen.
     :decide(verdict) => if not event.repeat { changes.decide(verdict) }
     :extend => changes.extend()
-    :next_open => desk.decline_offers()
-    :step_spot(direction) => desk.step_spot(direction)
-    :step_note(direction) => desk.step_note(direction)
+    :next_open => cursor.move_on()
+    :step_spot(direction) => cursor.step_spot(direction)
+    :step_note(direction) => cursor.step_note(direction)
     :undo => changes.undo()
     :redo => changes.redo()
     :help => screens.set_help_open(true)

@@ -1,3 +1,4 @@
+import ./cursor
 import ./desk
 
 pub table Screen | label: Str {
@@ -12,7 +13,7 @@ pub fn show(screen: Screen) { @shown = screen }
 
 pub fn show_spot(at: Size) {
   show(:review)
-  desk.pick(at)
+  cursor.pick(at)
   Window.scroll_into_view("spot")
 }
 

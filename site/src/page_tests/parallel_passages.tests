@@ -86,3 +86,13 @@ test "a review can be done from the keyboard, and an extension is undone in one 
   tab.click("Redo")
   expect statuses(tab) == ["bracketed", "bracketed", "bracketed"]
 }
+
+test "the N key moves on without extending, and closes the offers even if no spot is open" {
+  tab = open_part("fis | f g a | fis | f g a")
+  for key in ["a", "n"] { tab.press(key) }
+  expect statuses(tab) == ["added", "open"] and heading(tab) == "Bar 4, beat 1: f"
+  tab.press("b")
+  expect offered(tab) == ["Bar 2"]
+  tab.press("n")
+  expect offered(tab).is_empty() and heading(tab) == "Bar 4, beat 1: f"
+}

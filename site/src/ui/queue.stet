@@ -1,3 +1,4 @@
+import ../cursor
 import ../desk
 import ../screens { show_spot }
 import ../text/wording
@@ -5,9 +6,9 @@ import ./spot { Status }
 
 pub view Queue() {
   task follow_current {
-    restart on desk.current
+    restart on cursor.current
 
-    if desk.current is some(at) { Window.reveal_row("queue", "{at}") }
+    if cursor.current is some(at) { Window.reveal_row("queue", "{at}") }
   }
 
   total = desk.queue.size
@@ -29,7 +30,7 @@ view Row(at: Size) {
   if at >= desk.part.notes.size { return }
 
   <li>
-    <button class="plain" aria-current={desk.current == at} on.click={show_spot(at)}>
+    <button class="plain" aria-current={cursor.current == at} on.click={show_spot(at)}>
       <i>{wording.note_name(desk.parsed, at)}</i>
       <span>
         <span class="place">{wording.place(desk.parsed, at)}</span>

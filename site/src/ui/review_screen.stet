@@ -1,3 +1,4 @@
+import ../cursor
 import ../desk
 import ../screens { show_spot }
 import ./queue { Queue }
@@ -17,7 +18,7 @@ pub view ReviewScreen() {
 
   <div class="review">
     <div class="stack">
-      if desk.current is some(at) { <SpotCard at={at}/> }
+      if cursor.current is some(at) { <SpotCard at={at}/> }
       if desk.open_count == 0 { <Finished/> }
     </div>
     <Queue/>
@@ -31,7 +32,7 @@ pub view ReviewScreen() {
         score={desk.score}
         label="The whole part"
         tints={@tints}
-        current={desk.current}
+        current={cursor.current}
         on.pick={show_spot(value)}
       />
     </section>

@@ -2,6 +2,7 @@
 import icons { Icon }
 import ../changes
 import ../commands { verdict_key }
+import ../cursor
 import ../desk
 import ../rules/approach
 import ../rules/melody
@@ -89,8 +90,8 @@ view Verdicts(sign: Accidental) {
   <div class="verdicts" role="group" aria-label="Verdict">
     for verdict in Verdict.all {
       <button
-        aria-pressed={desk.current_verdict == verdict}
-        disabled={not desk.can_decide}
+        aria-pressed={cursor.verdict == verdict}
+        disabled={not cursor.can_decide}
         // The second half of a double click would land on the next spot.
         on.click={if event.click_count < 2 { changes.decide(verdict) }}
       >
