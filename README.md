@@ -55,7 +55,7 @@ has one of these risks.
        c''?4 h'4 gis'!4 |
        g'!2. |
 
-The keys A, B and L add, bracket and leave out a reminder, and E extends a verdict. Help lists the rest.
+On the keyboard, A, B and L give the three verdicts, and E extends one. Help lists the other shortcuts.
 
 ## The rules
 
@@ -79,9 +79,10 @@ The keys A, B and L add, bracket and leave out a reminder, and E extends a verdi
 - `[1` begins a first ending, which runs to the `:|` and is skipped the second time. `[2` must then mark
   the next bar. It's an error if an ending is in mid-bar, lacks its partner or is on a section's first
   bar. It's also one if any bar of a first ending has another key, clef or time than the bar before.
+- Going back to the start of a section and skipping a first ending are both *jumps*.
 - A tie over `|:` joins the note just before it to the one that opens the section, even in a split bar,
-  after a second ending, or at a new key, clef or time. That note is held the first time, and struck
-  after the jump back.
+  after a second ending, or at a new key, clef or time. The second note is held the first time, and
+  struck after the jump back.
 - A tie into a first ending also holds the second ending's first note, if that opens its bar at the same
   pitch.
 - A *split bar* is two short bars in the same time that are played in a row across a repeat sign, and
@@ -95,6 +96,7 @@ Whether a sign is needed goes by the paper. No verdict can remove or bracket suc
 changes a note's pitch.
 
 - A sign holds until the bar line, in its own octave only.
+- A note that's held by a tie whenever it's played is *never struck*, and needs no sign.
 - After a note outside the key is tied into a bar, the next note on its line or space always needs a
   sign. Otherwise a reminder on the tie would change its pitch.
 - A note that's tied over `|:` is the exception. If it's outside the key, it needs its own sign for the
@@ -118,8 +120,8 @@ changes a note's pitch.
 
 ### Reviewing a spot
 
-- You can listen to a spot as it's written or as it might be misread. You can also click any other note
-  to give it a reminder.
+- The note that causes a risk is shown in blue. You can listen to a spot as it's written or as it might
+  be misread, and click any other note to give it a reminder.
 - If a risk comes through a jump, the spot's staff shows the bar that's jumped from, and listening
   follows that jump. If each pass has a risk that the other lacks, there's a staff for each, and
   listening plays the second.
@@ -149,8 +151,8 @@ Notes that are both parallel to a third are one *set* with it.
 - A note that needs its sign is in no set.
 - A note that's risky on either pass is matched only with risky ones, whatever the kinds of risk. A safe
   note is matched only with safe ones at its own pitch.
-- A note that's held by a tie whenever it's played is matched only with other such notes. One that's
-  tied over `|:` counts as struck.
+- A note that's never struck is matched only with other such notes. One that's tied over `|:` counts
+  as struck.
 - A verdict is offered to the rest of its note's set, and goes nowhere until you extend it. A spot that
   already has another verdict is offered, but isn't ticked for you.
 - Choices are *inconsistent* if two notes of a set have different verdicts. A note that was never queued
