@@ -51,9 +51,13 @@ pub fn Music.new(part: Part) -> Music {
   var played = List<Note>(), playings = List<Playing>(), rest_signatures = List<Signature>()
   var playings_of: List<Passes> = List.filled(part.notes.size, [])
   for index, visit in visits {
+    invariant holds_as_printed(part.notes, played, playings)
+
     bar = part.bars[visit.bar]
     if bar.entries.all(entry => entry.note is none) { rest_signatures.push(bar.key.signature) }
     for entry in bar.entries {
+      invariant holds_as_printed(part.notes, played, playings)
+
       at = entry.note else continue
 
       // A tie into a first ending may lead nowhere the second time.
@@ -75,6 +79,20 @@ pub fn Music.new(part: Part) -> Music {
   }
 
   Music { notes: part.notes, route: visits, played, playings, playings_of }
+}
+
+// A step toward the claims on `Music.new`. Two notes are tied in playing just if they are on paper.
+spec fn holds_as_printed(notes: [Note], played: [Note], playings: [Playing]) -> Bool {
+  played.size == playings.size
+    and every index, playing in playings {
+      playing.note < notes.size
+        and played[index].follows is none
+        and played[index].pitch == notes[playing.note].pitch
+    }
+    and every index in 1..played.size {
+      played[index - 1].starts_tie
+        == (held_from(notes, playings[index].note) == playings[index - 1].note)
+    }
 }
 
 // Whether the bar that's played after this visit isn't the next one on paper.
